@@ -1,0 +1,35 @@
+// The clips that a surveyor lays on the timeline. They say what's wanted, and schedule.stet works
+// out when it can really happen.
+import json { Json }
+
+pub const max_floors = 100
+pub const max_pause_days = 365
+pub const latest_start = 3650
+
+// The days of a project count from 0, and are followed for thirty years.
+pub const last_day = 10_957
+pub type Day = Int where 0 <= it <= last_day
+
+pub type Start = Int where 0 <= it <= latest_start
+pub type Pace = Int where 1 <= it <= 30
+
+// Each kind of clip has a lane of its own.
+pub table Lane  | label: Str      | unit: Str | longest: Int {
+  pour          | "Pouring"       | "floor"   | max_floors
+  west_cladding | "West cladding" | "floor"   | max_floors
+  east_cladding | "East cladding" | "floor"   | max_floors
+  pause         | "Pause"         | "day"     | max_pause_days
+}
+
+// `length` is in the lane's unit. `pace` is the working days that each floor takes, which a pause
+// doesn't use. A clip doesn't name its floors: it takes the lowest that are left when its turn
+// comes.
+pub data Clip { key id: Int, lane: Lane, start: Start, length: Int, pace: Pace = 1 }
+  where 1 <= length <= lane.longest
+
+pub Lane is Json
+pub Clip is Json
+
+pub fn Clip.pauses(self, day: Int) -> Bool { @lane == :pause and @start <= day < @start + @length }
+
+pub fn is_paused(clips: [Clip], day: Int) -> Bool { clips.any(clip => clip.pauses(day)) }

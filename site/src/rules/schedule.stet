@@ -1,0 +1,117 @@
+// Turns clips into the day on which each floor is poured and clad. No arrangement of clips is
+// refused. Work that can't begin yet just waits.
+import ./clips { Clip, Lane, is_paused, max_floors }
+
+// Where a clip ends up. It runs from the day `from` until just before the day `until`, and works on
+// `floors` floors from `first_floor` up. The lowest floor is 0.
+pub data Placed { clip: Clip, from: Int, until: Int, first_floor: Size = 0, floors: Size = 0 }
+
+// Each list of days has one for each floor that's reached, from the lowest up.
+pub type Schedule {
+  pub readonly pours: List<Int>,
+  pub readonly west_cladding: List<Int>,
+  pub readonly east_cladding: List<Int>,
+  pub readonly placed: List<Placed>,
+}
+  // No floor is poured before the one beneath it, or even on the same day.
+  claim is_rising(@pours)
+  claim @pours.size <= max_floors
+  // No cladding is hung on a floor that isn't there yet.
+  claim comes_after(@west_cladding, @pours) and comes_after(@east_cladding, @pours)
+
+pub spec fn is_rising(days: [Int]) -> Bool {
+  every upper in 0..days.size {
+    every lower in 0..upper { days[lower] < days[upper] }
+  }
+}
+
+spec fn comes_after(days: [Int], earlier: [Int]) -> Bool {
+  days.size <= earlier.size and every floor in 0..days.size { earlier[floor] < days[floor] }
+}
+
+spec fn avoids_pauses(days: [Int], clips: [Clip]) -> Bool {
+  every day in days { not is_paused(clips, day) }
+}
+
+pub fn Schedule.new(clips: [Clip]) -> Schedule {
+  // Nothing is poured or clad during a pause.
+  claim avoids_pauses(result.pours, clips)
+  claim avoids_pauses(result.west_cladding, clips) and avoids_pauses(result.east_cladding, clips)
+
+  // Pouring waits for no other lane, so every floor is ready before the first day.
+  pouring = lay_out(clips, :pour, List.filled(max_floors, -1))
+  west = lay_out(clips, :west_cladding, pouring.days)
+  east = lay_out(clips, :east_cladding, pouring.days)
+  pauses = clips
+    .filter(clip => clip.lane == :pause)
+    .map(clip => Placed { clip, from: clip.start, until: clip.start + clip.length })
+
+  Schedule {
+    pours: pouring.days,
+    west_cladding: west.days,
+    east_cladding: east.days,
+    placed: pouring.placed + west.placed + east.placed + pauses,
+  }
+}
+
+// How many floors have been poured by the end of this day.
+pub fn Schedule.floors_on(self, day: Int) -> Size {
+  claim result <= @pours.size
+  claim every floor in 0..@pours.size { (floor < result) == (@pours[floor] <= day) }
+
+  @pours.find_where(poured => poured > day) else @pours.size
+}
+
+// The day after the last clip ends.
+pub fn Schedule.end(self) -> Int { @placed.map(placed => placed.until).max() else 0 }
+
+data LaidOut { days: List<Int>, placed: List<Placed> }
+
+// One crew works through a lane's clips in order, a floor at a time. It can't begin a floor until
+// the day after that floor's `ready`, and it stops when those run out.
+fn lay_out(clips: [Clip], lane: Lane, ready: [Int]) -> LaidOut {
+  claim is_rising(result.days) and comes_after(result.days, ready)
+  claim avoids_pauses(result.days, clips)
+
+  var days = List<Int>(), placed = List<Placed>(), free = 0
+  for clip in clips.filter(clip => clip.lane == lane).sorted_by(clip => clip.start) {
+    invariant is_rising(days) and comes_after(days, ready) and avoids_pauses(days, clips)
+    invariant every day in days { day < free }
+    first_floor = days.size
+    floors = min(clip.length, ready.size - first_floor)
+    var from = max(free, clip.start)
+    if floors > 0 {
+      from = next_working_day(clips, max(from, ready[first_floor] + 1))
+    }
+
+    free = from
+    for floor in first_floor..first_floor + floors {
+      invariant is_rising(days) and comes_after(days, ready) and avoids_pauses(days, clips)
+      invariant days.size == floor and every day in days { day < free }
+      done = last_working_day(clips, max(free, ready[floor] + 1), clip.pace)
+      days.push(done)
+      free = done + 1
+    }
+
+    placed.push(Placed { clip, from, until: free, first_floor, floors })
+  }
+
+  LaidOut { days, placed }
+}
+
+// The day on which a job ends, if it can begin on `from` and takes `count` working days.
+fn last_working_day(clips: [Clip], from: Int, count: Int) -> Int {
+  claim result >= from and not is_paused(clips, result)
+
+  var day = next_working_day(clips, from)
+  for _ in 1..count { day = next_working_day(clips, day + 1) }
+  day
+}
+
+fn next_working_day(clips: [Clip], from: Int) -> Int {
+  claim result >= from and not is_paused(clips, result)
+
+  var day = from
+  while is_paused(clips, day) { day += 1 }
+  day
+}
