@@ -77,6 +77,7 @@ fn lay_out(clips: [Clip], lane: Lane, ready: [Int]) -> LaidOut {
   for clip in clips.filter(clip => clip.lane == lane).sorted_by(clip => clip.start) {
     invariant is_rising(days) and comes_after(days, ready) and avoids_pauses(days, clips)
     invariant every day in days { day < free }
+
     first_floor = days.size
     floors = min(clip.length, ready.size - first_floor)
     var from = max(free, clip.start)
@@ -88,6 +89,7 @@ fn lay_out(clips: [Clip], lane: Lane, ready: [Int]) -> LaidOut {
     for floor in first_floor..first_floor + floors {
       invariant is_rising(days) and comes_after(days, ready) and avoids_pauses(days, clips)
       invariant days.size == floor and every day in days { day < free }
+
       done = last_working_day(clips, max(free, ready[floor] + 1), clip.pace)
       days.push(done)
       free = done + 1
