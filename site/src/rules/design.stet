@@ -30,6 +30,10 @@ pub fn BySupport.at(self, support: Support) -> edit T {
   }
 }
 
+pub fn BySupport.map<T, R>(self, change: fn(T) -> R) -> BySupport<R> {
+  BySupport { west: change(@west), core: change(@core), east: change(@east) }
+}
+
 // One support's figures, which hold for all its storeys.
 pub data Figures {
   stiffness: Gigapascals,
