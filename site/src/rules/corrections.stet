@@ -48,7 +48,7 @@ pub fn suggest(settled: [Lengths], tolerance: Tolerance) -> List<Lengths> {
 }
 
 // Each support may miss by half the tolerance, so that no two differ by more than all of it.
-pub fn suits(correction: Lengths, settled: Lengths, tolerance: Tolerance) -> Bool {
+fn suits(correction: Lengths, settled: Lengths, tolerance: Tolerance) -> Bool {
   allowed = tolerance * nanometres_per_mm / 2
   miss = minus(correction, settled)
   miss.west.abs() <= allowed and miss.core.abs() <= allowed and miss.east.abs() <= allowed

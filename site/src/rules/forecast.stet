@@ -1,0 +1,113 @@
+// What a plan leads to: its schedule, its corrections, and the readings on any day.
+import ./corrections { Lengths, minus, no_lengths, out_of_level }
+import ./design { BySupport, Support }
+import ./law
+import ./lean { Leaning }
+import ./plan { Plan }
+import ./schedule { Schedule }
+import ./settlement { Settling }
+import ./shaft { Shaft, nanometres_per_mm }
+
+// One floor on one day, in nanometres. `settled` is downward, `offsets` are upward from the design
+// level, and `lean` is eastward.
+pub data Reading { settled: Lengths, offsets: Lengths, lean: Int }
+
+pub type Forecast {
+  pub readonly plan: Plan,
+  pub readonly schedule: Schedule,
+  // The plan's target, or the day of the last pour if that's later.
+  pub readonly target: Int,
+  pub readonly corrections: List<Lengths>,
+  supports: BySupport<Settling>,
+  leaning: Leaning,
+}
+  claim every support: Support {
+    identical(@supports.at(support).shaft, shaft_of(@plan, @schedule, support))
+  }
+  claim every poured in @schedule.pours { poured <= @target }
+  claim @corrections.size == @schedule.pours.size
+  claim every floor, correction in @corrections {
+    every support: Support {
+      settled = law.settlement(@supports.at(support).shaft, floor, @target)
+      2 * (correction.at(support) - settled).abs() <= @plan.tolerance * nanometres_per_mm
+    }
+  }
+
+pub fn Forecast.new(take plan: Plan) -> Forecast {
+  claim identical(result.plan, plan)
+  claim if every poured in result.schedule.pours { poured <= plan.target } {
+    result.target == plan.target
+  }
+
+  schedule = Schedule(plan.clips)
+  supports = BySupport {
+    west: Settling(shaft_of(plan, schedule, :west)),
+    core: Settling(shaft_of(plan, schedule, :core)),
+    east: Settling(shaft_of(plan, schedule, :east)),
+  }
+
+  target = max(plan.target, schedule.pours.last() else 0)
+  suggested = corrections.suggest(settled_on(supports, target), plan.tolerance)
+  leaning = Leaning(supports.west.shaft, supports.east.shaft, plan.design.span)
+  Forecast { plan, schedule, target, corrections: suggested, supports, leaning }
+}
+
+// The readings at the end of a day, for each floor that's been poured. The tower is replayed either
+// with the corrections, or with each floor cast at its design level.
+pub fn Forecast.survey(self, day: Int, is_corrected: Bool) -> List<Reading> {
+  claim result.size == @schedule.floors_on(day)
+  claim every floor, reading in result {
+    every support: Support {
+      settled = law.settlement(shaft_of(@plan, @schedule, support), floor, day)
+      built_high = if is_corrected { @corrections[floor].at(support) } else { 0 }
+      reading.settled.at(support) == settled and reading.offsets.at(support) == built_high - settled
+    }
+  }
+
+  // With the corrections, every floor is there on the target date, and is within the tolerance.
+  claim if is_corrected and day == @target {
+    result.size == @schedule.pours.size and every reading in result {
+      out_of_level(reading.offsets) <= @plan.tolerance * nanometres_per_mm
+    }
+  }
+
+  settled = settled_on(@supports, day)
+  leans = @leaning.on(day)
+  List.filled_by(@schedule.floors_on(day), floor => {
+    built_high = if is_corrected { @corrections[floor] } else { no_lengths }
+    Reading {
+      settled: settled[floor],
+      offsets: minus(built_high, settled[floor]),
+      lean: leans[floor],
+    }
+  })
+}
+
+pub fn Forecast.is_level(self, reading: Reading) -> Bool {
+  claim result == (out_of_level(reading.offsets) <= @plan.tolerance * 1_000_000)
+
+  out_of_level(reading.offsets) <= @plan.tolerance * nanometres_per_mm
+}
+
+// Cladding hangs on the columns of its own face, and none of it on the core.
+fn shaft_of(plan: Plan, schedule: Schedule, support: Support) -> Shaft {
+  Shaft {
+    figures: plan.design.supports.at(support),
+    storey_height: plan.design.storey_height,
+    pours: schedule.pours,
+    claddings: match support {
+      :west => schedule.west_cladding
+      :core => []
+      :east => schedule.east_cladding
+    },
+  }
+}
+
+fn settled_on(supports: BySupport<Settling>, day: Int) -> List<Lengths> {
+  (west, core, east) = (supports.west.on(day), supports.core.on(day), supports.east.on(day))
+  List.filled_by(core.size, floor => Lengths {
+    west: west[floor],
+    core: core[floor],
+    east: east[floor],
+  })
+}

@@ -1,0 +1,109 @@
+import ../samples { small_plan }
+import ./clips { Clip, Day, Lane, Pace }
+import ./corrections { Tolerance }
+import ./design { Design, Figures }
+
+fn in_mm(lengths: Lengths) -> List<F64> {
+  Support.all.map(support => F64(lengths.at(support)) / 1e6)
+}
+
+test "the small tower settles as it does on paper" {
+  readings = Forecast(small_plan()).survey(100, false)
+  expect readings.map(reading => in_mm(reading.settled))
+    == [[8.0, 3.0, 12.0], [11.0, 4.0, 16.0], [9.0, 3.0, 12.0], [3.0, 0.0, 0.0]]
+}
+
+test "the tower leans toward its heavier side, and back when the other is clad" {
+  forecast = Forecast(small_plan())
+
+  // The second floor tilts the first by 2 mm in 20 m, so its 4 m storey slants by 0.2 mm.
+  expect forecast.survey(19, false).map(reading => reading.lean) == [200_000, 0]
+
+  // The cladding tilts the four storeys by 1, 2.5, 3 and 3 mm in 20 m.
+  expect forecast.survey(100, false)[3].lean == -1_900_000
+}
+
+test "a target that's before the last pour waits for it" {
+  forecast = Forecast(Plan { ..small_plan(), target: 12 })
+  expect forecast.target == 39 and forecast.survey(39, true).size == 4
+}
+
+test "an empty site has nothing to read" {
+  forecast = Forecast(Plan { ..small_plan(), clips: [] })
+  expect forecast.corrections == [] and forecast.survey(100, true) == []
+}
+
+// This model builds a support as a crew would. Each storey is cast to whatever length brings its
+// top to the level that's asked for, and a floor's level is only ever the sum of the storeys under
+// it. It shares no code with the page, and works in metres.
+fn built_levels(shaft: Shaft, built_high: [F64], day: Int) -> List<F64> {
+  height = F64(shaft.storey_height.units) / 100.0
+  var cast = List<F64>()
+  for floor, poured in shaft.pours {
+    cast.push(0.0)
+    cast[floor] = height * F64(floor + 1) + built_high[floor] - stacked(shaft, cast, poured)[floor]
+  }
+
+  stacked(shaft, cast, day)
+}
+
+fn stacked(shaft: Shaft, cast: [F64], day: Int) -> List<F64> {
+  figures = shaft.figures
+  var levels = List<F64>(), level = 0.0
+  for storey, length in cast {
+    var strain = F64(figures.shrinkage.units) * 1e-5 * ripeness(figures, day - shaft.pours[storey])
+    for floor, poured in shaft.pours {
+      if floor >= storey {
+        strain += strain_from(figures, figures.floor_load, day - poured)
+      }
+    }
+
+    for floor, clad in shaft.claddings {
+      if floor >= storey {
+        strain += strain_from(figures, figures.cladding_load, day - clad)
+      }
+    }
+
+    level += length - strain * F64(shaft.storey_height.units) / 100.0
+    levels.push(level)
+  }
+
+  levels
+}
+
+fn strain_from(figures: Figures, kilonewtons: Int, age: Int) -> F64 {
+  if age < 0 { return 0.0 }
+  stress = F64(kilonewtons) * 1e3 / (F64(figures.area.units) / 10.0)
+  creep = F64(figures.creep.units) / 100.0 * ripeness(figures, age)
+  stress / (F64(figures.stiffness) * 1e9) * (1.0 + creep)
+}
+
+fn ripeness(figures: Figures, age: Int) -> F64 {
+  if age < 0 { 0.0 } else { F64(age) / F64(age + figures.half_time) }
+}
+
+type FewFloors = Int where 1 <= it <= 6
+
+test "a tower that's really built to the corrections is level on the target date" (
+  design: Design,
+  work: [(Lane, u8, FewFloors, Pace); 5],
+  target: Day,
+  tolerance: Tolerance,
+) {
+  var clips: List<Clip> = [Clip { id: -1, lane: :pour, start: 20, length: 3, pace: 9 }]
+  for id, (lane, start, length, pace) in work { clips.push(Clip { id, lane, start, length, pace }) }
+  plan = Plan { ..small_plan(), design, clips, target, tolerance }
+  forecast = Forecast(plan)
+  readings = forecast.survey(forecast.target, true)
+  for support in Support.all {
+    built_high = forecast.corrections.map(correction => F64(correction.at(support)) / 1e9)
+    shaft = shaft_of(plan, forecast.schedule, support)
+    for floor, level in built_levels(shaft, built_high, forecast.target) {
+      off_mm = level * 1e3 - F64(design.storey_height.units * 10 * (floor + 1))
+
+      // The page rounds each load to a newton, which in the softest tower is worth 0.002 mm.
+      expect off_mm.is_near(F64(readings[floor].offsets.at(support)) / 1e6, 0.002)
+      expect off_mm.abs() <= F64(tolerance) / 2.0 + 0.002
+    }
+  }
+}

@@ -1,0 +1,27 @@
+// All that a surveyor has entered. Everything else on the page is worked out from this.
+import json { Json }
+import time { Date }
+import ./clips { Clip, Day }
+import ./corrections { Tolerance }
+import ./design { Design }
+
+pub const max_clips = 60
+
+pub type FirstDate = Date where 1900 <= it.year <= 2200, "Choose a date from 1900 to 2200."
+
+// `target` is the day on which the floors should be level.
+pub data Plan {
+  first_date: FirstDate,
+  design: Design,
+  clips: List<Clip>,
+  target: Day,
+  tolerance: Tolerance,
+} where clips.size <= max_clips and Set.of(clips.map(clip => clip.id)).size == clips.size
+
+pub Plan is Json
+
+pub fn Plan.date(self, day: Int) -> Date {
+  @first_date.plus_days(day) else panic("a project ends long before the calendar does")
+}
+
+pub fn Plan.day(self, date: Date) -> Int { time.days_between(@first_date, date) }

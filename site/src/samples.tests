@@ -1,0 +1,32 @@
+// A tower that's small enough to work out by hand, for tests of the rules and of the page.
+import time { Date }
+import ./rules/clips { Clip }
+import ./rules/design { BySupport, Design, Figures }
+import ./rules/plan { Plan }
+
+// A floor squeezes each storey under it by 2 mm in the west, 1 mm at the core and 4 mm in the east,
+// and its cladding by 1 mm. Nothing creeps. The four floors are poured on 10, 20 and 30 January and
+// 9 February 2030, and the two lowest are clad in the west on 24 February and 1 March.
+pub fn small_plan() -> Plan {
+  core = Figures {
+    stiffness: 40,
+    area: 1,
+    floor_load: 10_000,
+    creep: 0,
+    half_time: 100,
+    shrinkage: 0,
+  }
+
+  west = Figures { ..core, floor_load: 20_000, cladding_load: 10_000 }
+  east = Figures { ..west, floor_load: 40_000 }
+  Plan {
+    first_date: Date { year: 2030, month: 1, day: 1 },
+    design: Design { storey_height: 4, span: 20, supports: BySupport { west, core, east } },
+    clips: [
+      Clip { id: 1, lane: :pour, start: 0, length: 4, pace: 10 },
+      Clip { id: 2, lane: :west_cladding, start: 50, length: 2, pace: 5 },
+    ],
+    target: 100,
+    tolerance: 1,
+  }
+}
