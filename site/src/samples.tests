@@ -1,4 +1,6 @@
 // A tower that's small enough to work out by hand, for tests of the rules and of the page.
+import json
+import test_tabs { BrowserTab, css, open_tab }
 import time { Date }
 import ./rules/clips { Clip }
 import ./rules/design { BySupport, Design, Figures }
@@ -29,4 +31,17 @@ pub fn small_plan() -> Plan {
     target: 100,
     tolerance: 1,
   }
+}
+
+// Opens the page with this plan already saved.
+pub fn open_with(plan: Plan) -> BrowserTab {
+  tab = open_tab("/")
+  tab.store(:local, "tower-plan", json.encode(plan))
+  tab.reload()
+  tab
+}
+
+// The points of an SVG shape, as they're written.
+pub fn points(tab: BrowserTab, selector: Str) -> Text {
+  tab.attribute(css(selector), "points") else ""
 }

@@ -1,0 +1,93 @@
+// Where the tower goes in its picture. Its movement is drawn larger than life, and its size isn't.
+import ../rules/clips { last_day }
+import ../rules/corrections { minus, no_lengths }
+import ../rules/design { Support }
+import ../rules/forecast { Forecast, Reading }
+
+pub const width = 400.0
+pub const height = 520.0
+pub const middle = 200.0
+pub const ground = 484.0
+
+const tallest_tower = 400.0
+const tallest_storey = 40.0
+const furthest_movement = 90.0
+
+pub data Point { x: F64, y: F64 }
+
+pub fn Point.toward(self, other: Point, share: F64) -> Point {
+  Point { x: @x + (other.x - @x) * share, y: @y + (other.y - @y) * share }
+}
+
+// Points as SVG lists them.
+pub fn listed(points: [Point]) -> Text {
+  points.map(point => "{point.x.to_fixed(2)},{point.y.to_fixed(2)}").join(" ")
+}
+
+// `storey` and `half_width` are in the picture's units, and `scale` turns nanometres of movement
+// into those.
+pub data Frame { storey: F64, half_width: F64, exaggeration: Int, scale: F64 }
+
+// The exaggeration is less than what's `wanted` if that would tangle the tower or push it out of
+// view.
+pub fn Frame.new(forecast: Forecast, wanted: Int) -> Frame {
+  design = forecast.plan.design
+  storey = min(tallest_tower / F64(max(forecast.schedule.pours.size, 1)), tallest_storey)
+  per_metre = storey * 100.0 / F64(design.storey_height.units)
+  true_scale = per_metre / 1e9
+  (squeeze, movement) = extremes(forecast)
+  most_scale = min(0.8 * storey / F64(squeeze), furthest_movement / F64(movement))
+  exaggeration = (most_scale / true_scale).floor().to_int_clamped(1, wanted)
+  Frame {
+    storey,
+    half_width: (F64(design.span) * per_metre / 2.0).clamp(62.0, 100.0),
+    exaggeration,
+    scale: true_scale * F64(exaggeration),
+  }
+}
+
+// The most that two floors ever close up, and the furthest that one ends from its place. Storeys
+// only get shorter, so the last day is the worst.
+fn extremes(forecast: Forecast) -> (Int, Int) {
+  var squeeze = 1, movement = 1
+  for is_corrected in [false, true] {
+    var beneath = no_lengths
+    for reading in forecast.survey(last_day, is_corrected) {
+      for support in Support.all {
+        squeeze = max(squeeze, minus(beneath, reading.offsets).at(support))
+        movement = max(movement, max(reading.settled.at(support), reading.lean.abs()))
+      }
+
+      beneath = reading.offsets
+    }
+  }
+
+  (squeeze, movement)
+}
+
+// Where the design puts a floor. The ground is floor -1.
+pub fn Frame.level(self, floor: Int) -> F64 { ground - F64(floor + 1) * @storey }
+
+// A floor as it's drawn, from the west columns, across the core's two walls, to the east columns.
+pub data Slab { west: Point, core_west: Point, core_east: Point, east: Point }
+
+pub fn Slab.points(self) -> List<Point> { [@west, @core_west, @core_east, @east] }
+
+// The ground, and then each floor that's been read.
+pub fn Frame.slabs(self, readings: [Reading]) -> List<Slab> {
+  var slabs: List<Slab> = [@slab(-1, Reading { settled: no_lengths, offsets: no_lengths, lean: 0 })]
+  for floor, reading in readings { slabs.push(@slab(floor, reading)) }
+  slabs
+}
+
+fn Frame.slab(self, floor: Int, reading: Reading) -> Slab {
+  x = middle + F64(reading.lean) * @scale
+  y = reading.offsets.map(offset => @level(floor) - F64(offset) * @scale)
+  half_core = @half_width / 5.0
+  Slab {
+    west: Point { x: x - @half_width, y: y.west },
+    core_west: Point { x: x - half_core, y: y.core },
+    core_east: Point { x: x + half_core, y: y.core },
+    east: Point { x: x + @half_width, y: y.east },
+  }
+}

@@ -1,0 +1,10 @@
+.tower { overflow: visible; }
+.outline { fill: #ffffff08; stroke: #ffffff70; stroke-dasharray: 4 4; }
+.inside { fill: #0d1526d0; }
+.shaft { fill: color-mix(in srgb, var(--support) 42%, #131c30); stroke: var(--support); stroke-linejoin: round; }
+.columns-line { fill: none; stroke: var(--support); stroke-width: 3.5; stroke-linejoin: round; }
+.unlit { fill: #35597f; }
+.lit { fill: #f6dfa4; opacity: 0.85; }
+.slab { fill: none; stroke: var(--level); stroke-linecap: round; stroke-linejoin: round; }
+.slab.out { stroke: var(--out); }
+.side { fill: var(--support); font-size: 13px; font-weight: 600; text-anchor: middle; }
