@@ -40,3 +40,9 @@ main {
   display: grid;
   grid-template: "stage panel" minmax(0, 1fr) "timeline panel" auto / minmax(0, 1fr) 27rem;
 }
+
+/* A row of controls, whose labels stand beside their fields. */
+.toolbar { display: flex; flex-wrap: wrap; align-items: center; gap: 0.4rem 0.9rem; padding: 0.45rem 1rem; }
+.toolbar label { display: flex; align-items: center; gap: 0.45rem; white-space: nowrap; font-weight: 400; }
+.toolbar input { width: auto; }
+.play { width: 5.5rem; }

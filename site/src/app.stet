@@ -1,4 +1,5 @@
 import ./views/stage { Stage }
+import ./views/timeline { Timeline }
 
 view Page() {
   <div class="app dark">
@@ -7,6 +8,7 @@ view Page() {
     </header>
     <main>
       <Stage/>
+      <Timeline/>
     </main>
   </div>
 }

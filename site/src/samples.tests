@@ -45,3 +45,10 @@ pub fn open_with(plan: Plan) -> BrowserTab {
 pub fn points(tab: BrowserTab, selector: Str) -> Text {
   tab.attribute(css(selector), "points") else ""
 }
+
+// Puts the pointer on a day of the small plan's timeline, whose first 120 days take 78% of the
+// width.
+pub fn point_at_day(tab: BrowserTab, selector: Str, day: F64) {
+  box = tab.bounding_box(css(selector))
+  tab.point_at(css(selector), box.width * 0.78 * day / 120.0, box.height / 2.0)
+}

@@ -2,7 +2,11 @@
 import ../rules/clips { Day, last_day }
 import ./project
 
+// How long it takes to play the whole width of the timeline.
+const playing_ms = 14_000.0
+
 pub var day: Day = opening_day()
+pub var is_playing = false
 
 pub live readings = project.forecast.survey(@day, false)
 
@@ -10,4 +14,33 @@ pub live readings = project.forecast.survey(@day, false)
 fn opening_day() -> Day {
   pours = project.forecast.schedule.pours
   if pours.is_empty() { 0 } else { pours[pours.size * 9 / 10].clamp(0, last_day) }
+}
+
+pub fn go_to(wanted: Int) {
+  @is_playing = false
+  @day = wanted.clamp(0, last_day)
+}
+
+pub fn play_or_stop() {
+  if @day == last_day and not @is_playing { @day = 0 }
+  @is_playing = not @is_playing
+}
+
+// Playing stops on the target date, and goes on from there to the end.
+task play {
+  run while @is_playing
+  restart on project.axis
+
+  var position = project.axis.position(@day)
+  var last_frame = await Window.next_frame()
+  loop {
+    now = await Window.next_frame()
+
+    // A hidden tab gets no frames, so the gap is limited.
+    position += min(now - last_frame, 250.0) / playing_ms
+    last_frame = now
+    stop = if @day < project.forecast.target { project.forecast.target } else { last_day }
+    reached = project.axis.day_at(position)
+    if reached >= stop { go_to(stop) } else { @day = reached }
+  }
 }

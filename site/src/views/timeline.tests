@@ -1,0 +1,70 @@
+import test_tabs { css, role, wait }
+import ../samples { open_with, point_at_day, small_plan }
+
+with test_tabs
+
+test "each clip is drawn over the days that it takes" {
+  tab = open_with(small_plan())
+  expect tab.texts(css(".clip")) == ["Floors 1–4", "Floors 1–2"]
+  expect tab.attribute("West cladding: Floors 1–2", "style") == "left: 32.5%; width: 6.5%;"
+  expect tab.attribute(css(".target-line"), "style") == "left: 65%;"
+}
+
+test "scrubbing builds the tower, and ends when the pointer is let go" {
+  tab = open_with(small_plan())
+  point_at_day(tab, ".ruler", 5.0)
+  tab.pointer_down()
+  expect tab.count(css(".slab")) == 0
+  point_at_day(tab, ".ruler", 19.0)
+  expect tab.value("Survey day") == "2030-01-20" and tab.count(css(".slab")) == 2
+  tab.pointer_up()
+  point_at_day(tab, ".ruler", 80.0)
+  expect tab.value("Survey day") == "2030-01-20"
+}
+
+test "the arrow keys step through the days, and stop at the first" {
+  tab = open_with(small_plan())
+  tab.click("First day")
+  tab.press_in("Scrub through time", "left")
+  tab.press("shift+right")
+  tab.press("right")
+  expect tab.value("Survey day") == "2030-01-09"
+}
+
+test "cladding appears on its own face, on the day that it's hung" {
+  tab = open_with(small_plan())
+  tab.type("Survey day", "2030-02-23")
+  tab.press("enter")
+  expect tab.attribute("Scrub through time", "aria-valuenow") == "53"
+  expect tab.count(css(".cladding")) == 0
+  tab.type("Survey day", "2030-02-24")
+  wait(1s)
+  expect tab.count(css(".cladding.west")) == 1 and tab.count(css(".cladding.east")) == 0
+}
+
+test "a survey day outside the project is explained, and dropped on leaving the field" {
+  tab = open_with(small_plan())
+  tab.type("Survey day", "2029-12-31")
+  expect tab.texts(role(:alert)) == ["Choose a date from Jan 1, 2030 to Jan 1, 2060."]
+  tab.focus("Play")
+  expect tab.value("Survey day") == "2030-02-09" and tab.count(role(:alert)) == 0
+}
+
+test "playing stops on the target date, then at the end, and then starts over" {
+  tab = open_with(small_plan())
+  tab.set_frame_rate(5)
+  for stop in ["2030-04-11", "2060-01-01", "2030-04-11"] {
+    tab.click("Play")
+    wait(12s)
+    expect tab.value("Survey day") == stop
+  }
+}
+
+test "choosing a day stops the playing" {
+  tab = open_with(small_plan())
+  tab.click("Play")
+  wait(500ms)
+  tab.click("Last pour")
+  wait(500ms)
+  expect tab.value("Survey day") == "2030-02-09" and tab.is_visible("Play")
+}
