@@ -46,3 +46,5 @@ main {
 .toolbar label { display: flex; align-items: center; gap: 0.45rem; white-space: nowrap; font-weight: 400; }
 .toolbar input { width: auto; }
 .play { width: 5.5rem; }
+.tagline { margin: 0 0 0 0.6rem; }
+.top .end { margin-left: auto; }

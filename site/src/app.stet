@@ -1,14 +1,15 @@
+import widgets/tooltips
 import ./views/stage { Stage }
 import ./views/timeline { Timeline }
+import ./views/top_bar { TopBar }
 
 view Page() {
   <div class="app dark">
-    <header class="top">
-      <h1>"A Tower Settling Upward"</h1>
-    </header>
+    <TopBar/>
     <main>
       <Stage/>
       <Timeline/>
     </main>
+    <tooltips.Tooltips/>
   </div>
 }

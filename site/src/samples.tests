@@ -52,3 +52,8 @@ pub fn point_at_day(tab: BrowserTab, selector: Str, day: F64) {
   box = tab.bounding_box(css(selector))
   tab.point_at(css(selector), box.width * 0.78 * day / 120.0, box.height / 2.0)
 }
+
+pub fn enter(tab: BrowserTab, field: Str, text: Str) {
+  tab.type(field, text)
+  tab.press("enter")
+}

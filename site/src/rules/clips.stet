@@ -11,7 +11,7 @@ pub const last_day = 10_957
 pub type Day = Int where 0 <= it <= last_day
 
 pub type Start = Int where 0 <= it <= latest_start
-pub type Pace = Int where 1 <= it <= 30
+pub type Pace = Int where 1 <= it <= 30, "Enter a whole number from 1 to 30."
 
 // Each kind of clip has a lane of its own.
 pub table Lane  | label: Str      | unit: Str | longest: Int {

@@ -1,11 +1,35 @@
-// The plan, which is saved in the browser.
+// The plan, which is saved in the browser, and the history of its changes.
 import storage
+import extra/undo
 import ../drawing/axis { Axis }
 import ../examples { Example }
+import ../rules/editing { Edit, edited }
 import ../rules/forecast { Forecast }
+import ../rules/plan { Plan }
 
-live store = storage.slot("tower-plan", Example.office.plan())
+var history = undo.History<Plan>.new(max_steps: 200)
+
+// Undo mustn't erase what another tab has done.
+live store = storage.slot("tower-plan", Example.office.plan(), on.outside_change: @history.clear())
 
 pub live plan = @store.value
 pub live forecast = Forecast(@plan)
 pub live axis = Axis(@forecast.schedule.end())
+pub live can_undo = @history.can_undo()
+pub live can_redo = @history.can_redo()
+
+pub fn apply(change: Edit) {
+  var next = copy @store.value
+  @history.change(edit next, it => it = edited(it, change))
+  @store.set(next)
+}
+
+pub fn go_back() {
+  var next = copy @store.value
+  if @history.undo(edit next) { @store.set(next) }
+}
+
+pub fn go_forward() {
+  var next = copy @store.value
+  if @history.redo(edit next) { @store.set(next) }
+}

@@ -11,7 +11,7 @@ pub var is_playing = false
 pub live readings = project.forecast.survey(@day, false)
 
 // The page opens near the end of the pouring, when there's most to see.
-fn opening_day() -> Day {
+pub fn opening_day() -> Day {
   pours = project.forecast.schedule.pours
   if pours.is_empty() { 0 } else { pours[pours.size * 9 / 10].clamp(0, last_day) }
 }

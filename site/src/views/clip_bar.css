@@ -21,3 +21,4 @@
 .clip[data-lane="pause"] { --clip: #5a6683; color: white; }
 
 .words { flex: 1; min-width: 0; margin-left: 0.4rem; overflow: hidden; text-align: left; white-space: nowrap; }
+.clip[aria-pressed="true"] { z-index: 1; outline: 2px solid white; outline-offset: 1px; }

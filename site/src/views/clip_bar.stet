@@ -1,5 +1,6 @@
 import ../rules/schedule { Placed }
 import ../state/project
+import ../state/selection
 import ./wording { work_of }
 
 // How far across the timeline a day begins.
@@ -10,6 +11,8 @@ pub view ClipBar(placed: Placed) {
     class="clip plain"
     data-lane={placed.clip.lane.name}
     aria-label="{placed.clip.lane.label}: {work_of(placed)}"
+    aria-pressed={selection.chosen?.clip.id == placed.clip.id}
+    on.click={selection.choose(placed.clip.id)}
     style.left="{percent_at(placed.from)}%"
     style.width="{(percent_at(placed.until) - percent_at(placed.from)).round_to(3)}%"
   >

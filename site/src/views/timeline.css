@@ -26,3 +26,5 @@
   border: 7px solid transparent;
   border-top: 10px solid white;
 }
+.lane { outline: none; }
+.head button { width: 1.6rem; height: 1.6rem; min-height: 0; }

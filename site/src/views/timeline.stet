@@ -1,9 +1,13 @@
 // The clips in their lanes, under a ruler.
+import icons { Icon }
 import ../drawing/axis { works_share }
 import ../rules/clips { Lane }
+import ../rules/plan { max_clips }
 import ../state/project
+import ../state/selection
 import ../state/viewer
 import ./clip_bar { ClipBar, percent_at }
+import ./clip_editor { ClipEditor }
 import ./scrubber { Ruler }
 import ./transport { Transport }
 
@@ -15,12 +19,12 @@ pub view Timeline() {
     <div class="board">
       <div class="heads">
         <div></div>
-        for lane in Lane.all { <div class="head">{lane.label}</div> }
+        for lane in Lane.all { <LaneHead lane={lane}/> }
       </div>
       <div class="tracks">
         <Ruler/>
         for lane in Lane.all {
-          <div class="lane" data-lane={lane.name}>
+          <div class="lane" data-lane={lane.name} tabindex="-1">
             for each in @placed.filter(it => it.clip.lane == lane) key each.clip.id {
               <ClipBar placed={each}/>
             }
@@ -40,5 +44,21 @@ pub view Timeline() {
         <div class="playhead" style.left="{percent_at(viewer.day)}%"></div>
       </div>
     </div>
+    <ClipEditor/>
   </section>
+}
+
+view LaneHead(lane: Lane) {
+  <div class="head">
+    <span>{lane.label}</span>
+    <button
+      class="ghost icon small"
+      aria-label="Add to {lane.label}"
+      data-tip="Add a clip"
+      disabled={project.plan.clips.size == max_clips}
+      on.click={selection.add(lane)}
+    >
+      <Icon name={icons.plus}/>
+    </button>
+  </div>
 }

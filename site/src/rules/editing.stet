@@ -1,0 +1,78 @@
+// The ways to change a plan. An edit is a value, so a drag can show one before it's made.
+import ./clips { Clip, Day, Lane, Pace, Start, latest_start }
+import ./corrections { Tolerance }
+import ./design { Design }
+import ./plan { FirstDate, Plan, max_clips }
+import ./schedule { Schedule }
+
+pub type Edit =
+  | add_clip(Clip)
+  | move_clip(id: Int, start: Int)
+  | resize_clip(id: Int, length: Int)
+  | set_pace(id: Int, pace: Pace)
+  | remove_clip(id: Int)
+  | set_target(Day)
+  | set_tolerance(Tolerance)
+  | set_design(Design)
+  | set_first_date(FirstDate)
+  | start_over(Plan)
+
+// A start or a length that's out of range stops at its limit, and an edit to a clip that has gone
+// does nothing.
+pub fn edited(plan: Plan, change: Edit) -> Plan {
+  match change {
+    :add_clip(clip) if plan.clips.size < max_clips => Plan { ..plan, clips: plan.clips + [clip] }
+    :add_clip(_) => plan
+    :move_clip(id, start) => Plan { ..plan, clips: moved(plan.clips, id, as_start(start)) }
+    :resize_clip(id, length) =>
+      with_clip(plan, id, clip => Clip { ..clip, length: length.clamp(1, clip.lane.longest) })
+    :set_pace(id, pace) => with_clip(plan, id, clip => Clip { ..clip, pace })
+    :remove_clip(id) => Plan { ..plan, clips: plan.clips.filter(clip => clip.id != id) }
+    :set_target(target) => Plan { ..plan, target }
+    :set_tolerance(tolerance) => Plan { ..plan, tolerance }
+    :set_design(design) => Plan { ..plan, design }
+    :set_first_date(first_date) => Plan { ..plan, first_date }
+    :start_over(other) => other
+  }
+}
+
+fn with_clip(plan: Plan, id: Int, change: fn(Clip) -> Clip) -> Plan {
+  Plan { ..plan, clips: plan.clips.map(clip => if clip.id == id { change(clip) } else { clip }) }
+}
+
+// A clip that's waiting asked for an earlier day than the one where it's drawn. So the others in
+// the lane are first pinned to where they're drawn, or the moved one could pass them without
+// reaching them. It goes first in the list, which puts it ahead of one that starts on the same day.
+fn moved(clips: [Clip], id: Int, start: Start) -> List<Clip> {
+  clip = clips.first_where(it => it.id == id) else return clips.list()
+  others = Schedule(clips).placed.filter(it => it.clip.id != id).map(it => {
+    if it.clip.lane == clip.lane { Clip { ..it.clip, start: as_start(it.from) } } else { it.clip }
+  })
+
+  [Clip { ..clip, start }] + others
+}
+
+fn as_start(day: Int) -> Start { day.clamp(0, latest_start) }
+
+// A pause begins on the survey day. Other work carries on from the end of its lane, at the same
+// pace.
+pub fn new_clip(plan: Plan, lane: Lane, survey_day: Day) -> Clip {
+  var id = 1
+  while plan.clips.any(clip => clip.id == id) { id += 1 }
+
+  schedule = Schedule(plan.clips)
+  if lane == :pause {
+    start = if survey_day < schedule.end() { survey_day } else { schedule.end() }
+    return Clip { id, lane, start: as_start(start), length: 14 }
+  }
+
+  last = schedule.placed.last_where(placed => placed.clip.lane == lane)
+  done = schedule.placed.filter(placed => placed.clip.lane == lane).sum(placed => placed.floors)
+  length = if lane != :pour and done < schedule.pours.size {
+    schedule.pours.size - done
+  } else {
+    10
+  }
+
+  Clip { id, lane, start: as_start(last?.until else 0), length, pace: last?.clip.pace else 7 }
+}

@@ -1,0 +1,49 @@
+import ../samples { small_plan }
+
+// The second and third both ask for an early day, and are drawn from days 40 and 50.
+fn queued_pours() -> Plan {
+  Plan {
+    ..small_plan(),
+    clips: [
+      Clip { id: 1, lane: :pour, start: 0, length: 4, pace: 10 },
+      Clip { id: 2, lane: :pour, start: 5, length: 2, pace: 5 },
+      Clip { id: 3, lane: :pour, start: 8, length: 1, pace: 3 },
+    ],
+  }
+}
+
+fn order(plan: Plan) -> List<Int> { Schedule(plan.clips).placed.map(placed => placed.clip.id) }
+
+test "a clip changes places only when it's moved past where another is drawn" {
+  expect order(edited(queued_pours(), :move_clip(2, 39))) == [1, 2, 3]
+  expect order(edited(queued_pours(), :move_clip(1, 20))) == [1, 2, 3]
+  expect order(edited(queued_pours(), :move_clip(1, 41))) == [2, 1, 3]
+}
+
+test "a clip that's moved to the very start goes ahead of the one that's there" {
+  expect order(edited(queued_pours(), :move_clip(3, -9))) == [3, 1, 2]
+}
+
+test "an edit to a clip that has gone does nothing" {
+  change = each(Edit.move_clip(9, 5), :resize_clip(9, 5), :set_pace(9, 5), :remove_clip(9))
+  expect edited(small_plan(), change) == small_plan()
+}
+
+test "a move never adds or loses a clip or a floor" (id: u8, start: Int) {
+  plan = edited(queued_pours(), :move_clip(id % 4, start))
+  expect order(plan).sorted() == [1, 2, 3] and Schedule(plan.clips).pours.size == 7
+}
+
+test "new cladding takes the floors that are still bare" {
+  expect new_clip(small_plan(), :west_cladding, 0)
+    == Clip { id: 3, lane: :west_cladding, start: 60, length: 2, pace: 5 }
+}
+
+test "clips can be added up to the limit" {
+  var plan = small_plan()
+  for turn in 0..max_clips + 5 {
+    plan = edited(plan, :add_clip(new_clip(plan, Lane.all[turn % 4], 30)))
+  }
+
+  expect plan.clips.size == max_clips
+}

@@ -1,0 +1,18 @@
+// The clip that's being worked on.
+import ../rules/clips { Lane }
+import ../rules/editing { new_clip }
+import ./project
+import ./viewer
+
+var chosen_id: Int? = none
+
+pub live chosen =
+  project.forecast.schedule.placed.first_where(placed => placed.clip.id == @chosen_id)
+
+pub fn choose(id: Int?) { @chosen_id = id }
+
+pub fn add(lane: Lane) {
+  clip = new_clip(project.plan, lane, viewer.day)
+  project.apply(:add_clip(clip))
+  @chosen_id = clip.id
+}

@@ -1,0 +1,76 @@
+import test_tabs { css, open_tab }
+import ../samples { enter, open_with, small_plan }
+
+with test_tabs
+
+test "a clip's figures change its floors and its dates, and are kept after a reload" {
+  tab = open_with(small_plan())
+  tab.click("Pouring: Floors 1–4")
+  expect tab.texts(css(".clip-note")) == ["Ends on Feb 9, 2030."]
+  enter(tab, "Floors", "6")
+  enter(tab, "Days a floor", "2")
+  enter(tab, "Start", "2030-01-11")
+  tab.reload()
+  tab.click("Pouring: Floors 1–6")
+  expect tab.texts(css(".clip-note")) == ["Ends on Jan 22, 2030."]
+}
+
+test "figures that make no sense are turned down" {
+  tab = open_with(small_plan())
+  tab.click("Pouring: Floors 1–4")
+  enter(tab, "Days a floor", each("0", "31", "", "2.5"))
+  tab.focus("Play")
+  expect tab.value("Days a floor") == "10" and tab.is_disabled("Undo")
+}
+
+test "a pour that's asked to start too soon says that it waits" {
+  tab = open_with(small_plan())
+  tab.click("Add to Pouring")
+  enter(tab, "Start", "2030-01-05")
+  expect tab.texts(css(".clip-note"))
+    == ["Has to wait until Feb 10, 2030, and ends on May 20, 2030."]
+  expect tab.is_visible("Pouring: Floors 5–14")
+}
+
+test "cladding says when it has run out of floors" {
+  tab = open_with(small_plan())
+  tab.click("West cladding: Floors 1–2")
+  enter(tab, "Floors", "9")
+  expect tab.texts(css(".clip-note"))
+    == ["Does 4 of its 9 floors, since there are no more to clad."]
+}
+
+test "a new pause holds up the work from the survey day" {
+  tab = open_with(small_plan())
+  tab.click("Add to Pause")
+  tab.click("Last pour")
+  expect tab.value("Survey day") == "2030-02-23"
+}
+
+test "deleting can be undone and redone" {
+  tab = open_with(small_plan())
+  tab.click("Pouring: Floors 1–4")
+  tab.click("Delete")
+  expect tab.texts(css(".clip")) == ["No floors"] and tab.count(css(".slab")) == 0
+  tab.click("Undo")
+  expect tab.texts(css(".clip")) == ["Floors 1–4", "Floors 1–2"] and tab.is_disabled("Undo")
+  tab.click("Redo")
+  expect tab.texts(css(".clip")) == ["No floors"]
+}
+
+test "starting from an example can be undone" {
+  tab = open_with(small_plan())
+  tab.click("Start from")
+  tab.click("Empty site")
+  expect tab.count(css(".clip")) == 0
+  tab.click("Undo")
+  expect tab.count(css(".clip")) == 2
+}
+
+test "Undo can't erase another tab's work" {
+  tab = open_with(small_plan())
+  tab.click("Add to Pause")
+  other = open_tab("/")
+  other.click("Add to East cladding")
+  expect tab.count(css(".clip")) == 4 and tab.is_disabled("Undo")
+}
