@@ -1,10 +1,11 @@
 import widgets/tooltips
+import ./state/gesture
 import ./views/stage { Stage }
 import ./views/timeline { Timeline }
 import ./views/top_bar { TopBar }
 
 view Page() {
-  <div class="app dark">
+  <div class="app dark" on.keydown.escape={gesture.call_off()}>
     <TopBar/>
     <main>
       <Stage/>

@@ -6,17 +6,26 @@ import ../examples { Example }
 import ../rules/editing { Edit, edited }
 import ../rules/forecast { Forecast }
 import ../rules/plan { Plan }
+import ../rules/schedule { Schedule }
 
 var history = undo.History<Plan>.new(max_steps: 200)
 
 // Undo mustn't erase what another tab has done.
 live store = storage.slot("tower-plan", Example.office.plan(), on.outside_change: @history.clear())
 
-pub live plan = @store.value
+// An edit that's shown, but hasn't been made.
+pub var preview: Edit? = none
+
+pub live plan = if @preview is some(change) { edited(@store.value, change) } else { @store.value }
 pub live forecast = Forecast(@plan)
-pub live axis = Axis(@forecast.schedule.end())
+
+// The scale ignores the preview, so that it holds still under a drag.
+pub live axis = Axis(Schedule(@store.value.clips).end())
+
 pub live can_undo = @history.can_undo()
 pub live can_redo = @history.can_redo()
+
+pub fn show_preview(change: Edit?) { @preview = change }
 
 pub fn apply(change: Edit) {
   var next = copy @store.value

@@ -22,3 +22,31 @@
 
 .words { flex: 1; min-width: 0; margin-left: 0.4rem; overflow: hidden; text-align: left; white-space: nowrap; }
 .clip[aria-pressed="true"] { z-index: 1; outline: 2px solid white; outline-offset: 1px; }
+.clip, .flag { touch-action: none; }
+.clip.idle { opacity: 0.5; }
+.edge { position: relative; flex: none; align-self: stretch; width: min(0.7rem, 40%); cursor: ew-resize; }
+.edge::after { content: ""; position: absolute; inset: 5px 3px 5px auto; width: 4px; border-inline: 1px solid; opacity: 0.55; }
+
+.target-line { position: absolute; inset-block: 0; border-left: 1px solid var(--target); pointer-events: none; }
+
+.flag {
+  position: absolute;
+  bottom: 100%;
+  display: flex;
+  align-items: center;
+  gap: 0.25rem;
+  width: auto;
+  min-height: 0;
+  padding: 0.1rem 0.5rem;
+  border-radius: 5px;
+  background: var(--target);
+  color: #10162a;
+  font-size: 0.78rem;
+  font-weight: 600;
+  white-space: nowrap;
+  cursor: grab;
+}
+
+/* A pause is usually too short to hold its words. */
+.clip[data-lane="pause"] { justify-content: end; }
+.clip[data-lane="pause"] .words { position: absolute; left: 100%; color: var(--muted-foreground); pointer-events: none; }

@@ -1,21 +1,61 @@
+// The things on the timeline that can be dragged.
+import icons { Icon }
+import ../rules/clips { last_day }
 import ../rules/schedule { Placed }
+import ../state/gesture
 import ../state/project
 import ../state/selection
+import ./scrubber { days_for }
 import ./wording { work_of }
 
 // How far across the timeline a day begins.
 pub fn percent_at(day: Int) -> F64 { (project.axis.position(day) * 100.0).round_to(3) }
 
 pub view ClipBar(placed: Placed) {
+  live id = placed.clip.id
+
   <button
     class="clip plain"
+    class.idle={placed.until == placed.from}
     data-lane={placed.clip.lane.name}
     aria-label="{placed.clip.lane.label}: {work_of(placed)}"
-    aria-pressed={selection.chosen?.clip.id == placed.clip.id}
-    on.click={selection.choose(placed.clip.id)}
+    aria-pressed={selection.chosen?.clip.id == @id}
     style.left="{percent_at(placed.from)}%"
     style.width="{(percent_at(placed.until) - percent_at(placed.from)).round_to(3)}%"
+    on.click={selection.choose(@id)}
+    on.pointerdown={gesture.begin(:body(placed), event)}
+    on.keydown={
+      if event.key is "Delete" | "Backspace" { project.apply(:remove_clip(@id)) }
+      if days_for(event) is some(days) { project.apply(:move_clip(@id, placed.from + days)) }
+    }
   >
     <span class="words">{work_of(placed)}</span>
+    <span
+      class="edge"
+      on.pointerdown={
+        event.stop_propagation()
+        gesture.begin(:right_edge(placed), event)
+      }
+    ></span>
+  </button>
+}
+
+pub view TargetFlag() {
+  live day = project.forecast.target
+
+  <div class="target-line" style.left="{percent_at(@day)}%"></div>
+  <button
+    class="flag plain"
+    aria-label="Move the target date"
+    style.left="{percent_at(@day)}%"
+    style.translate="{-percent_at(@day)}% 0"
+    on.pointerdown={gesture.begin(:target(@day), event)}
+    on.keydown={
+      if days_for(event) is some(days) {
+        project.apply(:set_target((@day + days).clamp(0, last_day)))
+      }
+    }
+  >
+    <Icon name={icons.flag}/>"Level by"
   </button>
 }

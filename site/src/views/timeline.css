@@ -1,11 +1,11 @@
 .timeline { grid-area: timeline; --lane-height: 1.8rem; min-width: 0; border-top: 1px solid var(--line); }
-.board { display: grid; grid-template-columns: 9.5rem minmax(0, 1fr); padding-right: 1rem; user-select: none; }
+.board { display: grid; grid-template-columns: 9.5rem minmax(0, 1fr); padding: 1.2rem 1rem 0 0; user-select: none; }
 .heads > *, .lane { height: var(--lane-height); }
 .head { display: flex; align-items: center; justify-content: space-between; padding: 0 0.3rem 0 1rem; font-size: 0.85rem; }
 .tracks { position: relative; background: #0c1220; }
 .lane { position: relative; border-bottom: 1px solid #ffffff10; }
 
-.afterward, .stoppage, .playhead, .target-line { position: absolute; inset-block: 0; pointer-events: none; }
+.afterward, .stoppage, .playhead { position: absolute; inset-block: 0; pointer-events: none; }
 .afterward { right: 0; border-left: 1px dashed #ffffff40; background: linear-gradient(90deg, #ffffff0a, #ffffff00); }
 .afterward span { position: absolute; top: calc(var(--lane-height) + 0.4rem); right: 0.5rem; color: var(--muted-foreground); font-size: 0.72rem; }
 
@@ -13,10 +13,9 @@
   top: var(--lane-height);
   bottom: auto;
   height: calc(3 * var(--lane-height));
-  background: repeating-linear-gradient(135deg, #0c122070 0 3px, #5a668340 3px 6px);
+  background: repeating-linear-gradient(135deg, #0c122038 0 3px, #5a668338 3px 6px);
 }
 
-.target-line { border-left: 1px solid var(--target); }
 .playhead { z-index: 2; width: 2px; margin-left: -1px; background: white; }
 
 .playhead::before {

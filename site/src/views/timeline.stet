@@ -3,10 +3,11 @@ import icons { Icon }
 import ../drawing/axis { works_share }
 import ../rules/clips { Lane }
 import ../rules/plan { max_clips }
+import ../rules/schedule { Placed }
 import ../state/project
 import ../state/selection
 import ../state/viewer
-import ./clip_bar { ClipBar, percent_at }
+import ./clip_bar { ClipBar, TargetFlag, percent_at }
 import ./clip_editor { ClipEditor }
 import ./scrubber { Ruler }
 import ./transport { Transport }
@@ -21,11 +22,11 @@ pub view Timeline() {
         <div></div>
         for lane in Lane.all { <LaneHead lane={lane}/> }
       </div>
-      <div class="tracks">
+      <div class="tracks" id="tracks">
         <Ruler/>
         for lane in Lane.all {
           <div class="lane" data-lane={lane.name} tabindex="-1">
-            for each in @placed.filter(it => it.clip.lane == lane) key each.clip.id {
+            for each in in_lane(@placed, lane) key each.clip.id {
               <ClipBar placed={each}/>
             }
           </div>
@@ -40,12 +41,17 @@ pub view Timeline() {
             style.right="{100.0 - percent_at(each.until)}%"
           ></div>
         }
-        <div class="target-line" style.left="{percent_at(project.forecast.target)}%"></div>
+        <TargetFlag/>
         <div class="playhead" style.left="{percent_at(viewer.day)}%"></div>
       </div>
     </div>
     <ClipEditor/>
   </section>
+}
+
+// The elements keep their order when clips change places, so that one that's held keeps the focus.
+fn in_lane(placed: [Placed], lane: Lane) -> List<Placed> {
+  placed.filter(it => it.clip.lane == lane).sorted_by(it => it.clip.id)
 }
 
 view LaneHead(lane: Lane) {

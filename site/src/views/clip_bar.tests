@@ -1,0 +1,94 @@
+import test_tabs { BrowserTab, css, open_tab }
+import ../samples { open_with, point_at_day, small_plan }
+
+with test_tabs
+
+const pouring = ".lane[data-lane=pour]"
+
+fn hold_and_move(tab: BrowserTab, lane: Str, from: F64, to: F64) {
+  point_at_day(tab, lane, from)
+  tab.pointer_down()
+  point_at_day(tab, lane, (from + to) / 2.0)
+  point_at_day(tab, lane, to)
+}
+
+test "a drag shows its result as it goes, and is one step to undo" {
+  tab = open_with(small_plan())
+  hold_and_move(tab, pouring, 10.0, 25.0)
+  expect tab.value("Start") == "2030-01-16" and tab.count(css(".slab")) == 2
+  expect tab.is_disabled("Undo")
+  tab.pointer_up()
+  expect tab.value("Start") == "2030-01-16"
+  tab.click("Undo")
+  expect tab.value("Start") == "2030-01-01" and tab.is_disabled("Undo")
+}
+
+test "Escape calls a drag off" {
+  tab = open_with(small_plan())
+  hold_and_move(tab, pouring, 10.0, 25.0)
+  tab.press("escape")
+  point_at_day(tab, pouring, 30.0)
+  tab.pointer_up()
+  expect tab.value("Start") == "2030-01-01" and tab.is_disabled("Undo")
+}
+
+test "a touch that the browser takes over changes nothing" {
+  tab = open_with(small_plan())
+  tab.finger_down(css(pouring), 30.0, 12.0)
+  tab.finger_move(css(pouring), 200.0, 12.0)
+  expect tab.value("Start") != "2030-01-01"
+  tab.cancel_touch()
+  expect tab.value("Start") == "2030-01-01" and tab.is_disabled("Undo")
+}
+
+test "a clip's right edge adds floors" {
+  tab = open_with(small_plan())
+  hold_and_move(tab, pouring, 39.5, 68.0)
+  tab.pointer_up()
+  expect tab.texts(css(".clip")) == ["Floors 1–7", "Floors 1–2"]
+}
+
+test "a pour that's dragged ahead of another takes the lowest floors" {
+  tab = open_with(small_plan())
+  tab.click("Add to Pouring")
+  tab.type("Floors", "2")
+  tab.press("enter")
+  hold_and_move(tab, pouring, 45.0, 30.0)
+  expect tab.texts(css("{pouring} .clip")) == ["Floors 1–4", "Floors 5–6"]
+  point_at_day(tab, pouring, 2.0)
+  tab.pointer_up()
+  expect tab.texts(css("{pouring} .clip")) == ["Floors 3–6", "Floors 1–2"]
+}
+
+test "a clip that another tab deletes during a drag stays deleted" {
+  other = open_with(small_plan())
+  tab = open_tab("/")
+  hold_and_move(tab, pouring, 10.0, 25.0)
+  other.press_in("Pouring: Floors 1–4", "delete")
+  tab.pointer_up()
+  expect tab.texts(css(".clip")) == ["No floors"]
+}
+
+test "the flag moves the target date, but not to before the last pour" {
+  tab = open_with(small_plan())
+  tab.hover("Move the target date")
+  tab.pointer_down()
+  point_at_day(tab, pouring, 50.0)
+  point_at_day(tab, pouring, 3.0)
+  tab.pointer_up()
+  tab.click("Target")
+  expect tab.value("Survey day") == "2030-02-09"
+  tab.press_in("Move the target date", "shift+right")
+  tab.click("Target")
+  expect tab.value("Survey day") == "2030-02-16"
+}
+
+test "the keys move and delete a clip" {
+  tab = open_with(small_plan())
+  tab.click("West cladding: Floors 1–2")
+  tab.press("shift+left")
+  tab.press("right")
+  expect tab.value("Start") == "2030-02-14"
+  tab.press("delete")
+  expect tab.texts(css(".clip")) == ["Floors 1–4"]
+}
