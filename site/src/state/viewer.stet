@@ -7,8 +7,9 @@ const playing_ms = 14_000.0
 
 pub var day: Day = opening_day()
 pub var is_playing = false
+pub var is_corrected = false
 
-pub live readings = project.forecast.survey(@day, false)
+pub live readings = project.forecast.survey(@day, @is_corrected)
 
 // The page opens near the end of the pouring, when there's most to see.
 pub fn opening_day() -> Day {
@@ -20,6 +21,8 @@ pub fn go_to(wanted: Int) {
   @is_playing = false
   @day = wanted.clamp(0, last_day)
 }
+
+pub fn set_corrected(is_corrected: Bool) { @is_corrected = is_corrected }
 
 pub fn play_or_stop() {
   if @day == last_day and not @is_playing { @day = 0 }

@@ -15,6 +15,7 @@ pub view Tower(picture: Frame) {
   <svg
     class="tower"
     viewBox="0 0 {frame.width} {frame.height}"
+    preserveAspectRatio="xMidYMax"
     role="img"
     aria-label="The tower, with {@floors.with_noun("floor", "floors")}"
   >

@@ -1,0 +1,8 @@
+.backing { fill: #0b1122e0; stroke: var(--line); }
+text { fill: #aab4cc; font-size: 12px; }
+.title { fill: white; font-size: 13px; font-weight: 600; }
+.tolerance { fill: var(--level); opacity: 0.16; }
+.tolerance-words { fill: var(--level); }
+.rule { stroke: #ffffff16; }
+.rule.zero { stroke: #ffffff80; }
+.trace { fill: none; stroke: var(--support); stroke-width: 2; stroke-linejoin: round; }

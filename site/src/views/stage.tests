@@ -1,0 +1,60 @@
+import test_tabs { css }
+import ../rules/plan { Plan }
+import ../samples { open_with, points, small_plan }
+
+with test_tabs
+
+test "the summary counts the floors that are out, and names the worst" {
+  tab = open_with(Plan { ..small_plan(), tolerance: 12 })
+  tab.click("Target")
+  expect tab.texts(css(".progress")) == ["4 of 4 floors poured · target date"]
+
+  // The first and third floors are exactly 12 mm out, which is allowed.
+  expect tab.texts(css(".verdict")) == ["1 of 4 floors is more than 12 mm out of level."]
+  expect tab.texts(css(".summary dd")) == ["16.0 mm at floor 2", "1.9 mm west at floor 4"]
+}
+
+test "a corrected floor starts high, and is level on the target date" {
+  tab = open_with(small_plan())
+  tab.click("Corrected")
+  expect tab.texts(css(".verdict")) == ["4 of 4 floors are more than 1 mm out of level."]
+  expect points(tab, ".slab:nth-child(4)")
+    == "100.00,318.00 180.00,324.00 220.00,324.00 300.00,324.00"
+  tab.click("Target")
+  expect tab.texts(css(".verdict")) == ["Every floor is level to within 1 mm."]
+  expect tab.count(css(".slab")) == 4 and tab.count(css(".slab.out")) == 0
+}
+
+test "the chart has each support's own heights" {
+  tab = open_with(Plan { ..small_plan(), tolerance: 4 })
+  tab.click("Target")
+
+  // The gauge runs from -16 to 4 mm in 240 units, so a millimetre is 12, and 0 is at 236.
+  expect tab.texts(css(".profile .mark")) == ["-15", "-10", "-5", "0"]
+  expect points(tab, ".profile .west")
+    == "236.00,484.00 140.00,444.00 104.00,404.00 128.00,364.00 200.00,324.00"
+  expect points(tab, ".profile .core")
+    == "236.00,484.00 200.00,444.00 188.00,404.00 200.00,364.00 236.00,324.00"
+  expect points(tab, ".profile .east")
+    == "236.00,484.00 92.00,444.00 44.00,404.00 92.00,364.00 236.00,324.00"
+}
+
+test "the exaggeration is what the page says that it is" {
+  tab = open_with(small_plan())
+  tab.type("Exaggeration", "100")
+  expect tab.texts(css(".exaggeration")) == ["Movement drawn ×100"]
+  expect points(tab, ".slab:nth-child(1)")
+    == "100.60,450.00 180.60,447.00 220.60,447.00 300.60,456.00"
+
+  // The first floor's east side sinks 12 mm, and may take four fifths of its 4 m storey.
+  tab.type("Exaggeration", "400")
+  expect tab.texts(css(".exaggeration")) == ["Movement drawn ×266, the most that fits"]
+}
+
+test "an empty site says how to begin" {
+  tab = open_with(Plan { ..small_plan(), clips: [] })
+  expect tab.is_visible("An empty site. Press + beside Pouring to begin.")
+  tab.click("Add to Pouring")
+  tab.click("Last pour")
+  expect tab.texts(css(".progress")) == ["10 of 10 floors poured"]
+}

@@ -1,0 +1,68 @@
+// The survey day in words, and the choice of how the tower is built.
+import locale
+import ../rules/clips { is_paused }
+import ../rules/corrections { out_of_level }
+import ../rules/forecast { Forecast, Reading }
+import ../state/project
+import ../state/viewer
+import ./wording { in_mm, lean_in_words }
+
+pub view Summary() {
+  live forecast = project.forecast
+  live out = viewer.readings.count(reading => not @forecast.is_level(reading))
+
+  <div class="summary">
+    <hgroup>
+      <h2>{locale.date(@forecast.plan.date(viewer.day))}</h2>
+      <p class="progress">{progress(@forecast, viewer.day)}</p>
+    </hgroup>
+    <div class="segmented" role="group" aria-label="How the floors are cast">
+      <button aria-pressed={not viewer.is_corrected} on.click={viewer.set_corrected(false)}>
+        "As designed"
+      </button>
+      <button aria-pressed={viewer.is_corrected} on.click={viewer.set_corrected(true)}>
+        "Corrected"
+      </button>
+    </div>
+    if not viewer.readings.is_empty() {
+      <p class="verdict" class.out={@out > 0}>
+        {verdict(@out, viewer.readings.size, @forecast.plan.tolerance)}
+      </p>
+      <dl>
+        <Worst
+          name="Most out of level"
+          sizes={viewer.readings.map(reading => out_of_level(reading.offsets))}
+        >
+          view amount(reading) { "{in_mm(out_of_level(reading.offsets))} mm" }
+        </Worst>
+        <Worst name="Greatest lean" sizes={viewer.readings.map(reading => reading.lean.abs())}>
+          view amount(reading) { {lean_in_words(reading.lean)} }
+        </Worst>
+      </dl>
+    }
+  </div>
+}
+
+// Names the floor whose size is the largest.
+view Worst(name: Str, sizes: List<Int>, amount: view(Reading)) {
+  floor = sizes.find(sizes.max() else return) else return
+
+  <div>
+    <dt>{name}</dt>
+    <dd><strong>amount(viewer.readings[floor])</strong>" at floor {floor + 1}"</dd>
+  </div>
+}
+
+fn progress(forecast: Forecast, day: Int) -> Text {
+  (poured, planned) = (forecast.schedule.floors_on(day), forecast.schedule.pours.size)
+  if planned == 0 { return "An empty site. Press + beside Pouring to begin." }
+  var words = "{poured} of {planned.with_noun("floor", "floors")} poured"
+  if is_paused(forecast.plan.clips, day) { words.add(" · paused") }
+  if day == forecast.target { words.add(" · target date") }
+  words
+}
+
+fn verdict(out: Int, floors: Int, tolerance: Int) -> Text {
+  if out == 0 { return "Every floor is level to within {tolerance} mm." }
+  "{out} of {floors.with_noun("floor", "floors")} {if out == 1 { "is" } else { "are" }} more than {tolerance} mm out of level."
+}
