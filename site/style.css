@@ -18,6 +18,13 @@
 .east { --support: #d5a4ff; }
 
 .app {
+  --background: var(--panel);
+  --card: #182238;
+  --popover: #1c2740;
+  --muted: #222e4a;
+  --secondary: #27345a;
+  --accent: #27345a;
+  --border: var(--line);
   display: grid;
   grid-template-rows: auto minmax(0, 1fr);
   height: 100dvh;
@@ -48,3 +55,15 @@ main {
 .play { width: 5.5rem; }
 .tagline { margin: 0 0 0 0.6rem; }
 .top .end { margin-left: auto; }
+
+/* The panel beside the tower. */
+.panel { grid-area: panel; display: flex; flex-direction: column; min-height: 0; padding: 0.4rem 1rem 1rem; border-left: 1px solid var(--line); }
+.topic { display: flex; flex: 1; flex-direction: column; gap: 0.75rem; min-height: 0; margin: 0 -4px; padding: 0.9rem 4px 0; overflow-y: auto; }
+.topic > * { flex: none; margin-block: 0; }
+.topic h2 { font-size: 1rem; }
+.hint { color: var(--muted-foreground); font-size: 0.85rem; line-height: 1.35; }
+.pair { display: grid; grid-auto-flow: column; grid-auto-columns: minmax(0, 1fr); gap: 0.75rem; }
+.topic .sheet { flex: 0 1 auto; min-height: 6rem; max-height: 100%; }
+.sheet th, .sheet td { padding: 0.3rem 0.35rem 0.3rem 0; height: auto; font-size: 0.9rem; }
+.sheet :is(.west, .core, .east) { color: var(--support); }
+.sheet .out { color: var(--out); font-weight: 600; }

@@ -1,5 +1,6 @@
 import widgets/tooltips
 import ./state/gesture
+import ./views/panel { Panel }
 import ./views/stage { Stage }
 import ./views/timeline { Timeline }
 import ./views/top_bar { TopBar }
@@ -10,6 +11,7 @@ view Page() {
     <main>
       <Stage/>
       <Timeline/>
+      <Panel/>
     </main>
     <tooltips.Tooltips/>
   </div>

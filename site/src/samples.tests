@@ -57,3 +57,11 @@ pub fn enter(tab: BrowserTab, field: Str, text: Str) {
   tab.type(field, text)
   tab.press("enter")
 }
+
+// Each row of the table that's showing, with a space between its cells.
+pub fn rows(tab: BrowserTab) -> List<Text> {
+  width = tab.count(css(".sheet th"))
+  tab.texts(css(".sheet td:has(*), .sheet td:not(:empty)"))
+    .chunks(width)
+    .map(cells => cells.join(" "))
+}

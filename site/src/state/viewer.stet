@@ -9,6 +9,9 @@ pub var day: Day = opening_day()
 pub var is_playing = false
 pub var is_corrected = false
 
+// A replay has to start the playing afresh, even if that's already going.
+var replays = 0
+
 pub live readings = project.forecast.survey(@day, @is_corrected)
 
 // The page opens near the end of the pouring, when there's most to see.
@@ -29,10 +32,15 @@ pub fn play_or_stop() {
   @is_playing = not @is_playing
 }
 
+pub fn replay_corrected() {
+  (@is_corrected, @day, @is_playing) = (true, 0, true)
+  @replays += 1
+}
+
 // Playing stops on the target date, and goes on from there to the end.
 task play {
   run while @is_playing
-  restart on project.axis
+  restart on project.axis, @replays
 
   var position = project.axis.position(@day)
   var last_frame = await Window.next_frame()

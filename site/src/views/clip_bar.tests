@@ -1,4 +1,4 @@
-import test_tabs { BrowserTab, css, open_tab }
+import test_tabs { BrowserTab, css, open_tab, role }
 import ../samples { open_with, point_at_day, small_plan }
 
 with test_tabs
@@ -51,7 +51,7 @@ test "a clip's right edge adds floors" {
 test "a pour that's dragged ahead of another takes the lowest floors" {
   tab = open_with(small_plan())
   tab.click("Add to Pouring")
-  tab.type("Floors", "2")
+  tab.type(role(:field, "Floors"), "2")
   tab.press("enter")
   hold_and_move(tab, pouring, 45.0, 30.0)
   expect tab.texts(css("{pouring} .clip")) == ["Floors 1–4", "Floors 5–6"]

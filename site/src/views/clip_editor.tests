@@ -1,4 +1,4 @@
-import test_tabs { css, open_tab }
+import test_tabs { css, open_tab, role }
 import ../samples { enter, open_with, small_plan }
 
 with test_tabs
@@ -7,7 +7,7 @@ test "a clip's figures change its floors and its dates, and are kept after a rel
   tab = open_with(small_plan())
   tab.click("Pouring: Floors 1–4")
   expect tab.texts(css(".clip-note")) == ["Ends on Feb 9, 2030."]
-  enter(tab, "Floors", "6")
+  enter(tab, role(:field, "Floors"), "6")
   enter(tab, "Days a floor", "2")
   enter(tab, "Start", "2030-01-11")
   tab.reload()
@@ -35,7 +35,7 @@ test "a pour that's asked to start too soon says that it waits" {
 test "cladding says when it has run out of floors" {
   tab = open_with(small_plan())
   tab.click("West cladding: Floors 1–2")
-  enter(tab, "Floors", "9")
+  enter(tab, role(:field, "Floors"), "9")
   expect tab.texts(css(".clip-note"))
     == ["Does 4 of its 9 floors, since there are no more to clad."]
 }

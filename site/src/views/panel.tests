@@ -1,0 +1,85 @@
+import test_tabs { css, role, wait }
+import ../rules/plan { Plan }
+import ../samples { enter, open_with, rows, small_plan }
+
+with test_tabs
+
+test "the readings are those worked out by hand, in each measure" {
+  tab = open_with(small_plan())
+  tab.click("Readings")
+  tab.click("Target")
+  expect rows(tab) == [
+    "4 3.0 0.0 0.0 3.0 -1.9",
+    "3 9.0 3.0 12.0 12.0 0.5",
+    "2 11.0 4.0 16.0 16.0 0.9",
+    "1 8.0 3.0 12.0 12.0 0.4",
+  ]
+  tab.click("Off design")
+  expect rows(tab)[2] == "2 -11.0 -4.0 -16.0 16.0 0.9"
+  tab.click("Level")
+  expect rows(tab)[2] == "2 7.9890 7.9960 7.9840 16.0 0.9"
+  expect tab.count(css(".sheet .out")) == 4
+  tab.click("Corrected")
+  expect rows(tab)[2] == "2 8.0000 8.0000 8.0000 0.0 0.9"
+  expect tab.count(css(".sheet .out")) == 0
+}
+
+test "a floor reads nothing before it's poured, and no settlement on that day" {
+  tab = open_with(small_plan())
+  tab.click("Readings")
+  enter(tab, "Survey day", "2030-01-20")
+  expect rows(tab) == ["2 0.0 0.0 0.0 0.0 0.0", "1 2.0 1.0 4.0 4.0 0.2"]
+  tab.click("First day")
+  expect tab.is_visible("No floor has been poured by this day.")
+    and tab.is_disabled("Download readings")
+}
+
+test "a looser tolerance lets floors share a correction" {
+  tab = open_with(small_plan())
+  expect rows(tab) == ["4 +3 +0 +0 0.0", "3 +9 +3 +12 0.0", "2 +11 +4 +16 0.0", "1 +8 +3 +12 0.0"]
+  enter(tab, "Tolerance, mm", "4")
+  expect rows(tab) == ["4 +3 +0 +0 0.0", "1–3 +10 +4 +14 2.0"]
+}
+
+test "a target before the last pour is explained, and leaves no floor out" {
+  tab = open_with(small_plan())
+  enter(tab, "Level by", "2030-01-15")
+  expect tab.is_visible(
+    "The top floor isn't poured until Feb 9, 2030, so the corrections are for that day."
+  )
+  expect rows(tab) == ["4 +0 +0 +0 0.0", "3 +6 +3 +12 0.0", "2 +8 +4 +16 0.0", "1 +6 +3 +12 0.0"]
+}
+
+test "a replay starts from the ground, even during another, and ends level on the target date" {
+  tab = open_with(small_plan())
+  tab.set_frame_rate(5)
+  tab.click("Replay with corrections")
+  wait(5s)
+  expect tab.count(css(".slab")) == 4
+  tab.click("Replay with corrections")
+  wait(400ms)
+  expect tab.count(css(".slab")) == 0
+  wait(12s)
+  expect tab.value("Survey day") == "2030-04-11"
+  expect tab.texts(css(".verdict")) == ["Every floor is level to within 1 mm."]
+}
+
+test "each table downloads, with a line for every floor" {
+  tab = open_with(Plan { ..small_plan(), tolerance: 4 })
+  tab.click("Download corrections")
+  tab.click("Readings")
+  tab.click("Download readings")
+  [corrections, readings] = tab.downloads() else panic("there are two downloads")
+  expect corrections.name == "corrections for 2030-04-11.csv"
+  expect corrections.text().lines() == [
+    "Floor,Poured,West above design (mm),Core above design (mm),East above design (mm)",
+    "1,2030-01-10,10,4,14",
+    "2,2030-01-20,10,4,14",
+    "3,2030-01-30,10,4,14",
+    "4,2030-02-09,3,0,0",
+  ]
+
+  expect readings.name == "readings 2030-02-09 as designed.csv"
+  expect readings.text().lines().size == 5
+  expect readings.text().lines()[1] == "1,6.0,3.0,12.0,3.9940,3.9970,3.9880,12.0,0.6"
+}

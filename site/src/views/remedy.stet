@@ -1,0 +1,87 @@
+// How much higher to build each support, and the goal that those figures meet.
+import browser
+import icons { Icon }
+import locale
+import extra/data_table { column }
+import ../rules/clips { last_day }
+import ../rules/corrections { Tolerance }
+import ../state/project
+import ../state/viewer
+import ./date_field { DateField }
+import ./sheets { band_rows, corrections_csv }
+
+pub view Remedy() {
+  live columns = [
+    column("floor", "Floors", width: 76), column("west", "West", width: 64), column("core", "Core", width: 64),
+    column("east", "East", width: 64), column("left", "Still out", width: 80),
+  ]
+
+  live rows = band_rows(project.forecast)
+  live table =
+    data_table.table(@rows, row => "{row.floor}", @columns, default_sort: "-floor", is_paged: false)
+
+  fn download() {
+    name = "corrections for {project.plan.date(project.forecast.target)}.csv"
+    Files.download(File([corrections_csv(project.forecast)], name))
+  }
+
+  <Goal/>
+  <div class="row">
+    <button class="primary" disabled={@rows.is_empty()} on.click={viewer.replay_corrected()}>
+      <Icon name={icons.rotate_ccw}/>"Replay with corrections"
+    </button>
+    <button
+      class="ghost small end"
+      aria-label="Download corrections"
+      disabled={@rows.is_empty()}
+      on.click={download()}
+    >
+      <Icon name={icons.download}/>"CSV"
+    </button>
+  </div>
+  <p class="hint">
+    "Cast each support this many millimetres above its design level. Floors share a figure where the tolerance allows."
+  </p>
+  <data_table.Table
+    class="sheet"
+    table={@table}
+    label="Corrections"
+    cards={false}
+    empty="There are no floors to correct yet."
+  >
+    view cell(row, field) {
+      match field {
+        "floor" => "{row.floors}"
+        "west" => <span class="west">"+{row.west}"</span>
+        "core" => <span class="core">"+{row.core}"</span>
+        "east" => <span class="east">"+{row.east}"</span>
+        else => "{row.left}"
+      }
+    }
+  </data_table.Table>
+}
+
+view Goal() {
+  live plan = project.plan
+
+  fn set_tolerance(tolerance: Tolerance) { project.apply(:set_tolerance(tolerance)) }
+
+  <div class="pair">
+    <DateField
+      label="Level by"
+      date={@plan.date(@plan.target)}
+      first={@plan.date(0)}
+      last={@plan.date(last_day)}
+      on.pick={project.apply(:set_target(@plan.day(value)))}
+    />
+    <label>
+      "Tolerance, mm"
+      <input type="number" value={@plan.tolerance} on.change={set_tolerance(value)}/>
+    </label>
+  </div>
+  if project.forecast.target != @plan.target {
+    <p class="alert warning" role="status">
+      "The top floor isn't poured until {locale.date(@plan.date(project.forecast.target))}, so the corrections are for that day."
+    </p>
+  }
+}
