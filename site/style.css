@@ -17,7 +17,7 @@
 .core { --support: #6fc0ff; }
 .east { --support: #d5a4ff; }
 
-.app {
+:root, .app {
   --background: var(--panel);
   --card: #182238;
   --popover: #1c2740;
@@ -25,6 +25,9 @@
   --secondary: #27345a;
   --accent: #27345a;
   --border: var(--line);
+}
+
+.app {
   display: grid;
   grid-template-rows: auto minmax(0, 1fr);
   height: 100dvh;
@@ -67,3 +70,4 @@ main {
 .sheet th, .sheet td { padding: 0.3rem 0.35rem 0.3rem 0; height: auto; font-size: 0.9rem; }
 .sheet :is(.west, .core, .east) { color: var(--support); }
 .sheet .out { color: var(--out); font-weight: 600; }
+.overload { margin: 0.75rem 0 0; }

@@ -1,3 +1,4 @@
+import widgets/toasts
 import widgets/tooltips
 import ./state/gesture
 import ./views/panel { Panel }
@@ -14,5 +15,6 @@ view Page() {
       <Panel/>
     </main>
     <tooltips.Tooltips/>
+    <toasts.ToastList/>
   </div>
 }

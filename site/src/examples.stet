@@ -44,7 +44,11 @@ const office = Plan {
   design: Design {
     storey_height: 3.6,
     span: 32,
-    supports: BySupport { west: columns, core, east: Figures { ..columns, floor_load: 3600 } },
+    supports: BySupport {
+      west: Figures { ..columns, area: 10 },
+      core,
+      east: Figures { ..columns, floor_load: 3900 },
+    },
   },
   clips: [
     Clip { id: 1, lane: :pour, start: 0, length: 6, pace: 14 },

@@ -4,13 +4,13 @@ import json { Json }
 pub type Tenths = Decimal(1)
 pub type Hundredths = Decimal(2)
 
-pub type Gigapascals = Int where 10 <= it <= 250, "Enter a whole number from 10 to 250."
-pub type SquareMetres = Tenths where 0.5 <= it <= 200, "Enter a number from 0.5 to 200."
-pub type Kilonewtons = Int where 0 <= it <= 50_000, "Enter a whole number from 0 to 50,000."
-pub type CreepFactor = Hundredths where 0 <= it <= 5, "Enter a number from 0 to 5."
-pub type HalfTime = Int where 1 <= it <= 2000, "Enter a whole number from 1 to 2,000."
-pub type Shrinkage = Hundredths where 0 <= it <= 1, "Enter a number from 0 to 1."
-pub type StoreyHeight = Hundredths where 2.5 <= it <= 6, "Enter a number from 2.5 to 6."
+pub type Gigapascals = Int where 10 <= it <= 250
+pub type SquareMetres = Tenths where 0.5 <= it <= 200
+pub type Kilonewtons = Int where 0 <= it <= 50_000
+pub type CreepFactor = Hundredths where 0 <= it <= 5
+pub type HalfTime = Int where 1 <= it <= 2000
+pub type Shrinkage = Hundredths where 0 <= it <= 1
+pub type StoreyHeight = Hundredths where 2.5 <= it <= 6
 pub type Span = Int where 10 <= it <= 100, "Enter a whole number from 10 to 100."
 
 // Every floor rests on the core, and on a line of columns along each of two opposite faces.

@@ -89,6 +89,8 @@ pub fn Forecast.is_level(self, reading: Reading) -> Bool {
   out_of_level(reading.offsets) <= @plan.tolerance * nanometres_per_mm
 }
 
+pub fn Forecast.shaft(self, support: Support) -> Shaft { @supports.at(support).shaft }
+
 // Cladding hangs on the columns of its own face, and none of it on the core.
 fn shaft_of(plan: Plan, schedule: Schedule, support: Support) -> Shaft {
   Shaft {

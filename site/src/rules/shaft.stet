@@ -39,6 +39,15 @@ pub fn Shaft.drops(self, day: Int) -> List<Int> {
   drops
 }
 
+// The stress in the lowest storey when all the work is done, in megapascals.
+pub fn Shaft.base_stress(self) -> F64 {
+  kilonewtons = @pours.size * @figures.floor_load + @claddings.size * @figures.cladding_load
+  F64(kilonewtons) / F64(100 * @figures.area.units)
+}
+
+// Past a strain of about a thousandth, concrete no longer shortens in step with its load.
+pub fn Shaft.is_overloaded(self) -> Bool { @base_stress() > F64(@figures.stiffness) }
+
 fn Shaft.load(self, floor: Size, day: Int) -> Int {
   require floor < @pours.size
   claim result == law.load(self, floor, day)

@@ -1,10 +1,14 @@
 import widgets/tabs
+import ../rules/design { Support }
+import ../state/project
+import ./figures { FiguresForm }
 import ./readings { Readings }
 import ./remedy { Remedy }
 
 table Topic   | label: Str {
   corrections | "Corrections"
   readings    | "Readings"
+  figures     | "Figures"
 }
 
 pub view Panel() {
@@ -24,7 +28,19 @@ pub view Panel() {
       match @topic {
         :corrections => <Remedy/>
         :readings => <Readings/>
+        :figures => <FiguresForm/>
       }
     </tabs.Panel>
+    <OverloadWarning/>
   </aside>
+}
+
+view OverloadWarning() {
+  overloaded = Support.all.filter(support => project.forecast.shaft(support).is_overloaded())
+
+  if not overloaded.is_empty() {
+    <p class="alert danger overload" role="alert">
+      "Overloaded: {overloaded.map(support => support.name).join(", ")}. Real concrete would shorten more than this, or crush. Add area, or take off load."
+    </p>
+  }
 }

@@ -13,8 +13,12 @@ pub view Readings() {
   live date = project.plan.date(viewer.day)
   live built = if viewer.is_corrected { "corrected" } else { "as designed" }
   live columns = [
-    column("floor", "Floor", width: 60), column("west", "West", width: 68), column("core", "Core", width: 68),
-    column("east", "East", width: 68), column("out", "Out", width: 48), column("lean", "Lean", width: 48),
+    column("floor", "Floor", width: 60),
+    column("west", "West", width: 68),
+    column("core", "Core", width: 68),
+    column("east", "East", width: 68),
+    column("out", "Out", width: 48),
+    column("lean", "Lean", width: 48),
   ]
 
   live rows = reading_rows(project.forecast, viewer.readings, @measure)

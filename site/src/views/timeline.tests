@@ -1,4 +1,4 @@
-import test_tabs { css, role, wait }
+import test_tabs { css, wait }
 import ../samples { open_with, point_at_day, small_plan }
 
 with test_tabs
@@ -45,9 +45,10 @@ test "cladding appears on its own face, on the day that it's hung" {
 test "a survey day outside the project is explained, and dropped on leaving the field" {
   tab = open_with(small_plan())
   tab.type("Survey day", "2029-12-31")
-  expect tab.texts(role(:alert)) == ["Choose a date from Jan 1, 2030 to Jan 1, 2060."]
+  expect tab.texts(css(".timeline [role=alert]"))
+    == ["Choose a date from Jan 1, 2030 to Jan 1, 2060."]
   tab.focus("Play")
-  expect tab.value("Survey day") == "2030-02-09" and tab.count(role(:alert)) == 0
+  expect tab.value("Survey day") == "2030-02-09" and tab.count(css(".timeline [role=alert]")) == 0
 }
 
 test "playing stops on the target date, then at the end, and then starts over" {

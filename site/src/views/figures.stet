@@ -1,0 +1,86 @@
+// The building's figures. Each takes effect as soon as it's entered.
+import time { Date }
+import widgets/toasts
+import ../rules/design { Design, Support }
+import ../rules/figure { Figure }
+import ../rules/plan { FirstDate }
+import ../state/project
+import ./date_field { DateField }
+
+pub view FiguresForm() {
+  <p class="hint">
+    "A load squeezes the concrete at once, and creep goes on squeezing it for years. Make the two faces differ and the tower leans."
+  </p>
+  <div class="figures">
+    <span></span>
+    for support in Support.all { <strong class="{support.name}">{support.label}</strong> }
+    for figure in Figure.all {
+      <span>{figure.label}<small>{figure.unit}</small></span>
+      for support in Support.all { <FigureField figure={figure} support={support}/> }
+    }
+    <span>"Stress"<small>"at the base, MPa"</small></span>
+    for support in Support.all {
+      shaft = project.forecast.shaft(support)
+      <span class="stress" class.danger={shaft.is_overloaded()}>
+        {shaft.base_stress().to_fixed(1)}
+      </span>
+    }
+  </div>
+  <Layout/>
+}
+
+view FigureField(figure: Figure, support: Support) {
+  live name = "{support.label}: {figure.label}"
+
+  fn set(number: F64) {
+    var design = project.plan.design
+    design.supports.at(support) = figure.set(design.supports.at(support), number) else {
+      toasts.show("{figure.label} has to be from {figure.range}.")
+      return
+    }
+
+    project.apply(:set_design(design))
+  }
+
+  if figure == :cladding_load and support == :core {
+    <span class="none">"none"</span>
+  } else {
+    <input
+      aria-label={@name}
+      inputmode="decimal"
+      value={figure.among(project.plan.design.supports.at(support))}
+      on.change={set(value)}
+    />
+  }
+}
+
+view Layout() {
+  live design = project.plan.design
+
+  <div class="pair">
+    <label>
+      "Storey height, 2.5–6 m"
+      <input
+        inputmode="decimal"
+        value={@design.storey_height}
+        on.change={project.apply(:set_design(Design { ..@design, storey_height: value }))}
+      />
+    </label>
+    <label>
+      "West to east, 10–100 m"
+      <input
+        inputmode="numeric"
+        value={@design.span}
+        on.change={project.apply(:set_design(Design { ..@design, span: value }))}
+      />
+    </label>
+  </div>
+  <DateField
+    label="Work begins"
+    date={project.plan.first_date}
+    first={Date { year: 1900, month: 1, day: 1 }}
+    last={Date { year: 2200, month: 12, day: 31 }}
+    on.pick={if FirstDate.of(value) is some(date) { project.apply(:set_first_date(date)) }}
+  />
+  <p class="hint">"The clips and the target move along with this date."</p>
+}

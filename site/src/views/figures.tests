@@ -1,0 +1,83 @@
+import json
+import test_tabs { css, open_tab }
+import ../examples { Example }
+import ../rules/design { Figures }
+import ../rules/forecast { Forecast }
+import ../rules/plan { Plan }
+import ../samples { enter, open_with, rows, small_plan }
+
+with test_tabs
+
+test "each field sets its own figure, of its own support" {
+  tab = open_with(small_plan())
+  tab.click("Figures")
+  enter(tab, "East: Stiffness", "31")
+  enter(tab, "East: Area", "2.5")
+  enter(tab, "East: Floor load", "700")
+  enter(tab, "East: Cladding load", "80")
+  enter(tab, "East: Creep", "1.25")
+  enter(tab, "East: Half time", "90")
+  enter(tab, "East: Shrinkage", "0.4")
+  enter(tab, "Storey height, 2.5–6 m", "3.25")
+  enter(tab, "West to east, 10–100 m", "44")
+  enter(tab, "Work begins", "2031-05-06")
+
+  var expected = small_plan()
+  expected.design.supports.east = Figures {
+    stiffness: 31,
+    area: 2.5,
+    floor_load: 700,
+    cladding_load: 80,
+    creep: 1.25,
+    half_time: 90,
+    shrinkage: 0.4,
+  }
+
+  (expected.design.storey_height, expected.design.span) = (3.25, 44)
+  expected.first_date = Date { year: 2031, month: 5, day: 6 }
+  expect json.try_decode<Plan>(tab.stored(:local, "tower-plan") else "") == expected
+}
+
+test "a core that's half as stiff needs twice the correction" {
+  tab = open_with(small_plan())
+  tab.click("Figures")
+  enter(tab, "Core: Stiffness", "20")
+  tab.click("Corrections")
+  expect rows(tab)[2] == "2 +11 +8 +16 0.0"
+}
+
+test "a figure that's out of range, or isn't a number, changes nothing" {
+  tab = open_with(small_plan())
+  tab.click("Figures")
+  enter(tab, "West: Area", each("0", "-3", "wide", "", "200.1"))
+  tab.focus("Play")
+  expect tab.value("West: Area") == "1" and tab.is_disabled("Undo")
+}
+
+test "a figure that's turned down says what its range is" {
+  tab = open_with(small_plan())
+  tab.click("Figures")
+  enter(tab, "Core: Creep", "7")
+  expect tab.is_visible("Creep has to be from 0 to 5.") and tab.value("Core: Creep") == "0"
+}
+
+test "a support that's overloaded is named until it's made larger" {
+  tab = open_with(small_plan())
+  tab.click("Figures")
+  expect tab.texts(css(".stress")) == ["100.0", "40.0", "160.0"]
+  expect tab.has_text(css(".overload"), "Overloaded: west, east.")
+  enter(tab, "West: Area", "2.5")
+  enter(tab, "East: Area", "4")
+  expect tab.count(css(".overload")) == 0
+}
+
+test "no example is overloaded" {
+  expect not Forecast(each(Example.all).plan()).shaft(each(Support.all)).is_overloaded()
+}
+
+test "a saved plan that breaks a rule gives way to the example" {
+  tab = open_tab("/")
+  tab.store(:local, "tower-plan", json.encode(small_plan()).replace(`"id":2`, `"id":1`))
+  tab.reload()
+  expect tab.count(css(".clip")) == 6
+}
