@@ -12,6 +12,14 @@ pub var is_corrected = false
 // A replay has to start the playing afresh, even if that's already going.
 var replays = 0
 
+var chosen_floor: Size? = none
+
+// The floor that's followed over time. Until one is chosen, it's two thirds of the way up.
+pub live floor: Size? = {
+  floors = project.forecast.schedule.pours.size
+  if floors == 0 { none } else { min(@chosen_floor else floors * 2 / 3, floors - 1) }
+}
+
 pub live readings = project.forecast.survey(@day, @is_corrected)
 
 // The page opens near the end of the pouring, when there's most to see.
@@ -24,6 +32,8 @@ pub fn go_to(wanted: Int) {
   @is_playing = false
   @day = wanted.clamp(0, last_day)
 }
+
+pub fn follow(floor: Size?) { @chosen_floor = floor }
 
 pub fn set_corrected(is_corrected: Bool) { @is_corrected = is_corrected }
 

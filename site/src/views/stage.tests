@@ -11,7 +11,8 @@ test "the summary counts the floors that are out, and names the worst" {
 
   // The first and third floors are exactly 12 mm out, which is allowed.
   expect tab.texts(css(".verdict")) == ["1 of 4 floors is more than 12 mm out of level."]
-  expect tab.texts(css(".summary dd")) == ["16.0 mm at floor 2", "1.9 mm west at floor 4"]
+  expect tab.texts(css(".summary dd:not(.offsets)"))
+    == ["16.0 mm at floor 2", "1.9 mm west at floor 4"]
 }
 
 test "a corrected floor starts high, and is level on the target date" {

@@ -17,3 +17,4 @@ p, dl, dd { margin: 0; }
 dl { display: grid; gap: 0.5rem; }
 dt { font-size: 0.8rem; font-weight: 400; }
 strong { color: white; }
+.offsets strong { margin-right: 0.5rem; color: var(--support); }

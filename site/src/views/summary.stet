@@ -2,10 +2,11 @@
 import locale
 import ../rules/clips { is_paused }
 import ../rules/corrections { out_of_level }
+import ../rules/design { Support }
 import ../rules/forecast { Forecast, Reading }
 import ../state/project
 import ../state/viewer
-import ./wording { in_mm, lean_in_words }
+import ./wording { in_mm, lean_in_words, signed_mm }
 
 pub view Summary() {
   live forecast = project.forecast
@@ -38,6 +39,16 @@ pub view Summary() {
         <Worst name="Greatest lean" sizes={viewer.readings.map(reading => reading.lean.abs())}>
           view amount(reading) { {lean_in_words(reading.lean)} }
         </Worst>
+        if viewer.floor is some(floor) and viewer.readings.get(floor) is some(reading) {
+          <div>
+            <dt>"Floor {floor + 1} against design, mm"</dt>
+            <dd class="offsets">
+              for support in Support.all {
+                <strong class="{support.name}">"{signed_mm(reading.offsets.at(support))} "</strong>
+              }
+            </dd>
+          </div>
+        }
       </dl>
     }
   </div>

@@ -1,6 +1,6 @@
 .timeline { grid-area: timeline; --lane-height: 1.8rem; min-width: 0; border-top: 1px solid var(--line); }
 .board { display: grid; grid-template-columns: 9.5rem minmax(0, 1fr); padding: 1.2rem 1rem 0 0; user-select: none; }
-.heads > *, .lane { height: var(--lane-height); }
+.head, .lane { height: var(--lane-height); }
 .head { display: flex; align-items: center; justify-content: space-between; padding: 0 0.3rem 0 1rem; font-size: 0.85rem; }
 .tracks { position: relative; background: #0c1220; }
 .lane { position: relative; border-bottom: 1px solid #ffffff10; }

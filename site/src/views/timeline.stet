@@ -9,6 +9,7 @@ import ../state/selection
 import ../state/viewer
 import ./clip_bar { ClipBar, TargetFlag, percent_at }
 import ./clip_editor { ClipEditor }
+import ./history { History, HistoryHead }
 import ./scrubber { Ruler }
 import ./transport { Transport }
 
@@ -19,8 +20,9 @@ pub view Timeline() {
     <Transport/>
     <div class="board">
       <div class="heads">
-        <div></div>
+        <div class="head"></div>
         for lane in Lane.all { <LaneHead lane={lane}/> }
+        <HistoryHead/>
       </div>
       <div class="tracks" id="tracks">
         <Ruler/>
@@ -31,6 +33,7 @@ pub view Timeline() {
             }
           </div>
         }
+        <History/>
         <div class="afterward" style.left="{works_share * 100.0}%">
           <span>"The years after, squeezed"</span>
         </div>

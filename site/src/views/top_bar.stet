@@ -41,5 +41,6 @@ pub view TopBar() {
 fn start_from(example: Example) {
   project.apply(:start_over(example.plan()))
   selection.choose(none)
+  viewer.follow(none)
   viewer.go_to(viewer.opening_day())
 }

@@ -8,3 +8,8 @@
 .slab { fill: none; stroke: var(--level); stroke-linecap: round; stroke-linejoin: round; }
 .slab.out { stroke: var(--out); }
 .side { fill: var(--support); font-size: 13px; font-weight: 600; text-anchor: middle; }
+.storey { fill: transparent; cursor: pointer; }
+.storey:hover { fill: #ffffff40; }
+.followed polyline { fill: none; stroke: #ffffff70; stroke-width: 7; stroke-linecap: round; stroke-linejoin: round; }
+.followed path { stroke: white; }
+.followed text { fill: white; font-size: 13px; text-anchor: end; }

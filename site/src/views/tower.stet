@@ -49,6 +49,17 @@ pub view Tower(picture: Frame) {
         />
       }
     </g>
+    if viewer.floor is some(floor) and floor < @floors {
+      <Followed floor={floor} slab={@slabs[floor + 1]}/>
+    }
+    for floor in 0..@floors {
+      (under, over) = (@slabs[floor], @slabs[floor + 1])
+      <polygon
+        class="storey"
+        points={listed(under.points() + over.points().reversed())}
+        on.click={viewer.follow(floor)}
+      />
+    }
     <text class="side west" x={frame.middle - picture.half_width} y={frame.ground + 20.0}>
       "West"
     </text>
@@ -61,6 +72,14 @@ pub view Tower(picture: Frame) {
 
 fn is_clad(days: [Int], floor: Size, today: Int) -> Bool {
   days.get(floor) is some(day) and day <= today
+}
+
+view Followed(floor: Size, slab: Slab) {
+  <g class="followed">
+    <polyline points={listed(slab.points())}/>
+    <path d="M{slab.west.x - 6.0} {slab.west.y}h-16"/>
+    <text x={slab.west.x - 27.0} y={slab.west.y + 4.0}>"Floor {floor + 1}"</text>
+  </g>
 }
 
 // The tower as it was designed.
