@@ -8,7 +8,6 @@
   --level: #8ff0c0;
   --out: #ff8272;
   --target: #8ff0c0;
-  --panel: #121a2b;
   --line: #ffffff1c;
 }
 
@@ -17,22 +16,24 @@
 .core { --support: #6fc0ff; }
 .east { --support: #d5a4ff; }
 
+/* The page is always at dusk, like its picture. The light colors are for paper. */
 :root, .app {
-  --background: var(--panel);
-  --card: #182238;
-  --popover: #1c2740;
-  --muted: #222e4a;
-  --secondary: #27345a;
-  --accent: #27345a;
+  --background: light-dark(white, #121a2b);
+  --card: light-dark(white, #182238);
+  --popover: light-dark(white, #1c2740);
+  --muted: light-dark(#f4f6fa, #222e4a);
+  --secondary: light-dark(#f4f6fa, #222e4a);
+  --accent: light-dark(#f4f6fa, #222e4a);
   --border: var(--line);
 }
 
 .app {
   display: grid;
+  grid-template-columns: minmax(0, 1fr);
   grid-template-rows: auto minmax(0, 1fr);
   height: 100dvh;
-  min-height: 42rem;
-  background: var(--panel);
+  min-height: 41rem;
+  background: var(--background);
   font-variant-numeric: tabular-nums;
 }
 
@@ -68,6 +69,26 @@ main {
 .pair { display: grid; grid-auto-flow: column; grid-auto-columns: minmax(0, 1fr); gap: 0.75rem; }
 .topic .sheet { flex: 0 1 auto; min-height: 6rem; max-height: 100%; }
 .sheet th, .sheet td { padding: 0.3rem 0.35rem 0.3rem 0; height: auto; font-size: 0.9rem; }
+.sheet th { font-size: 0.8rem; }
 .sheet :is(.west, .core, .east) { color: var(--support); }
 .sheet .out { color: var(--out); font-weight: 600; }
 .overload { margin: 0.75rem 0 0; }
+
+dialog.help { width: min(40rem, 94vw); max-width: none; }
+.help h2 { outline: none; }
+
+/* In a narrow window the panel goes under the timeline, and the page scrolls. */
+@media (max-width: 72rem) {
+  .app { height: auto; }
+  main { grid-template: "stage" auto "timeline" auto "panel" auto / minmax(0, 1fr); }
+  .panel { border-top: 1px solid var(--line); border-left: 0; }
+  .topic { max-width: 40rem; }
+  .topic .sheet { max-height: 70vh; }
+  .tagline { display: none; }
+}
+
+@media (max-width: 40rem) {
+  .top { gap: 0; padding-right: 0.3rem; }
+  .top h1 { font-size: 0.95rem; line-height: 1.15; }
+  .toolbar { column-gap: 0.6rem; }
+}

@@ -1,19 +1,21 @@
 import widgets/toasts
 import widgets/tooltips
-import ./state/gesture
+import ./state/commands
+import ./views/help { Help }
 import ./views/panel { Panel }
 import ./views/stage { Stage }
 import ./views/timeline { Timeline }
 import ./views/top_bar { TopBar }
 
 view Page() {
-  <div class="app dark" on.keydown.escape={gesture.call_off()}>
+  <div class="app dark" on.keydown={commands.press(event)}>
     <TopBar/>
     <main>
       <Stage/>
       <Timeline/>
       <Panel/>
     </main>
+    if commands.shows_help { <Help/> }
     <tooltips.Tooltips/>
     <toasts.ToastList/>
   </div>

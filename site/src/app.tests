@@ -19,3 +19,41 @@ test "each slab is drawn where its supports have settled to" {
     == "100.00,324.00 180.00,324.00 220.00,324.00 300.00,324.00"
   expect tab.count(css(".slab.out")) == 3 and tab.count(css(".crane")) == 0
 }
+
+test "the shortcuts do what the help says" {
+  tab = open_with(small_plan())
+  tab.click("Add to Pause")
+  tab.press("ctrl+z")
+  expect tab.count(css(".clip")) == 2
+  tab.press("ctrl+shift+z")
+  expect tab.count(css(".clip")) == 3
+  tab.press("c")
+  expect tab.attribute("Corrected", "aria-pressed") == "true"
+  tab.press("p")
+  expect tab.is_visible("Stop")
+  tab.press("p")
+  tab.press("?")
+  expect tab.is_visible("Corrections on or off")
+  tab.click("Close")
+  expect not tab.is_visible("Corrections on or off") and tab.is_visible("Play")
+}
+
+test "the page fits a phone, a tablet and a laptop, with every column of its tables" {
+  set_time_limit(120s)
+  tab = open_tab("/")
+  for width in [390, 820, 1200] {
+    tab.resize(width, 800)
+    for topic in ["Corrections", "Readings"] {
+      tab.click(topic)
+      expect not tab.overflows_horizontally(css("html"))
+      expect not tab.overflows_horizontally(css(".sheet"))
+    }
+  }
+}
+
+test "the page survives someone who presses things at random" {
+  set_time_limit(120s)
+  tab = open_with(small_plan())
+  tab.set_frame_rate(2)
+  tab.run_random_steps(80)
+}

@@ -51,7 +51,7 @@ pub fn Axis.ticks(self, plan: Plan) -> List<Tick> {
     day = plan.day(month.first_day())
     step = if day <= @works_days { months_apart } else { 12 }
     position = @position(day)
-    if (month.month - 1) % step == 0 and free <= position <= 1.0 - least_tick_gap / 2.0 {
+    if (month.month - 1) % step == 0 and free <= position <= 1.0 - least_tick_gap {
       ticks.push(Tick { date: month.first_day(), position })
       free = position + least_tick_gap
     }

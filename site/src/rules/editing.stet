@@ -19,7 +19,7 @@ pub type Edit =
 
 // A start or a length that's out of range stops at its limit, and an edit to a clip that has gone
 // does nothing.
-pub fn edited(plan: Plan, change: Edit) -> Plan {
+pub fn edited(take plan: Plan, change: Edit) -> Plan {
   match change {
     :add_clip(clip) if plan.clips.size < max_clips => Plan { ..plan, clips: plan.clips + [clip] }
     :add_clip(_) => plan
@@ -36,7 +36,7 @@ pub fn edited(plan: Plan, change: Edit) -> Plan {
   }
 }
 
-fn with_clip(plan: Plan, id: Int, change: fn(Clip) -> Clip) -> Plan {
+fn with_clip(take plan: Plan, id: Int, change: fn(Clip) -> Clip) -> Plan {
   Plan { ..plan, clips: plan.clips.map(clip => if clip.id == id { change(clip) } else { clip }) }
 }
 

@@ -15,4 +15,7 @@ pub fn add(lane: Lane) {
   clip = new_clip(project.plan, lane, viewer.day)
   project.apply(:add_clip(clip))
   @chosen_id = clip.id
+
+  // The first pour would otherwise seem to do nothing, since the survey day is before it.
+  if lane == :pour and viewer.readings.is_empty() { viewer.go_to(viewer.opening_day()) }
 }

@@ -13,6 +13,7 @@
   font-size: 0.78rem;
   font-weight: 600;
   cursor: grab;
+  container-type: inline-size;
 }
 
 .clip[data-lane="pour"] { --clip: #cfd8e6; }
@@ -20,7 +21,11 @@
 .clip[data-lane="east_cladding"] { --clip: #d5a4ff; }
 .clip[data-lane="pause"] { --clip: #5a6683; color: white; }
 
-.words { flex: 1; min-width: 0; margin-left: 0.4rem; overflow: hidden; text-align: left; white-space: nowrap; }
+@container (max-width: 6rem) {
+  .noun { display: none; }
+}
+
+.words { flex: 1; min-width: 0; margin-left: 0.4rem; overflow: hidden; text-align: left; text-overflow: ellipsis; white-space: nowrap; }
 .clip[aria-pressed="true"] { z-index: 1; outline: 2px solid white; outline-offset: 1px; }
 .clip, .flag { touch-action: none; }
 .clip.idle { opacity: 0.5; }

@@ -29,7 +29,14 @@ pub view ClipBar(placed: Placed) {
       if days_for(event) is some(days) { project.apply(:move_clip(@id, placed.from + days)) }
     }
   >
-    <span class="words">{work_of(placed)}</span>
+    words = work_of(placed)
+    <span class="words">
+      if words.strip_prefix("Floors ") is some(numbers) {
+        <span class="noun">"Floors "</span>{numbers}
+      } else {
+        {words}
+      }
+    </span>
     <span
       class="edge"
       on.pointerdown={

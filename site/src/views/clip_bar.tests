@@ -45,7 +45,7 @@ test "a clip's right edge adds floors" {
   tab = open_with(small_plan())
   hold_and_move(tab, pouring, 39.5, 68.0)
   tab.pointer_up()
-  expect tab.texts(css(".clip")) == ["Floors 1–7", "Floors 1–2"]
+  expect tab.texts(css(".clip")) == ["Floors 1–7", "1–2"]
 }
 
 test "a pour that's dragged ahead of another takes the lowest floors" {
@@ -54,10 +54,10 @@ test "a pour that's dragged ahead of another takes the lowest floors" {
   tab.type(role(:field, "Floors"), "2")
   tab.press("enter")
   hold_and_move(tab, pouring, 45.0, 30.0)
-  expect tab.texts(css("{pouring} .clip")) == ["Floors 1–4", "Floors 5–6"]
+  expect tab.texts(css("{pouring} .clip")) == ["Floors 1–4", "5–6"]
   point_at_day(tab, pouring, 2.0)
   tab.pointer_up()
-  expect tab.texts(css("{pouring} .clip")) == ["Floors 3–6", "Floors 1–2"]
+  expect tab.texts(css("{pouring} .clip")) == ["Floors 3–6", "1–2"]
 }
 
 test "a clip that another tab deletes during a drag stays deleted" {

@@ -53,7 +53,7 @@ test "deleting can be undone and redone" {
   tab.click("Delete")
   expect tab.texts(css(".clip")) == ["No floors"] and tab.count(css(".slab")) == 0
   tab.click("Undo")
-  expect tab.texts(css(".clip")) == ["Floors 1–4", "Floors 1–2"] and tab.is_disabled("Undo")
+  expect tab.texts(css(".clip")) == ["Floors 1–4", "1–2"] and tab.is_disabled("Undo")
   tab.click("Redo")
   expect tab.texts(css(".clip")) == ["No floors"]
 }

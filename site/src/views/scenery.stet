@@ -3,7 +3,7 @@ import ../drawing/frame { Slab, ground }
 
 pub view Skyline() {
   <g class="skyline">
-    for block in -14..34 {
+    for block in -19..40 {
       tall = F64(24 + (block + 20) * (block + 27) * 37 % 83)
       <rect
         class.near={block % 2 == 0}

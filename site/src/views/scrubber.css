@@ -1,4 +1,4 @@
-.ruler { position: relative; height: var(--lane-height); background: #ffffff0d; }
+.ruler { position: relative; overflow: hidden; height: var(--lane-height); background: #ffffff0d; }
 
 .tick {
   position: absolute;

@@ -18,7 +18,7 @@ test "the summary counts the floors that are out, and names the worst" {
 test "a corrected floor starts high, and is level on the target date" {
   tab = open_with(small_plan())
   tab.click("Corrected")
-  expect tab.texts(css(".verdict")) == ["4 of 4 floors are more than 1 mm out of level."]
+  expect tab.texts(css(".verdict")) == ["4 of 4 floors are still high, and settling into place."]
   expect points(tab, ".slab:nth-child(4)")
     == "100.00,318.00 180.00,324.00 220.00,324.00 300.00,324.00"
   tab.click("Target")
@@ -55,7 +55,7 @@ test "the exaggeration is what the page says that it is" {
 test "an empty site says how to begin" {
   tab = open_with(Plan { ..small_plan(), clips: [] })
   expect tab.is_visible("An empty site. Press + beside Pouring to begin.")
+  tab.click("First day")
   tab.click("Add to Pouring")
-  tab.click("Last pour")
   expect tab.texts(css(".progress")) == ["10 of 10 floors poured"]
 }

@@ -14,7 +14,24 @@ p, dl, dd { margin: 0; }
 }
 
 .verdict.out { color: var(--out); }
+.verdict.settling { color: #ffe2a8; }
 dl { display: grid; gap: 0.5rem; }
 dt { font-size: 0.8rem; font-weight: 400; }
 strong { color: white; }
 .offsets strong { margin-right: 0.5rem; color: var(--support); }
+
+@media (max-width: 48rem) {
+  .summary { grid-template-columns: minmax(0, 1fr) auto; gap: 0.5rem; min-height: 11rem; }
+  h2 { font-size: 1.25rem; }
+  .progress { font-size: 0.8rem; }
+  .segmented { align-self: start; }
+  .verdict, dl { grid-column: 1 / -1; font-size: 0.9rem; }
+  dl { grid-template-columns: 1fr 1fr; gap: 0.25rem; }
+}
+
+@media (max-height: 48rem) {
+  .summary { gap: 0.45rem; }
+  h2 { font-size: 1.25rem; }
+  .verdict { font-size: 0.9rem; }
+  dl { gap: 0.15rem; line-height: 1.25; }
+}

@@ -10,7 +10,6 @@ import ./wording { in_mm, lean_in_words, signed_mm }
 
 pub view Summary() {
   live forecast = project.forecast
-  live out = viewer.readings.count(reading => not @forecast.is_level(reading))
 
   <div class="summary">
     <hgroup>
@@ -26,9 +25,7 @@ pub view Summary() {
       </button>
     </div>
     if not viewer.readings.is_empty() {
-      <p class="verdict" class.out={@out > 0}>
-        {verdict(@out, viewer.readings.size, @forecast.plan.tolerance)}
-      </p>
+      <Verdict/>
       <dl>
         <Worst
           name="Most out of level"
@@ -54,6 +51,20 @@ pub view Summary() {
   </div>
 }
 
+view Verdict() {
+  forecast = project.forecast
+  out = viewer.readings.count(reading => not forecast.is_level(reading))
+  these_are = "{out} of {viewer.readings.size.with_noun("floor", "floors")} {if out == 1 { "is" } else { "are" }}"
+
+  if out == 0 {
+    <p class="verdict">"Every floor is level to within {forecast.plan.tolerance} mm."</p>
+  } else if viewer.is_corrected and viewer.day < forecast.target {
+    <p class="verdict settling">"{these_are} still high, and settling into place."</p>
+  } else {
+    <p class="verdict out">"{these_are} more than {forecast.plan.tolerance} mm out of level."</p>
+  }
+}
+
 // Names the floor whose size is the largest.
 view Worst(name: Str, sizes: List<Int>, amount: view(Reading)) {
   floor = sizes.find(sizes.max() else return) else return
@@ -71,9 +82,4 @@ fn progress(forecast: Forecast, day: Int) -> Text {
   if is_paused(forecast.plan.clips, day) { words.add(" · paused") }
   if day == forecast.target { words.add(" · target date") }
   words
-}
-
-fn verdict(out: Int, floors: Int, tolerance: Int) -> Text {
-  if out == 0 { return "Every floor is level to within {tolerance} mm." }
-  "{out} of {floors.with_noun("floor", "floors")} {if out == 1 { "is" } else { "are" }} more than {tolerance} mm out of level."
 }

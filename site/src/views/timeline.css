@@ -1,4 +1,4 @@
-.timeline { grid-area: timeline; --lane-height: 1.8rem; min-width: 0; border-top: 1px solid var(--line); }
+.timeline { grid-area: timeline; --lane-height: 1.8rem; --history-height: 4.4rem; min-width: 0; border-top: 1px solid var(--line); }
 .board { display: grid; grid-template-columns: 9.5rem minmax(0, 1fr); padding: 1.2rem 1rem 0 0; user-select: none; }
 .head, .lane { height: var(--lane-height); }
 .head { display: flex; align-items: center; justify-content: space-between; padding: 0 0.3rem 0 1rem; font-size: 0.85rem; }
@@ -27,3 +27,14 @@
 }
 .lane { outline: none; }
 .head button { width: 1.6rem; height: 1.6rem; min-height: 0; }
+
+@media (max-width: 40rem) {
+  .board { grid-template-columns: 6.4rem minmax(0, 1fr); padding-right: 0.5rem; }
+  .head { padding: 0 0 0 0.5rem; font-size: 0.72rem; line-height: 1; }
+  .afterward span { display: none; }
+}
+
+@media (max-height: 48rem) {
+  .timeline { --lane-height: 1.55rem; --history-height: 3.2rem; }
+  .board { padding-top: 0.9rem; }
+}

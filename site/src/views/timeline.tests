@@ -5,7 +5,7 @@ with test_tabs
 
 test "each clip is drawn over the days that it takes" {
   tab = open_with(small_plan())
-  expect tab.texts(css(".clip")) == ["Floors 1–4", "Floors 1–2"]
+  expect tab.texts(css(".clip")) == ["Floors 1–4", "1–2"]
   expect tab.attribute("West cladding: Floors 1–2", "style") == "left: 32.5%; width: 6.5%;"
   expect tab.attribute(css(".target-line"), "style") == "left: 65%;"
 }

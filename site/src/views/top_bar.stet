@@ -1,6 +1,7 @@
 import icons { Icon }
 import widgets/menus
 import ../examples { Example }
+import ../state/commands
 import ../state/project
 import ../state/selection
 import ../state/viewer
@@ -34,6 +35,14 @@ pub view TopBar() {
       on.click={project.go_forward()}
     >
       <Icon name={icons.redo_2}/>
+    </button>
+    <button
+      class="ghost icon"
+      aria-label="How it works"
+      data-tip="How it works"
+      on.click={commands.run(:help)}
+    >
+      <Icon name={icons.circle_question_mark}/>
     </button>
   </header>
 }

@@ -13,3 +13,7 @@
 .followed polyline { fill: none; stroke: #ffffff70; stroke-width: 7; stroke-linecap: round; stroke-linejoin: round; }
 .followed path { stroke: white; }
 .followed text { fill: white; font-size: 13px; text-anchor: end; }
+
+@media (max-width: 40rem), (max-height: 48rem) {
+  .side, .followed text { font-size: 18px; }
+}

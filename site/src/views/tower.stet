@@ -56,6 +56,7 @@ pub view Tower(picture: Frame) {
       (under, over) = (@slabs[floor], @slabs[floor + 1])
       <polygon
         class="storey"
+        role="presentation"
         points={listed(under.points() + over.points().reversed())}
         on.click={viewer.follow(floor)}
       />
