@@ -3,7 +3,7 @@ import ./clips { Clip, Day, Lane, Pace, Start, latest_start }
 import ./corrections { Tolerance }
 import ./design { Design }
 import ./plan { FirstDate, Plan, max_clips }
-import ./schedule { Schedule }
+import ./schedule { Placed, Schedule }
 
 pub type Edit =
   | add_clip(Clip)
@@ -50,6 +50,15 @@ fn moved(clips: [Clip], id: Int, start: Start) -> List<Clip> {
   })
 
   [Clip { ..clip, start }] + others
+}
+
+// A step by the arrow keys. Steps to the left add up from the day that the clip asked for, so that
+// it can get past a pause or another clip. But one step never jumps it over a whole clip.
+pub fn nudge(schedule: Schedule, placed: Placed, days: Int) -> Edit {
+  clip = placed.clip
+  was_pushed =
+    schedule.placed.any(it => it.clip.lane == clip.lane and clip.start <= it.from < placed.from)
+  :move_clip(clip.id, days + if days > 0 or was_pushed { placed.from } else { clip.start })
 }
 
 fn as_start(day: Int) -> Start { day.clamp(0, latest_start) }

@@ -24,6 +24,17 @@ test "a clip that's moved to the very start goes ahead of the one that's there" 
   expect order(edited(queued_pours(), :move_clip(3, -9))) == [3, 1, 2]
 }
 
+test "steps to the left take a clip past the one before it, and no sooner" {
+  var plan = queued_pours()
+  for _ in 0..10 {
+    expect order(plan) == [1, 2, 3]
+    schedule = Schedule(plan.clips)
+    plan = edited(plan, nudge(schedule, schedule.placed[2], -1))
+  }
+
+  expect order(plan) == [1, 3, 2]
+}
+
 test "an edit to a clip that has gone does nothing" {
   change = each(Edit.move_clip(9, 5), :resize_clip(9, 5), :set_pace(9, 5), :remove_clip(9))
   expect edited(small_plan(), change) == small_plan()

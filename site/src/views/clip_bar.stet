@@ -1,6 +1,7 @@
 // The things on the timeline that can be dragged.
 import icons { Icon }
 import ../rules/clips { last_day }
+import ../rules/editing { nudge }
 import ../rules/schedule { Placed }
 import ../state/gesture
 import ../state/project
@@ -26,7 +27,9 @@ pub view ClipBar(placed: Placed) {
     on.pointerdown={gesture.begin(:body(placed), event)}
     on.keydown={
       if event.key is "Delete" | "Backspace" { project.apply(:remove_clip(@id)) }
-      if days_for(event) is some(days) { project.apply(:move_clip(@id, placed.from + days)) }
+      if days_for(event) is some(days) {
+        project.apply(nudge(project.forecast.schedule, placed, days))
+      }
     }
   >
     words = work_of(placed)

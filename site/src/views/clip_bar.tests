@@ -92,3 +92,11 @@ test "the keys move and delete a clip" {
   tab.press("delete")
   expect tab.texts(css(".clip")) == ["Floors 1–4"]
 }
+
+test "the keys can take a clip back through a pause" {
+  tab = open_with(small_plan())
+  tab.click("Add to Pause")
+  tab.click("West cladding: Floors 1–2")
+  for _ in 0..3 { tab.press("shift+left") }
+  expect tab.value("Start") == "2030-01-30"
+}
