@@ -1,4 +1,7 @@
 import test_tabs { css, open_tab }
+import ./rules/clips { Clip }
+import ./rules/design { BySupport, Design, Figures }
+import ./rules/plan { Plan }
 import ./samples { open_with, points, small_plan }
 
 with test_tabs
@@ -56,4 +59,38 @@ test "the page survives someone who presses things at random" {
   tab = open_with(small_plan())
   tab.set_frame_rate(2)
   tab.run_random_steps(80)
+}
+
+test "the tallest, softest, slowest tower that can be entered still ends level" {
+  set_time_limit(120s)
+  soft = Figures {
+    stiffness: 10,
+    area: 0.5,
+    floor_load: 50_000,
+    cladding_load: 50_000,
+    creep: 5,
+    half_time: 1,
+    shrinkage: 1,
+  }
+
+  stiff = Figures { ..soft, stiffness: 250, area: 200, floor_load: 0, creep: 0, shrinkage: 0 }
+  tab = open_with(Plan {
+    ..small_plan(),
+    design: Design {
+      storey_height: 6,
+      span: 10,
+      supports: BySupport { west: soft, core: soft, east: stiff },
+    },
+    clips: [
+      Clip { id: 1, lane: :pour, start: 3650, length: 100, pace: 30 },
+      Clip { id: 2, lane: :west_cladding, start: 3650, length: 100, pace: 30 },
+    ],
+    target: 10_957,
+  })
+
+  tab.click("30 years")
+  expect tab.count(css(".slab.out")) == 100
+  tab.click("Corrected")
+  expect tab.texts(css(".verdict")) == ["Every floor is level to within 1 mm."]
+  expect tab.count(css(".slab")) == 100 and tab.count(css(".overload")) == 1
 }

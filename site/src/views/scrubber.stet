@@ -44,7 +44,11 @@ pub view Ruler() {
     on.keydown={if days_for(event) is some(days) { viewer.go_to(viewer.day + days) }}
   >
     for tick in @ticks {
-      <span class="tick" class.year={tick.date.month == 1} style.left="{tick.position * 100.0}%">
+      <span
+        class="tick"
+        class.year={tick.date.month == 1}
+        style.left="{(tick.position * 100.0).round_to(3)}%"
+      >
         {name(tick)}
       </span>
     }

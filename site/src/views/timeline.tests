@@ -69,3 +69,23 @@ test "choosing a day stops the playing" {
   wait(500ms)
   expect tab.value("Survey day") == "2030-02-09" and tab.is_visible("Play")
 }
+
+test "the ruler, the playhead and a pause are drawn at their own days" {
+  tab = open_with(small_plan())
+  tab.click("Add to Pause")
+  expect tab.texts(css(".tick"))[..5] == ["2030", "Feb", "Mar", "Apr", "May"]
+  expect tab.attribute(css(".tick", text: "Feb"), "style") == "left: 20.15%;"
+  expect tab.attribute(css(".playhead"), "style") == "left: 25.35%;"
+  expect tab.attribute(css(".stoppage"), "style") == "left: 25.35%; right: 65.55%;"
+  expect tab.texts(css(".progress")) == ["3 of 4 floors poured · paused"]
+}
+
+test "a date field that has the focus doesn't take back a scrub" {
+  tab = open_with(small_plan())
+  tab.focus("Survey day")
+  point_at_day(tab, ".history", 19.0)
+  tab.pointer_down()
+  tab.pointer_up()
+  wait(1s)
+  expect tab.value("Survey day") == "2030-01-20"
+}
