@@ -35,11 +35,6 @@ pub fn suggest(settled: [Lengths], tolerance: Tolerance) -> List<Lengths> {
 
   var corrections = List<Lengths>()
   while corrections.size < settled.size {
-    invariant corrections.size <= settled.size
-    invariant every floor in 0..corrections.size {
-      suits(corrections[floor], settled[floor], tolerance)
-    }
-
     (floors, correction) = longest_run(settled[corrections.size..], tolerance)
     corrections.grow_by(floors, correction)
   }

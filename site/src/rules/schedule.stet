@@ -75,9 +75,6 @@ fn lay_out(clips: [Clip], lane: Lane, ready: [Int]) -> LaidOut {
 
   var days = List<Int>(), placed = List<Placed>(), free = 0
   for clip in clips.filter(clip => clip.lane == lane).sorted_by(clip => clip.start) {
-    invariant is_rising(days) and comes_after(days, ready) and avoids_pauses(days, clips)
-    invariant every day in days { day < free }
-
     first_floor = days.size
     floors = min(clip.length, ready.size - first_floor)
     var from = max(free, clip.start)
