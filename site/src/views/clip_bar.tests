@@ -100,3 +100,22 @@ test "the keys can take a clip back through a pause" {
   for _ in 0..3 { tab.press("shift+left") }
   expect tab.value("Start") == "2030-01-30"
 }
+
+test "a pause's right edge adds days" {
+  tab = open_with(small_plan())
+  tab.click("Add to Pause")
+  hold_and_move(tab, ".lane[data-lane=pause]", 52.5, 62.5)
+  tab.pointer_up()
+  expect tab.value("Days") == "24"
+}
+
+test "the flag moves as far as the pointer does" {
+  tab = open_with(small_plan())
+  (lane, flag) = (tab.bounding_box(css(pouring)), tab.bounding_box("Move the target date"))
+  thirty_days = lane.width * 0.78 * 30.0 / 120.0
+  tab.point_at("Move the target date", 10.0, 10.0)
+  tab.pointer_down()
+  tab.point_at(css(pouring), flag.x - lane.x + 10.0 - thirty_days, 10.0)
+  tab.pointer_up()
+  expect tab.value("Level by") == "2030-03-12"
+}

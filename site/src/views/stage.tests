@@ -59,3 +59,24 @@ test "an empty site says how to begin" {
   tab.click("Add to Pouring")
   expect tab.texts(css(".progress")) == ["10 of 10 floors poured"]
 }
+
+test "the chart's band is the tolerance on each side of the design level" {
+  tab = open_with(Plan { ..small_plan(), tolerance: 4 })
+  band = css(".profile .tolerance")
+  for (name, expected) in [("x", 188.0), ("width", 96.0)] {
+    drawn = tab.attribute(band, name)?.to_float() else panic("the band has a {name}")
+    expect drawn.is_near(expected, 1e-6)
+  }
+}
+
+test "each face's cladding is drawn on its own side of the core" {
+  tab = open_with(small_plan())
+  tab.click("Add to East cladding")
+  tab.click("Target")
+  core = tab.bounding_box(css(".shaft"))
+  middle = core.x + core.width / 2.0
+  expect tab.bounding_boxes(css(".cladding.west")).map(box => box.x + box.width < middle)
+    == [true, true]
+  expect tab.bounding_boxes(css(".cladding.east")).map(box => box.x > middle)
+    == [true, true, true, true]
+}
