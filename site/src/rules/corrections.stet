@@ -16,12 +16,21 @@ pub fn minus(a: Lengths, b: Lengths) -> Lengths {
   Lengths { west: a.west - b.west, core: a.core - b.core, east: a.east - b.east }
 }
 
-// How far a floor is out of level, given how far each support is above its design level. That's the
-// largest gap between two supports, or between a support and the design.
+// `offsets` are how far a floor's supports are above its design level. None is further than the
+// limit from that level, or from another support.
+pub spec fn is_within(offsets: Lengths, limit: Int) -> Bool {
+  (west, core, east) = (offsets.west, offsets.core, offsets.east)
+  west.abs() <= limit
+    and core.abs() <= limit
+    and east.abs() <= limit
+    and (west - core).abs() <= limit
+    and (core - east).abs() <= limit
+    and (east - west).abs() <= limit
+}
+
+// How far a floor is out of level, which is the least limit that it's within.
 pub fn out_of_level(offsets: Lengths) -> Int {
-  claim every a: Support {
-    offsets.at(a).abs() <= result and every b: Support { offsets.at(a) - offsets.at(b) <= result }
-  }
+  claim is_within(offsets, result) and not is_within(offsets, result - 1)
 
   highest = max(max(offsets.west, offsets.core), max(offsets.east, 0))
   lowest = min(min(offsets.west, offsets.core), min(offsets.east, 0))

@@ -1,5 +1,5 @@
 // What a plan leads to: its schedule, its corrections, and the readings on any day.
-import ./corrections { Lengths, minus, no_lengths, out_of_level }
+import ./corrections { Lengths, is_within, minus, no_lengths, out_of_level }
 import ./design { BySupport, Support }
 import ./law
 import ./lean { Leaning }
@@ -66,9 +66,8 @@ pub fn Forecast.survey(self, day: Int, is_corrected: Bool) -> List<Reading> {
 
   // With the corrections, every floor is there on the target date, and is within the tolerance.
   claim if is_corrected and day == @target {
-    result.size == @schedule.pours.size and every reading in result {
-      out_of_level(reading.offsets) <= @plan.tolerance * nanometres_per_mm
-    }
+    result.size == @schedule.pours.size
+      and every reading in result { is_within(reading.offsets, @plan.tolerance * 1_000_000) }
   }
 
   settled = settled_on(@supports, day)
@@ -84,7 +83,7 @@ pub fn Forecast.survey(self, day: Int, is_corrected: Bool) -> List<Reading> {
 }
 
 pub fn Forecast.is_level(self, reading: Reading) -> Bool {
-  claim result == (out_of_level(reading.offsets) <= @plan.tolerance * 1_000_000)
+  claim result == is_within(reading.offsets, @plan.tolerance * 1_000_000)
 
   out_of_level(reading.offsets) <= @plan.tolerance * nanometres_per_mm
 }
