@@ -32,4 +32,8 @@ pub Clip is Json
 
 pub fn Clip.pauses(self, day: Int) -> Bool { @lane == :pause and @start <= day < @start + @length }
 
-pub fn is_paused(clips: [Clip], day: Int) -> Bool { clips.any(clip => clip.pauses(day)) }
+pub fn is_paused(clips: [Clip], day: Int) -> Bool {
+  claim result == any clip in clips { clip.lane == :pause and 0 <= day - clip.start < clip.length }
+
+  clips.any(clip => clip.pauses(day))
+}

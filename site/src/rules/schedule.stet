@@ -33,7 +33,33 @@ spec fn avoids_pauses(days: [Int], clips: [Clip]) -> Bool {
   every day in days { not is_paused(clips, day) }
 }
 
+// How many floors a lane's clips ask for.
+pub spec fn floors_asked(clips: [Clip], lane: Lane) -> Int {
+  clips.filter(clip => clip.lane == lane).sum(clip => clip.length)
+}
+
+// On no day have more floors been done than the clips that have started by then ask for.
+pub spec fn waits_for_clips(days: [Int], clips: [Clip], lane: Lane) -> Bool {
+  every floor, day in days {
+    floor < clips.filter(clip => clip.lane == lane).sum(clip => asked_by(clip, day))
+  }
+}
+
+spec fn asked_by(clip: Clip, day: Int) -> Int {
+  if clip.start <= day { clip.length } else { 0 }
+}
+
 pub fn Schedule.new(clips: [Clip]) -> Schedule {
+  // Every floor that's asked for is poured, up to the limit, and is clad if it's there to clad.
+  claim result.pours.size == min(floors_asked(clips, :pour), max_floors)
+  claim result.west_cladding.size == min(floors_asked(clips, :west_cladding), result.pours.size)
+  claim result.east_cladding.size == min(floors_asked(clips, :east_cladding), result.pours.size)
+
+  // Nothing is poured or clad before its clip starts.
+  claim waits_for_clips(result.pours, clips, :pour)
+  claim waits_for_clips(result.west_cladding, clips, :west_cladding)
+  claim waits_for_clips(result.east_cladding, clips, :east_cladding)
+
   // Nothing is poured or clad during a pause.
   claim avoids_pauses(result.pours, clips)
   claim avoids_pauses(result.west_cladding, clips) and avoids_pauses(result.east_cladding, clips)
@@ -72,9 +98,15 @@ data LaidOut { days: List<Int>, placed: List<Placed> }
 fn lay_out(clips: [Clip], lane: Lane, ready: [Int]) -> LaidOut {
   claim is_rising(result.days) and comes_after(result.days, ready)
   claim avoids_pauses(result.days, clips)
+  claim result.days.size == min(floors_asked(clips, lane), ready.size)
+  claim waits_for_clips(result.days, clips, lane)
 
+  queue = clips.filter(clip => clip.lane == lane).sorted_by(clip => clip.start)
   var days = List<Int>(), placed = List<Placed>(), free = 0
-  for clip in clips.filter(clip => clip.lane == lane).sorted_by(clip => clip.start) {
+  for turn, clip in queue {
+    invariant days.size == min(queue[..turn].sum(it => it.length), ready.size)
+    invariant every floor, day in days { floor < queue.sum(it => asked_by(it, day)) }
+
     first_floor = days.size
     floors = min(clip.length, ready.size - first_floor)
     var from = max(free, clip.start)
@@ -86,8 +118,10 @@ fn lay_out(clips: [Clip], lane: Lane, ready: [Int]) -> LaidOut {
     for floor in first_floor..first_floor + floors {
       invariant is_rising(days) and comes_after(days, ready) and avoids_pauses(days, clips)
       invariant days.size == floor and every day in days { day < free }
+      invariant every lower, day in days { lower < queue.sum(it => asked_by(it, day)) }
 
       done = last_working_day(clips, max(free, ready[floor] + 1), clip.pace)
+      proof earlier_clips_have_started(queue, turn, done)
       days.push(done)
       free = done + 1
     }
@@ -96,6 +130,14 @@ fn lay_out(clips: [Clip], lane: Lane, ready: [Int]) -> LaidOut {
   }
 
   LaidOut { days, placed }
+}
+
+proof fn earlier_clips_have_started(queue: [Clip], turn: Int, day: Int) {
+  require 0 <= turn < queue.size and every clip in queue[..turn + 1] { clip.start <= day }
+  claim queue[..turn + 1].sum(it => it.length) <= queue.sum(it => asked_by(it, day))
+
+  sum_same(queue[..turn + 1], it => it.length, it => asked_by(it, day))
+  sum_join(queue[..turn + 1], queue[turn + 1..], it => asked_by(it, day))
 }
 
 // The day on which a job ends, if it can begin on `from` and takes `count` working days.

@@ -39,6 +39,12 @@ test "cladding with no tower does nothing" {
   expect schedule.east_cladding == [] and spans(schedule) == [(7, 7)]
 }
 
+test "a clip that would pass the hundredth floor stops there, and the next does nothing" {
+  schedule = Schedule([clip(:pour, 0, 99), clip(:pour, 200, 5), clip(:pour, 300, 1)])
+  expect schedule.pours.size == 100 and schedule.pours[98..] == [98, 200]
+  expect schedule.placed.map(placed => placed.floors) == [99, 1, 0]
+}
+
 test "the slowest work, begun as late as it can be, ends within the thirty years" {
   schedule = Schedule([
     clip(:pause, latest_start, max_pause_days),
