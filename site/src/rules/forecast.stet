@@ -1,4 +1,5 @@
 // What a plan leads to: its schedule, its corrections, and the readings on any day.
+import ./clips { last_day }
 import ./corrections { Lengths, is_within, minus, no_lengths, out_of_level }
 import ./design { BySupport, Support }
 import ./law
@@ -25,6 +26,8 @@ pub type Forecast {
     identical(@supports.at(support).shaft, shaft_of(@plan, @schedule, support))
   }
   claim every poured in @schedule.pours { poured <= @target }
+  // The replay and the survey day stop at `last_day`, so they can always reach the target.
+  claim 0 <= @target <= last_day
   claim @corrections.size == @schedule.pours.size
   claim every floor, correction in @corrections {
     every support: Support {
@@ -37,6 +40,8 @@ pub fn Forecast.new(take plan: Plan) -> Forecast {
   claim identical(result.plan, plan)
   claim if every poured in result.schedule.pours { poured <= plan.target } {
     result.target == plan.target
+  } else {
+    result.schedule.pours.last() == result.target
   }
 
   schedule = Schedule(plan.clips)

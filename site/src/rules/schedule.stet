@@ -1,6 +1,12 @@
 // Turns clips into the day on which each floor is poured and clad. No arrangement of clips is
 // refused. Work that can't begin yet just waits.
-import ./clips { Clip, Lane, is_paused, max_floors }
+import ./clips {
+  Clip, Lane, Pace, is_paused, last_day, latest_start, max_floors, max_pause_days,
+}
+
+// By this day every clip has started, and every pause is over.
+const all_clear = latest_start + max_pause_days
+const slowest_pace: Pace = 30
 
 // Where a clip ends up. It runs from the day `from` until just before the day `until`, and works on
 // `floors` floors from `first_floor` up. The lowest floor is 0.
@@ -18,6 +24,10 @@ pub type Schedule {
   claim @pours.size <= max_floors
   // No cladding is hung on a floor that isn't there yet.
   claim comes_after(@west_cladding, @pours) and comes_after(@east_cladding, @pours)
+  // All the work is done within the thirty years that the page follows.
+  claim are_before(@pours, last_day)
+  claim are_before(@west_cladding, last_day) and are_before(@east_cladding, last_day)
+  claim every each in @placed { 0 <= each.from <= each.until <= last_day }
 
 pub spec fn is_rising(days: [Int]) -> Bool {
   every upper in 0..days.size {
@@ -27,6 +37,10 @@ pub spec fn is_rising(days: [Int]) -> Bool {
 
 spec fn comes_after(days: [Int], earlier: [Int]) -> Bool {
   days.size <= earlier.size and every floor in 0..days.size { earlier[floor] < days[floor] }
+}
+
+spec fn are_before(days: [Int], end: Int) -> Bool {
+  every day in days { 0 <= day < end }
 }
 
 spec fn avoids_pauses(days: [Int], clips: [Clip]) -> Bool {
@@ -89,7 +103,11 @@ pub fn Schedule.floors_on(self, day: Int) -> Size {
 }
 
 // The day after the last clip ends.
-pub fn Schedule.end(self) -> Int { @placed.map(placed => placed.until).max() else 0 }
+pub fn Schedule.end(self) -> Int {
+  claim 0 <= result <= last_day
+
+  @placed.map(placed => placed.until).max() else 0
+}
 
 data LaidOut { days: List<Int>, placed: List<Placed> }
 
@@ -101,11 +119,19 @@ fn lay_out(clips: [Clip], lane: Lane, ready: [Int]) -> LaidOut {
   claim result.days.size == min(floors_asked(clips, lane), ready.size)
   claim waits_for_clips(result.days, clips, lane)
 
+  // Once there's nothing left to wait for, the crew does a floor at least every thirty days.
+  spec unhindered = max(all_clear, (ready.max() else 0) + 1)
+  spec end = unhindered + slowest_pace * ready.size
+  claim are_before(result.days, end)
+  claim every each in result.placed { 0 <= each.from <= each.until <= end }
+
   queue = clips.filter(clip => clip.lane == lane).sorted_by(clip => clip.start)
   var days = List<Int>(), placed = List<Placed>(), free = 0
   for turn, clip in queue {
     invariant days.size == min(queue[..turn].sum(it => it.length), ready.size)
     invariant every floor, day in days { floor < queue.sum(it => asked_by(it, day)) }
+    invariant 0 <= free <= unhindered + slowest_pace * days.size and are_before(days, free)
+    invariant every each in placed { 0 <= each.from <= each.until <= free }
 
     first_floor = days.size
     floors = min(clip.length, ready.size - first_floor)
@@ -117,7 +143,8 @@ fn lay_out(clips: [Clip], lane: Lane, ready: [Int]) -> LaidOut {
     free = from
     for floor in first_floor..first_floor + floors {
       invariant is_rising(days) and comes_after(days, ready) and avoids_pauses(days, clips)
-      invariant days.size == floor and every day in days { day < free }
+      invariant days.size == floor and are_before(days, free)
+      invariant from <= free <= unhindered + slowest_pace * floor
       invariant every lower, day in days { lower < queue.sum(it => asked_by(it, day)) }
 
       done = last_working_day(clips, max(free, ready[floor] + 1), clip.pace)
@@ -141,8 +168,8 @@ proof fn earlier_clips_have_started(queue: [Clip], turn: Int, day: Int) {
 }
 
 // The day on which a job ends, if it can begin on `from` and takes `count` working days.
-fn last_working_day(clips: [Clip], from: Int, count: Int) -> Int {
-  claim result >= from and not is_paused(clips, result)
+fn last_working_day(clips: [Clip], from: Int, count: Pace) -> Int {
+  claim from <= result < max(from, all_clear) + count and not is_paused(clips, result)
 
   var day = next_working_day(clips, from)
   for _ in 1..count { day = next_working_day(clips, day + 1) }
@@ -150,7 +177,7 @@ fn last_working_day(clips: [Clip], from: Int, count: Int) -> Int {
 }
 
 fn next_working_day(clips: [Clip], from: Int) -> Int {
-  claim result >= from and not is_paused(clips, result)
+  claim from <= result <= max(from, all_clear) and not is_paused(clips, result)
 
   var day = from
   while is_paused(clips, day) { day += 1 }

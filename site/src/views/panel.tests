@@ -1,4 +1,5 @@
 import test_tabs { css, role, wait }
+import ../rules/clips { Clip }
 import ../rules/plan { Plan }
 import ../samples { enter, open_with, rows, small_plan }
 
@@ -61,6 +62,25 @@ test "a replay starts from the ground, even during another, and ends level on th
   expect tab.count(css(".slab")) == 0
   wait(12s)
   expect tab.value("Survey day") == "2030-04-11"
+  expect tab.texts(css(".verdict")) == ["Every floor is level to within 1 mm."]
+}
+
+test "a replay reaches a target that the latest start and the longest pause have pushed back" {
+  tab = open_with(Plan {
+    ..small_plan(),
+    clips: [
+      Clip { id: 1, lane: :pause, start: 3650, length: 365 },
+      Clip { id: 2, lane: :pour, start: 3650, length: 4, pace: 30 },
+    ],
+  })
+
+  tab.set_frame_rate(5)
+  tab.click("Replay with corrections")
+  wait(15s)
+
+  // The last pour is on day 3650 + 365 + 4 × 30 - 1.
+  expect tab.attribute("Scrub through time", "aria-valuenow") == "4134"
+  expect tab.texts(css(".progress")) == ["4 of 4 floors poured · target date"]
   expect tab.texts(css(".verdict")) == ["Every floor is level to within 1 mm."]
 }
 
