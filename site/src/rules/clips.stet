@@ -32,8 +32,14 @@ pub Clip is Json
 
 pub fn Clip.pauses(self, day: Int) -> Bool { @lane == :pause and @start <= day < @start + @length }
 
+pub spec fn is_working_day(clips: [Clip], day: Int) -> Bool {
+  every clip in clips {
+    if clip.lane == :pause { day < clip.start or day - clip.start >= clip.length }
+  }
+}
+
 pub fn is_paused(clips: [Clip], day: Int) -> Bool {
-  claim result == any clip in clips { clip.lane == :pause and 0 <= day - clip.start < clip.length }
+  claim result == not is_working_day(clips, day)
 
   clips.any(clip => clip.pauses(day))
 }

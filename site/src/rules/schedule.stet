@@ -1,8 +1,10 @@
 // Turns clips into the day on which each floor is poured and clad. No arrangement of clips is
 // refused. Work that can't begin yet just waits.
 import ./clips {
-  Clip, Lane, Pace, is_paused, last_day, latest_start, max_floors, max_pause_days,
+  Clip, Lane, Pace, is_paused, is_working_day, last_day, latest_start, max_floors, max_pause_days,
 }
+
+part proofs/schedule
 
 // By this day every clip has started, and every pause is over.
 const all_clear = latest_start + max_pause_days
@@ -44,7 +46,7 @@ spec fn are_before(days: [Int], end: Int) -> Bool {
 }
 
 spec fn avoids_pauses(days: [Int], clips: [Clip]) -> Bool {
-  every day in days { not is_paused(clips, day) }
+  every day in days { is_working_day(clips, day) }
 }
 
 // How many floors a lane's clips ask for.
@@ -63,6 +65,28 @@ spec fn asked_by(clip: Clip, day: Int) -> Int {
   if clip.start <= day { clip.length } else { 0 }
 }
 
+// Each floor is begun as soon as its clip has started, it's ready, and the one beneath is done.
+// From then it takes just its clip's pace, in working days.
+pub spec fn keeps_pace(days: [Int], jobs: [Clip], clips: [Clip], ready: [Int]) -> Bool {
+  days.size <= min(jobs.size, ready.size) and every floor in 0..days.size {
+    beneath = if floor == 0 { -1 } else { days[floor - 1] }
+    begun = max(jobs[floor].start, max(ready[floor], beneath) + 1)
+    working_days(clips, begun, days[floor] + 1) == jobs[floor].pace
+  }
+}
+
+// The clip that does each floor. A lane's clips take their turns in the order of their starts.
+pub spec fn jobs_in(clips: [Clip], lane: Lane) -> [Clip] { jobs_of(queue_for(clips, lane)) }
+
+spec fn jobs_of(queue: [Clip]) -> [Clip] { queue.flat_map(clip => List.filled(clip.length, clip)) }
+
+spec fn working_days(clips: [Clip], from: Int, until: Int) -> Int {
+  decreases until - from
+
+  if until <= from { return 0 }
+  working_days(clips, from + 1, until) + if is_working_day(clips, from) { 1 } else { 0 }
+}
+
 pub fn Schedule.new(clips: [Clip]) -> Schedule {
   // Every floor that's asked for is poured, up to the limit, and is clad if it's there to clad.
   claim result.pours.size == min(floors_asked(clips, :pour), max_floors)
@@ -73,6 +97,11 @@ pub fn Schedule.new(clips: [Clip]) -> Schedule {
   claim waits_for_clips(result.pours, clips, :pour)
   claim waits_for_clips(result.west_cladding, clips, :west_cladding)
   claim waits_for_clips(result.east_cladding, clips, :east_cladding)
+
+  // Nor is anything later than it has to be.
+  claim keeps_pace(result.pours, jobs_in(clips, :pour), clips, List.filled(max_floors, -1))
+  claim keeps_pace(result.west_cladding, jobs_in(clips, :west_cladding), clips, result.pours)
+  claim keeps_pace(result.east_cladding, jobs_in(clips, :east_cladding), clips, result.pours)
 
   // Nothing is poured or clad during a pause.
   claim avoids_pauses(result.pours, clips)
@@ -118,6 +147,7 @@ fn lay_out(clips: [Clip], lane: Lane, ready: [Int]) -> LaidOut {
   claim avoids_pauses(result.days, clips)
   claim result.days.size == min(floors_asked(clips, lane), ready.size)
   claim waits_for_clips(result.days, clips, lane)
+  claim keeps_pace(result.days, jobs_in(clips, lane), clips, ready)
 
   // Once there's nothing left to wait for, the crew does a floor at least every thirty days.
   spec unhindered = max(all_clear, (ready.max() else 0) + 1)
@@ -125,30 +155,46 @@ fn lay_out(clips: [Clip], lane: Lane, ready: [Int]) -> LaidOut {
   claim are_before(result.days, end)
   claim every each in result.placed { 0 <= each.from <= each.until <= end }
 
-  queue = clips.filter(clip => clip.lane == lane).sorted_by(clip => clip.start)
+  queue = queue_for(clips, lane)
   var days = List<Int>(), placed = List<Placed>(), free = 0
   for turn, clip in queue {
     invariant days.size == min(queue[..turn].sum(it => it.length), ready.size)
     invariant every floor, day in days { floor < queue.sum(it => asked_by(it, day)) }
     invariant 0 <= free <= unhindered + slowest_pace * days.size and are_before(days, free)
     invariant every each in placed { 0 <= each.from <= each.until <= free }
+    invariant keeps_pace(days, jobs_of(queue), clips, ready)
+    invariant days.size == ready.size or free == (days.last() else -1) + 1
+
+    proof clip_has_its_floors(queue, turn)
 
     first_floor = days.size
     floors = min(clip.length, ready.size - first_floor)
-    var from = max(free, clip.start)
-    if floors > 0 {
-      from = next_working_day(clips, max(from, ready[first_floor] + 1))
+    free = max(free, clip.start)
+    from = if floors == 0 {
+      free
+    } else {
+      next_working_day(clips, max(free, ready[first_floor] + 1))
     }
 
-    free = from
     for floor in first_floor..first_floor + floors {
       invariant is_rising(days) and comes_after(days, ready) and avoids_pauses(days, clips)
       invariant days.size == floor and are_before(days, free)
-      invariant from <= free <= unhindered + slowest_pace * floor
+      invariant clip.start <= free <= unhindered + slowest_pace * floor
+      invariant if floor > first_floor or floors == 0 {
+        from <= free
+      } else {
+        every day in max(free, ready[floor] + 1)..from { not is_working_day(clips, day) }
+      }
+
       invariant every lower, day in days { lower < queue.sum(it => asked_by(it, day)) }
+      invariant keeps_pace(days, jobs_of(queue), clips, ready)
+      invariant floors == 0 or free == max(clip.start, (days.last() else -1) + 1)
 
       done = last_working_day(clips, max(free, ready[floor] + 1), clip.pace)
       proof earlier_clips_have_started(queue, turn, done)
+      prove jobs_of(queue)[floor] == clip
+      prove from <= done
+      proof one_more_keeps_pace(days, done, jobs_of(queue), clips, ready)
       days.push(done)
       free = done + 1
     }
@@ -159,25 +205,38 @@ fn lay_out(clips: [Clip], lane: Lane, ready: [Int]) -> LaidOut {
   LaidOut { days, placed }
 }
 
-proof fn earlier_clips_have_started(queue: [Clip], turn: Int, day: Int) {
-  require 0 <= turn < queue.size and every clip in queue[..turn + 1] { clip.start <= day }
-  claim queue[..turn + 1].sum(it => it.length) <= queue.sum(it => asked_by(it, day))
+fn queue_for(clips: [Clip], lane: Lane) -> List<Clip> {
+  claim never panics
+  claim is_permutation(result, clips.filter(clip => clip.lane == lane))
+  claim every later in 0..result.size {
+    every earlier in 0..later { result[earlier].start <= result[later].start }
+  }
 
-  sum_same(queue[..turn + 1], it => it.length, it => asked_by(it, day))
-  sum_join(queue[..turn + 1], queue[turn + 1..], it => asked_by(it, day))
+  clips.filter(clip => clip.lane == lane).sorted_by(clip => clip.start)
 }
 
 // The day on which a job ends, if it can begin on `from` and takes `count` working days.
 fn last_working_day(clips: [Clip], from: Int, count: Pace) -> Int {
-  claim from <= result < max(from, all_clear) + count and not is_paused(clips, result)
+  claim from <= result < max(from, all_clear) + count and is_working_day(clips, result)
+  claim working_days(clips, from, result + 1) == count
 
   var day = next_working_day(clips, from)
-  for _ in 1..count { day = next_working_day(clips, day + 1) }
+  proof paused_days_dont_count(clips, from, day, day + 1)
+  for worked in 1..count {
+    invariant day >= from and working_days(clips, from, day + 1) == worked
+
+    spec before = day
+    day = next_working_day(clips, day + 1)
+    proof paused_days_dont_count(clips, before + 1, day, day + 1)
+    proof working_days_add_up(clips, from, before + 1, day + 1)
+  }
+
   day
 }
 
 fn next_working_day(clips: [Clip], from: Int) -> Int {
-  claim from <= result <= max(from, all_clear) and not is_paused(clips, result)
+  claim from <= result <= max(from, all_clear) and is_working_day(clips, result)
+  claim every day in from..result { not is_working_day(clips, day) }
 
   var day = from
   while is_paused(clips, day) { day += 1 }

@@ -86,3 +86,29 @@ test "the schedule is what a crew would do, day by day" (clips: List<Clip>) {
   expect schedule.east_cladding == days_worked(clips, :east_cladding, schedule.pours)
   expect schedule.placed.size == clips.size
 }
+
+test "each clip's bar spans the floors that it does, and a lane's bars never overlap" (
+  clips: List<Clip>,
+) {
+  schedule = Schedule(clips)
+  for (lane, days) in [
+    (Lane.pour, schedule.pours),
+    (Lane.west_cladding, schedule.west_cladding),
+    (Lane.east_cladding, schedule.east_cladding),
+  ] {
+    var done = 0, free = 0
+    for bar in schedule.placed.filter(it => it.clip.lane == lane) {
+      expect bar.first_floor == done and bar.floors == min(bar.clip.length, days.size - done)
+      expect bar.from >= max(free, bar.clip.start)
+      if bar.floors > 0 {
+        first_cycle = List.filled_by(days[done] - bar.from + 1, it => bar.from + it)
+        expect first_cycle.count(day => not is_paused(clips, day)) == bar.clip.pace
+        expect not is_paused(clips, bar.from) and bar.until == days[done + bar.floors - 1] + 1
+      }
+
+      (done, free) = (done + bar.floors, bar.until)
+    }
+
+    expect done == days.size
+  }
+}
