@@ -2,7 +2,8 @@
 import json
 import test_tabs { BrowserTab, css, open_tab }
 import time { Date }
-import ./rules/clips { Clip }
+import ./rules/clips { Clip, Day, Lane, Pace }
+import ./rules/corrections { Tolerance }
 import ./rules/design { BySupport, Design, Figures }
 import ./rules/plan { Plan }
 
@@ -31,6 +32,23 @@ pub fn small_plan() -> Plan {
     target: 100,
     tolerance: 1,
   }
+}
+
+pub type FewFloors = Int where 1 <= it <= 6
+
+// A plan to generate. It always has some floors, and its clips are near enough to get in each
+// other's way.
+pub data Sketch {
+  design: Design,
+  work: [(Lane, u8, FewFloors, Pace); 5],
+  target: Day,
+  tolerance: Tolerance,
+}
+
+pub fn Sketch.plan(self) -> Plan {
+  var clips: List<Clip> = [Clip { id: -1, lane: :pour, start: 20, length: 3, pace: 9 }]
+  for id, (lane, start, length, pace) in @work { clips.push(Clip { id, lane, start, length, pace }) }
+  Plan { ..small_plan(), design: @design, clips, target: @target, tolerance: @tolerance }
 }
 
 // Opens the page with this plan already saved.

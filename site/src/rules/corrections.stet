@@ -16,16 +16,22 @@ pub fn minus(a: Lengths, b: Lengths) -> Lengths {
   Lengths { west: a.west - b.west, core: a.core - b.core, east: a.east - b.east }
 }
 
-// `offsets` are how far a floor's supports are above its design level. None is further than the
-// limit from that level, or from another support.
+// `offsets` are how far a floor's supports are above its design level.
 pub spec fn is_within(offsets: Lengths, limit: Int) -> Bool {
-  (west, core, east) = (offsets.west, offsets.core, offsets.east)
-  west.abs() <= limit
-    and core.abs() <= limit
-    and east.abs() <= limit
-    and (west - core).abs() <= limit
-    and (core - east).abs() <= limit
-    and (east - west).abs() <= limit
+  are_within(offsets.west, offsets.core, offsets.east, limit)
+}
+
+// No support is further than the limit from the design level, or from another support.
+pub spec fn are_within(west: Int, core: Int, east: Int, limit: Int) -> Bool {
+  every gap in [west, core, east, west - core, core - east, east - west] { gap.abs() <= limit }
+}
+
+pub spec fn is_whole_mm(lengths: Lengths) -> Bool {
+  lengths.west % 1_000_000 == 0 and lengths.core % 1_000_000 == 0 and lengths.east % 1_000_000 == 0
+}
+
+pub spec fn is_never_negative(lengths: Lengths) -> Bool {
+  lengths.west >= 0 and lengths.core >= 0 and lengths.east >= 0
 }
 
 // How far a floor is out of level, which is the least limit that it's within.
@@ -41,6 +47,10 @@ pub fn out_of_level(offsets: Lengths) -> Int {
 pub fn suggest(settled: [Lengths], tolerance: Tolerance) -> List<Lengths> {
   claim result.size == settled.size
   claim every floor in 0..settled.size { suits(result[floor], settled[floor], tolerance) }
+  claim every correction in result { is_whole_mm(correction) }
+  claim if every floor in settled { is_never_negative(floor) } {
+    every correction in result { is_never_negative(correction) }
+  }
 
   var corrections = List<Lengths>()
   while corrections.size < settled.size {
@@ -53,6 +63,10 @@ pub fn suggest(settled: [Lengths], tolerance: Tolerance) -> List<Lengths> {
 
 // Each support may miss by half the tolerance, so that no two differ by more than all of it.
 fn suits(correction: Lengths, settled: Lengths, tolerance: Tolerance) -> Bool {
+  claim result == every support: Support {
+    2 * (correction.at(support) - settled.at(support)).abs() <= tolerance * 1_000_000
+  }
+
   allowed = tolerance * nanometres_per_mm / 2
   miss = minus(correction, settled)
   miss.west.abs() <= allowed and miss.core.abs() <= allowed and miss.east.abs() <= allowed
@@ -63,6 +77,8 @@ fn longest_run(settled: [Lengths], tolerance: Tolerance) -> (Size, Lengths) {
   require settled.size > 0
   claim 1 <= result.0 <= settled.size
   claim every floor in 0..result.0 { suits(result.1, settled[floor], tolerance) }
+  claim is_whole_mm(result.1)
+  claim if every floor in settled { is_never_negative(floor) } { is_never_negative(result.1) }
 
   var floors = 1
   var best = settled[0].map(length => nearest_mm(length))
@@ -95,9 +111,37 @@ fn nearest_mm(length: Int) -> Int {
 // Floors that are next to each other and have the same correction.
 pub data Band { floors: Size, first_floor: Size, correction: Lengths }
 
+// The bands run from the lowest floor to the highest, with no gap and no overlap.
+pub spec fn cover(bands: [Band], floors: Int) -> Bool {
+  first_floor_of(bands, 0, floors) == 0 and every at, band in bands {
+    band.floors > 0
+      and band.first_floor + band.floors == first_floor_of(bands, at + 1, floors) <= floors
+  }
+}
+
+spec fn first_floor_of(bands: [Band], at: Int, floors: Int) -> Int {
+  if 0 <= at < bands.size { bands[at].first_floor } else { floors }
+}
+
 pub fn bands(corrections: [Lengths]) -> List<Band> {
+  claim cover(result, corrections.size)
+  claim every band in result {
+    every floor in band.first_floor..band.first_floor + band.floors {
+      corrections[floor] == band.correction
+    }
+  }
+
+  claim every at in 1..result.size { result[at - 1].correction != result[at].correction }
+
   var bands = List<Band>()
   for floor, correction in corrections {
+    invariant cover(bands, floor)
+    invariant every band in bands {
+      every it in band.first_floor..band.first_floor + band.floors {
+        corrections[it] == band.correction
+      }
+    }
+
     if floor > 0 and corrections[floor - 1] == correction {
       bands[bands.size - 1].floors += 1
     } else {

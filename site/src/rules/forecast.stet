@@ -1,6 +1,8 @@
 // What a plan leads to: its schedule, its corrections, and the readings on any day.
 import ./clips { last_day }
-import ./corrections { Lengths, is_within, minus, no_lengths, out_of_level }
+import ./corrections {
+  Lengths, are_within, is_never_negative, is_whole_mm, is_within, minus, no_lengths, out_of_level,
+}
 import ./design { BySupport, Support }
 import ./law
 import ./lean { Leaning }
@@ -29,6 +31,9 @@ pub type Forecast {
   // The replay and the survey day stop at `last_day`, so they can always reach the target.
   claim 0 <= @target <= last_day
   claim @corrections.size == @schedule.pours.size
+  claim every correction in @corrections {
+    is_whole_mm(correction) and is_never_negative(correction)
+  }
   claim every floor, correction in @corrections {
     every support: Support {
       settled = law.settlement(@supports.at(support).shaft, floor, @target)
@@ -91,6 +96,35 @@ pub fn Forecast.is_level(self, reading: Reading) -> Bool {
   claim result == is_within(reading.offsets, @plan.tolerance * 1_000_000)
 
   out_of_level(reading.offsets) <= @plan.tolerance * nanometres_per_mm
+}
+
+// A floor that's cast these many millimetres above its design level is, by the law, within the
+// tolerance on the target date.
+pub spec fn Forecast.is_levelled_by(self, floor: Int, west: Int, core: Int, east: Int) -> Bool {
+  0 <= floor < @schedule.pours.size
+    and are_within(
+      west * 1_000_000 - law.settlement(@supports.west.shaft, floor, @target),
+      core * 1_000_000 - law.settlement(@supports.core.shaft, floor, @target),
+      east * 1_000_000 - law.settlement(@supports.east.shaft, floor, @target),
+      @plan.tolerance * 1_000_000,
+    )
+}
+
+// A floor's correction as the crew is given it, in millimetres.
+pub fn Forecast.correction_mm(self, floor: Size) -> BySupport<Int> {
+  require floor < @corrections.size
+
+  // The division loses nothing, so these are the very figures that the replay is built to.
+  claim every support: Support {
+    result.at(support) * 1_000_000 == @corrections[floor].at(support)
+  }
+
+  claim @is_levelled_by(floor, result.west, result.core, result.east)
+
+  // The table writes a + before each, and no support ever has to be cast low.
+  claim result.west >= 0 and result.core >= 0 and result.east >= 0
+
+  @corrections[floor].map(length => length / nanometres_per_mm)
 }
 
 pub fn Forecast.shaft(self, support: Support) -> Shaft { @supports.at(support).shaft }

@@ -1,7 +1,5 @@
-import ../samples { small_plan }
-import ./clips { Clip, Day, Lane, Pace }
-import ./corrections { Tolerance }
-import ./design { Design, Figures }
+import ../samples { Sketch, small_plan }
+import ./design { Figures }
 
 fn in_mm(lengths: Lengths) -> List<F64> {
   Support.all.map(support => F64(lengths.at(support)) / 1e6)
@@ -82,21 +80,13 @@ fn ripeness(figures: Figures, age: Int) -> F64 {
   if age < 0 { 0.0 } else { F64(age) / F64(age + figures.half_time) }
 }
 
-type FewFloors = Int where 1 <= it <= 6
-
-test "a tower that's really built to the corrections is level on the target date" (
-  design: Design,
-  work: [(Lane, u8, FewFloors, Pace); 5],
-  target: Day,
-  tolerance: Tolerance,
-) {
-  var clips: List<Clip> = [Clip { id: -1, lane: :pour, start: 20, length: 3, pace: 9 }]
-  for id, (lane, start, length, pace) in work { clips.push(Clip { id, lane, start, length, pace }) }
-  plan = Plan { ..small_plan(), design, clips, target, tolerance }
+test "a tower that's really built to the corrections is level on the target date" (sketch: Sketch) {
+  (plan, design, tolerance) = (sketch.plan(), sketch.design, sketch.tolerance)
   forecast = Forecast(plan)
   readings = forecast.survey(forecast.target, true)
   for support in Support.all {
-    built_high = forecast.corrections.map(correction => F64(correction.at(support)) / 1e9)
+    built_high =
+      List.filled_by(readings.size, floor => F64(forecast.correction_mm(floor).at(support)) / 1e3)
     shaft = shaft_of(plan, forecast.schedule, support)
     for floor, level in built_levels(shaft, built_high, forecast.target) {
       off_mm = level * 1e3 - F64(design.storey_height.units * 10 * (floor + 1))

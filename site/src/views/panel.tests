@@ -1,4 +1,6 @@
+import csv
 import test_tabs { css, role, wait }
+import ../examples { Example }
 import ../rules/clips { Clip }
 import ../rules/plan { Plan }
 import ../samples { enter, open_with, rows, small_plan }
@@ -102,4 +104,19 @@ test "each table downloads, with a line for every floor" {
   expect readings.name == "readings 2030-02-09 as designed.csv"
   expect readings.text().lines().size == 5
   expect readings.text().lines()[1] == "1,6.0,3.0,12.0,3.9940,3.9970,3.9880,12.0,0.6"
+}
+
+test "a tall tower's table gives every floor the figures that its download does" {
+  tab = open_with(Plan { ..Example.supertall.plan(), tolerance: each(1, 10) })
+  var shown = List<Text>()
+  for row in rows(tab).reversed() {
+    [floors, west, core, east, _] =
+      row.replace("+", "").split_text(" ") else panic("a row has five cells")
+    ends = floors.split_text("–").filter_map(number => number.to_int())
+    for floor in ends[0]..=ends[ends.size - 1] { shown.push("{floor} {west} {core} {east}") }
+  }
+
+  tab.click("Download corrections")
+  lines = csv.rows(tab.downloads()[0].text(), ',')[1..].list()
+  expect shown.size == 84 and shown == lines.map(line => "{line[0]} {line[2..].join(" ")}")
 }

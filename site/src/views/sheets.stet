@@ -1,7 +1,7 @@
 // The rows of the two tables, and the files that they're downloaded as.
 import csv
 import fields
-import ../rules/corrections { Lengths, bands, out_of_level }
+import ../rules/corrections { bands, out_of_level }
 import ../rules/design { Support, Tenths }
 import ../rules/forecast { Forecast, Reading }
 import ../rules/shaft { nanometres_per_mm }
@@ -61,22 +61,50 @@ pub data BandRow { floor: Int, floors: Text, west: Int, core: Int, east: Int, le
 pub BandRow is fields.Fields
 
 pub fn band_rows(forecast: Forecast) -> List<BandRow> {
+  // The rows name every floor once, from the lowest up.
+  spec roof = forecast.schedule.pours.size
+  claim floor_at(result, 0, roof) == 1
+  claim every at, row in result {
+    last = floor_at(result, at + 1, roof) - 1
+    1 <= row.floor <= last <= roof
+      and row.floors == if last == row.floor { "{last}" } else { "{row.floor}–{last}" }
+  }
+
+  // Each row's figures are the corrections of all the floors that it names, and level them.
+  claim every at, row in result {
+    every number in row.floor..floor_at(result, at + 1, roof) {
+      is_correction(forecast, number - 1, row.west, row.core, row.east)
+    }
+  }
+
+  claim every row in result { 0 <= row.left.units <= 10 * forecast.plan.tolerance }
+
   replayed = forecast.survey(forecast.target, true).map(reading => out_of_level(reading.offsets))
   bands(forecast.corrections).map(band => {
-    mm = whole_mm(band.correction)
+    mm = forecast.correction_mm(band.first_floor)
     BandRow {
       floor: band.first_floor + 1,
       floors: floor_numbers(band.first_floor, band.floors),
-      west: mm[0],
-      core: mm[1],
-      east: mm[2],
+      west: mm.west,
+      core: mm.core,
+      east: mm.east,
       left: in_mm(replayed[band.first_floor..band.first_floor + band.floors].max() else 0),
     }
   })
 }
 
-fn whole_mm(correction: Lengths) -> List<Int> {
-  Support.all.map(support => correction.at(support) / nanometres_per_mm)
+// The number of a row's lowest floor, or past the last row, of the floor above the roof.
+spec fn floor_at(rows: [BandRow], at: Int, roof: Int) -> Int {
+  if 0 <= at < rows.size { rows[at].floor } else { roof + 1 }
+}
+
+// These millimetres are what the replay builds this floor to, and they level it.
+spec fn is_correction(forecast: Forecast, floor: Int, west: Int, core: Int, east: Int) -> Bool {
+  if not (0 <= floor < forecast.corrections.size) { return false }
+  built = forecast.corrections[floor]
+  (built.west, built.core, built.east) == (west * 1_000_000, core * 1_000_000, east * 1_000_000)
+    and min(west, min(core, east)) >= 0
+    and forecast.is_levelled_by(floor, west, core, east)
 }
 
 pub fn readings_csv(forecast: Forecast, readings: [Reading]) -> Text {
@@ -101,13 +129,40 @@ pub fn readings_csv(forecast: Forecast, readings: [Reading]) -> Text {
 }
 
 pub fn corrections_csv(forecast: Forecast) -> Text {
+  // When the file is read, there's a line for each floor under the headings.
+  spec lines = csv.table_of(result, ',')
+  claim lines.size == 1 + forecast.schedule.pours.size
+  claim every floor in 0..forecast.schedule.pours.size {
+    line = lines[floor + 1]
+    line.size == 5 and spells_correction(forecast, floor, line[0], line[2], line[3], line[4])
+  }
+
   var rows: List<List<Text>> = [["Floor", "Poured"] + headings("above design (mm)")]
-  for floor, correction in forecast.corrections {
+  for floor in 0..forecast.corrections.size {
+    invariant rows.size == floor + 1 and every lower in 0..floor {
+      row = rows[lower + 1]
+      row.size == 5 and spells_correction(forecast, lower, row[0], row[2], row[3], row[4])
+    }
+
+    mm = forecast.correction_mm(floor)
     poured = forecast.plan.date(forecast.schedule.pours[floor])
-    rows.push(["{floor + 1}", "{poured}"] + whole_mm(correction).map(mm => "{mm}"))
+    rows.push(["{floor + 1}", "{poured}", "{mm.west}", "{mm.core}", "{mm.east}"])
   }
 
   as_csv(rows)
+}
+
+spec fn spells_correction(
+  forecast: Forecast,
+  floor: Int,
+  number: [u8],
+  west: [u8],
+  core: [u8],
+  east: [u8],
+) -> Bool {
+  (some(west_mm), some(core_mm), some(east_mm)) =
+    (parsed_int(west), parsed_int(core), parsed_int(east)) else return false
+  number == signed_decimal(floor + 1) and is_correction(forecast, floor, west_mm, core_mm, east_mm)
 }
 
 fn headings(quantity: Str) -> List<Text> {
@@ -120,7 +175,22 @@ fn cells(row: ReadingRow, measure: Measure) -> List<Text> {
 
 // No cell holds anything that a person typed, so none could be taken for a formula.
 fn as_csv(rows: [List<Text>]) -> Text {
+  proved require every row in rows { row.size > 0 }
+  spec lines = csv.table_of(result, ',')
+  claim lines.size == rows.size
+  claim every at, row in rows {
+    lines[at].size == row.size and every column, cell in row { lines[at][column] == cell }
+  }
+
   var writer = csv.Writer.for_programs(',')
-  for row in rows { writer.write_row(row) }
+  for at, row in rows {
+    invariant csv.is_written_table(writer.pending_text(), rows[..at], ',', false)
+
+    spec before = writer.pending_text()
+    writer.write_row(row)
+    proof csv.written_table_grows(writer.pending_text(), before, rows, at, writer)
+  }
+
+  proof csv.written_table_reads_back(writer.pending_text(), rows, ',', false)
   writer.take_text()
 }
