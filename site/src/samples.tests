@@ -47,7 +47,10 @@ pub data Sketch {
 
 pub fn Sketch.plan(self) -> Plan {
   var clips: List<Clip> = [Clip { id: -1, lane: :pour, start: 20, length: 3, pace: 9 }]
-  for id, (lane, start, length, pace) in @work { clips.push(Clip { id, lane, start, length, pace }) }
+  for id, (lane, start, length, pace) in @work {
+    clips.push(Clip { id, lane, start, length, pace })
+  }
+
   Plan { ..small_plan(), design: @design, clips, target: @target, tolerance: @tolerance }
 }
 

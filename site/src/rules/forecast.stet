@@ -4,7 +4,7 @@ import ./corrections {
   Lengths, are_within, is_never_negative, is_whole_mm, is_within, minus, no_lengths, out_of_level,
 }
 import ./design { BySupport, Support }
-import ./law
+import ./law { Faces }
 import ./lean { Leaning }
 import ./plan { Plan }
 import ./schedule { Schedule }
@@ -27,6 +27,9 @@ pub type Forecast {
   claim every support: Support {
     identical(@supports.at(support).shaft, shaft_of(@plan, @schedule, support))
   }
+  claim identical(@leaning.faces.west, @supports.west.shaft)
+  claim identical(@leaning.faces.east, @supports.east.shaft)
+  claim @leaning.faces.span == @plan.design.span
   claim every poured in @schedule.pours { poured <= @target }
   // The replay and the survey day stop at `last_day`, so they can always reach the target.
   claim 0 <= @target <= last_day
@@ -58,7 +61,8 @@ pub fn Forecast.new(take plan: Plan) -> Forecast {
 
   target = max(plan.target, schedule.pours.last() else 0)
   suggested = corrections.suggest(settled_on(supports, target), plan.tolerance)
-  leaning = Leaning(supports.west.shaft, supports.east.shaft, plan.design.span)
+  leaning =
+    Leaning(Faces { west: supports.west.shaft, east: supports.east.shaft, span: plan.design.span })
   Forecast { plan, schedule, target, corrections: suggested, supports, leaning }
 }
 
@@ -74,6 +78,14 @@ pub fn Forecast.survey(self, day: Int, is_corrected: Bool) -> List<Reading> {
     }
   }
 
+  // A floor's lean, like its settlement, counts only what happens after its pour.
+  spec faces = @leaning.faces
+  claim every floor, reading in result { reading.lean == law.lean(faces, floor, day) }
+  claim every floor, reading in result {
+    law.is_explained(reading.lean, reading.settled.east, faces, floor)
+      and law.is_explained(-reading.lean, reading.settled.west, faces, floor)
+  }
+
   // With the corrections, every floor is there on the target date, and is within the tolerance.
   claim if is_corrected and day == @target {
     result.size == @schedule.pours.size
@@ -82,6 +94,13 @@ pub fn Forecast.survey(self, day: Int, is_corrected: Bool) -> List<Reading> {
 
   settled = settled_on(@supports, day)
   leans = @leaning.on(day)
+  prove every floor in 0..leans.size {
+    law.is_explained(leans[floor], settled[floor].east, faces, floor)
+      and law.is_explained(-leans[floor], settled[floor].west, faces, floor)
+  } by {
+    law.settling_explains_the_lean(faces, floor, day)
+  }
+
   List.filled_by(@schedule.floors_on(day), floor => {
     built_high = if is_corrected { @corrections[floor] } else { no_lengths }
     Reading {
@@ -131,6 +150,13 @@ pub fn Forecast.shaft(self, support: Support) -> Shaft { @supports.at(support).s
 
 // Cladding hangs on the columns of its own face, and none of it on the core.
 fn shaft_of(plan: Plan, schedule: Schedule, support: Support) -> Shaft {
+  claim result.pours == schedule.pours and result.storey_height == plan.design.storey_height
+  claim (result.figures, result.claddings) == match support {
+    :west => (plan.design.supports.west, schedule.west_cladding)
+    :core => (plan.design.supports.core, List<Int>())
+    :east => (plan.design.supports.east, schedule.east_cladding)
+  }
+
   Shaft {
     figures: plan.design.supports.at(support),
     storey_height: plan.design.storey_height,

@@ -46,27 +46,31 @@ fn built_levels(shaft: Shaft, built_high: [F64], day: Int) -> List<F64> {
 }
 
 fn stacked(shaft: Shaft, cast: [F64], day: Int) -> List<F64> {
-  figures = shaft.figures
   var levels = List<F64>(), level = 0.0
   for storey, length in cast {
-    var strain = F64(figures.shrinkage.units) * 1e-5 * ripeness(figures, day - shaft.pours[storey])
-    for floor, poured in shaft.pours {
-      if floor >= storey {
-        strain += strain_from(figures, figures.floor_load, day - poured)
-      }
-    }
-
-    for floor, clad in shaft.claddings {
-      if floor >= storey {
-        strain += strain_from(figures, figures.cladding_load, day - clad)
-      }
-    }
-
-    level += length - strain * F64(shaft.storey_height.units) / 100.0
+    level += length - strain_of(shaft, storey, day) * F64(shaft.storey_height.units) / 100.0
     levels.push(level)
   }
 
   levels
+}
+
+fn strain_of(shaft: Shaft, storey: Int, day: Int) -> F64 {
+  figures = shaft.figures
+  var strain = F64(figures.shrinkage.units) * 1e-5 * ripeness(figures, day - shaft.pours[storey])
+  for floor, poured in shaft.pours {
+    if floor >= storey {
+      strain += strain_from(figures, figures.floor_load, day - poured)
+    }
+  }
+
+  for floor, clad in shaft.claddings {
+    if floor >= storey {
+      strain += strain_from(figures, figures.cladding_load, day - clad)
+    }
+  }
+
+  strain
 }
 
 fn strain_from(figures: Figures, kilonewtons: Int, age: Int) -> F64 {
@@ -96,4 +100,55 @@ test "a tower that's really built to the corrections is level on the target date
       expect off_mm.abs() <= F64(tolerance) / 2.0 + 0.002
     }
   }
+}
+
+// This model takes the tower for a bent beam. A storey whose faces have different strains is
+// curved, and swings all that's above it about its middle. Each storey is cast askew by whatever
+// puts its floor over its place on the ground. It works in metres, and never looks at a drop or a
+// tilt.
+fn built_places(west: Shaft, east: Shaft, span: F64, day: Int) -> List<F64> {
+  var askew = List<F64>()
+  for poured in west.pours {
+    if poured > day { break }
+    askew.push(0.0)
+    askew[askew.size - 1] = -place_of_top(west, east, span, askew, poured)
+  }
+
+  List.filled_by(askew.size, floor => place_of_top(west, east, span, askew[..floor + 1], day))
+}
+
+fn place_of_top(west: Shaft, east: Shaft, span: F64, askew: [F64], day: Int) -> F64 {
+  height = F64(west.storey_height.units) / 100.0
+  var place = 0.0
+  for storey, cast in askew {
+    turn = (strain_of(east, storey, day) - strain_of(west, storey, day)) * height / span
+    place += cast + turn * (F64(askew.size - storey) - 0.5) * height
+  }
+
+  place
+}
+
+test "a tower that's really cast plumb leans as the page says" (sketch: Sketch, early_day: u8) {
+  plan = sketch.plan()
+  forecast = Forecast(plan)
+  (west, east, span) = (forecast.shaft(:west), forecast.shaft(:east), F64(plan.design.span))
+  for day in [Int(early_day), forecast.schedule.end(), forecast.target] {
+    places = built_places(west, east, span, day)
+    for is_corrected in [false, true] {
+      readings = forecast.survey(day, is_corrected)
+      expect readings.size == places.size
+      for floor, place in places {
+        // The rounding of each face's loads is levered by the floor's height over the span.
+        lever = F64(plan.design.storey_height.units * (floor + 1)) / 100.0 / span
+        expect (place * 1e3).is_near(F64(readings[floor].lean) / 1e6, 0.002 * lever)
+      }
+    }
+  }
+}
+
+test "a floor that's poured on a tower that already leans is plumb, until the next load" {
+  forecast = Forecast(small_plan())
+  expect forecast.survey(49, false).map(reading => reading.lean)
+    == [600_000, 1_600_000, 1_800_000, 0]
+  expect forecast.survey(54, false)[3].lean == -700_000
 }

@@ -1,8 +1,10 @@
-// The law that the tower follows, written as plainly as it can be. None of this runs: shaft.stet
-// and settlement.stet are proved to agree with it. Lengths are in nanometres, and forces in
-// newtons.
-import ./design { Figures }
+// The law that the tower follows, written as plainly as it can be. None of this runs: shaft.stet,
+// settlement.stet and lean.stet are proved to agree with it. Lengths are in nanometres, and forces
+// in newtons.
+import ./design { Figures, Span }
 import ./shaft { Shaft }
+
+part proofs/law
 
 // A floor's settlement is the sum of its movements on the days after the one when it was poured.
 pub spec fn settlement(shaft: Shaft, floor: Int, day: Int) -> Int {
@@ -62,43 +64,39 @@ pub spec fn so_far(in_the_end: Int, age: Int, half_time: Int) -> Int {
   if age <= 0 { 0 } else { in_the_end * age / (half_time + age) }
 }
 
-proof fn so_far_only_grows(in_the_end: Int, age: Int, half_time: Int) {
-  require in_the_end >= 0 and half_time > 0
+// The columns of the two faces, and how many metres apart they are.
+pub data Faces { west: Shaft, east: Shaft, span: Span }
+  where west.pours == east.pours and west.storey_height == east.storey_height
 
-  about so_far(in_the_end, age, half_time)
-  claim 0 <= so_far(in_the_end, age, half_time) <= so_far(in_the_end, age + 1, half_time)
+// A floor's lean is the sum of its moves to the east on the days after the one when it was poured.
+pub spec fn lean(faces: Faces, floor: Int, day: Int) -> Int {
+  require 0 <= floor < faces.west.pours.size
+  decreases day - faces.west.pours[floor]
+
+  if day <= faces.west.pours[floor] { return 0 }
+  lean(faces, floor, day - 1) + shift(faces, floor, day) - shift(faces, floor, day - 1)
 }
 
-// The daily movements add up to the drop since the pour, and none of them is upward.
-pub proof fn settles_from_its_pour(shaft: Shaft, floor: Int, day: Int) {
-  require 0 <= floor < shaft.pours.size
-  decreases day - shaft.pours[floor]
+// How far east the storeys under a floor have slanted, some of it before that floor was there. Each
+// slants by the mean of the tilts at its foot and at its head. The 100 squares up the units.
+pub spec fn shift(faces: Faces, floor: Int, day: Int) -> Int {
+  require floor < faces.west.pours.size
 
-  spec poured = shaft.pours[floor]
-  claim settlement(shaft, floor, day) >= 0
-  claim if day >= poured {
-    settlement(shaft, floor, day) == drop(shaft, floor, day) - drop(shaft, floor, poured)
-  }
-
-  if day > poured {
-    settles_from_its_pour(shaft, floor, day - 1)
-    drop_only_grows(shaft, floor, day - 1)
-  }
+  if floor < 0 { return 0 }
+  tilts = tilt(faces, floor - 1, day) + tilt(faces, floor, day)
+  shift(faces, floor - 1, day) + tilts * faces.west.storey_height.units / (2 * 100 * faces.span)
 }
 
-proof fn drop_only_grows(shaft: Shaft, floor: Int, day: Int) {
-  require floor < shaft.pours.size
-  claim drop(shaft, floor, day) <= drop(shaft, floor, day + 1)
+// How much more the east face has dropped than the west.
+pub spec fn tilt(faces: Faces, floor: Int, day: Int) -> Int {
+  require floor < faces.west.pours.size
 
-  if floor >= 0 {
-    drop_only_grows(shaft, floor - 1, day)
-    carried_only_grows(shaft, floor, day)
-  }
+  drop(faces.east, floor, day) - drop(faces.west, floor, day)
 }
 
-proof fn carried_only_grows(shaft: Shaft, storey: Int, day: Int) {
-  decreases shaft.pours.size - storey
-  claim 0 <= carried(shaft, storey, day) <= carried(shaft, storey, day + 1)
-
-  if 0 <= storey < shaft.pours.size { carried_only_grows(shaft, storey + 1, day) }
+// A floor leans toward a face no further than its own settlement on that face could tip it, over
+// its height. So nothing from before its pour can count. Rounding adds 2 nm for each storey.
+pub spec fn is_explained(lean: Int, settled: Int, faces: Faces, floor: Int) -> Bool {
+  storeys = floor + 1
+  (lean - 2 * storeys) * 100 * faces.span <= settled * storeys * faces.west.storey_height.units
 }

@@ -1,32 +1,56 @@
 // When one face of the tower shortens more than the other, the floors tilt, and each tilted floor
 // carries the storey above it to one side. Each floor is cast plumb over its place on the ground,
 // so as with settlement, its lean is only what happens afterward.
-import ./design { Span }
-import ./shaft { Shaft }
+import ./law { Faces }
 
-pub type Leaning { west: Shaft, east: Shaft, span: Span, before_pour: List<Int> }
+// The two faces, with how far each floor's place had already shifted when that floor was poured.
+pub type Leaning { pub readonly faces: Faces, before_pour: List<Int> }
+  claim @before_pour.size == @faces.west.pours.size
+  claim every floor, poured in @faces.west.pours {
+    @before_pour[floor] == law.shift(@faces, floor, poured)
+  }
 
-pub fn Leaning.new(take west: Shaft, take east: Shaft, span: Span) -> Leaning {
+pub fn Leaning.new(take faces: Faces) -> Leaning {
+  claim identical(result.faces, faces)
+
   var before_pour = List<Int>()
-  for floor, poured in west.pours { before_pour.push(shifts(west, east, span, poured)[floor]) }
-  Leaning { west, east, span, before_pour }
+  for floor, poured in faces.west.pours { before_pour.push(shifts(faces, poured)[floor]) }
+  Leaning { faces, before_pour }
 }
 
 // How far east each floor has moved since it was poured, in nanometres.
 pub fn Leaning.on(self, day: Int) -> List<Int> {
-  now = shifts(@west, @east, @span, day)
-  List.filled_by(now.size, floor => {
-    if day < @west.pours[floor] { 0 } else { now[floor] - @before_pour[floor] }
-  })
+  claim result.size == @faces.west.pours.size
+  claim every floor in 0..result.size { result[floor] == law.lean(@faces, floor, day) }
+
+  // A floor is plumb until the day after it's poured.
+  claim every floor, poured in @faces.west.pours {
+    if day <= poured { result[floor] == 0 }
+  }
+
+  now = shifts(@faces, day)
+  var leans = List<Int>()
+  for floor, poured in @faces.west.pours {
+    proof law.leans_from_its_pour(@faces, floor, day)
+    leans.push(if day < poured { 0 } else { now[floor] - @before_pour[floor] })
+  }
+
+  leans
 }
 
 // A storey slants by the mean of the tilts at its foot and at its head.
-fn shifts(west: Shaft, east: Shaft, span: Span, day: Int) -> List<Int> {
-  (west_drops, east_drops) = (west.drops(day), east.drops(day))
+fn shifts(faces: Faces, day: Int) -> List<Int> {
+  claim result.size == faces.west.pours.size
+  claim every floor in 0..result.size { result[floor] == law.shift(faces, floor, day) }
+
+  (west_drops, east_drops) = (faces.west.drops(day), faces.east.drops(day))
   var shifts = List<Int>(), shift = 0, at_foot = 0
   for floor, west_drop in west_drops {
+    invariant shift == law.shift(faces, floor - 1, day)
+      and at_foot == law.tilt(faces, floor - 1, day)
+
     at_head = east_drops[floor] - west_drop
-    shift += (at_foot + at_head) * west.storey_height.units / (2 * 100 * span)
+    shift += (at_foot + at_head) * faces.west.storey_height.units / (2 * 100 * faces.span)
     shifts.push(shift)
     at_foot = at_head
   }
