@@ -2,7 +2,7 @@
 // figures as possible, so neighbouring floors share a correction for as long as the tolerance
 // allows.
 import ./design { BySupport, Support }
-import ./shaft { nanometres_per_mm }
+import ./shaft { deepest_drop, nanometres_per_mm }
 
 // In millimetres.
 pub type Tolerance = Int where 1 <= it <= 25, "Enter a whole number from 1 to 25."
@@ -10,13 +10,18 @@ pub type Tolerance = Int where 1 <= it <= 25, "Enter a whole number from 1 to 25
 // One floor's length at each support, in nanometres.
 pub type Lengths = BySupport<Int>
 
+// How far each support is above its design level.
+pub type Offsets = Lengths
+  where -deepest_drop <= it.west <= deepest_drop
+    and -deepest_drop <= it.core <= deepest_drop
+    and -deepest_drop <= it.east <= deepest_drop
+
 pub const no_lengths = Lengths { west: 0, core: 0, east: 0 }
 
 pub fn minus(a: Lengths, b: Lengths) -> Lengths {
   Lengths { west: a.west - b.west, core: a.core - b.core, east: a.east - b.east }
 }
 
-// `offsets` are how far a floor's supports are above its design level.
 pub spec fn is_within(offsets: Lengths, limit: Int) -> Bool {
   are_within(offsets.west, offsets.core, offsets.east, limit)
 }
@@ -30,12 +35,14 @@ pub spec fn is_whole_mm(lengths: Lengths) -> Bool {
   lengths.west % 1_000_000 == 0 and lengths.core % 1_000_000 == 0 and lengths.east % 1_000_000 == 0
 }
 
-pub spec fn is_never_negative(lengths: Lengths) -> Bool {
-  lengths.west >= 0 and lengths.core >= 0 and lengths.east >= 0
+// No support rises, and none sinks further than the softest tower could.
+pub spec fn is_a_drop(lengths: Lengths) -> Bool {
+  every length in [lengths.west, lengths.core, lengths.east] { 0 <= length <= deepest_drop }
 }
 
 // How far a floor is out of level, which is the least limit that it's within.
-pub fn out_of_level(offsets: Lengths) -> Int {
+pub fn out_of_level(offsets: Offsets) -> Int {
+  claim never panics
   claim is_within(offsets, result) and not is_within(offsets, result - 1)
 
   highest = max(max(offsets.west, offsets.core), max(offsets.east, 0))
@@ -45,12 +52,12 @@ pub fn out_of_level(offsets: Lengths) -> Int {
 
 // A correction for each floor, given how far each will have settled.
 pub fn suggest(settled: [Lengths], tolerance: Tolerance) -> List<Lengths> {
+  proved require every floor in settled { is_a_drop(floor) }
+  claim never panics
+  claim terminates
   claim result.size == settled.size
   claim every floor in 0..settled.size { suits(result[floor], settled[floor], tolerance) }
-  claim every correction in result { is_whole_mm(correction) }
-  claim if every floor in settled { is_never_negative(floor) } {
-    every correction in result { is_never_negative(correction) }
-  }
+  claim every correction in result { is_whole_mm(correction) and is_a_drop(correction) }
 
   var corrections = List<Lengths>()
   while corrections.size < settled.size {
@@ -75,10 +82,12 @@ fn suits(correction: Lengths, settled: Lengths, tolerance: Tolerance) -> Bool {
 // How many of the first floors can share one correction, and what that is.
 fn longest_run(settled: [Lengths], tolerance: Tolerance) -> (Size, Lengths) {
   require settled.size > 0
+  proved require every floor in settled { is_a_drop(floor) }
+  claim never panics
+  claim terminates
   claim 1 <= result.0 <= settled.size
   claim every floor in 0..result.0 { suits(result.1, settled[floor], tolerance) }
-  claim is_whole_mm(result.1)
-  claim if every floor in settled { is_never_negative(floor) } { is_never_negative(result.1) }
+  claim is_whole_mm(result.1) and is_a_drop(result.1)
 
   var floors = 1
   var best = settled[0].map(length => nearest_mm(length))
@@ -124,6 +133,7 @@ spec fn first_floor_of(bands: [Band], at: Int, floors: Int) -> Int {
 }
 
 pub fn bands(corrections: [Lengths]) -> List<Band> {
+  claim never panics
   claim cover(result, corrections.size)
   claim every band in result {
     every floor in band.first_floor..band.first_floor + band.floors {

@@ -1,7 +1,7 @@
 // What a plan leads to: its schedule, its corrections, and the readings on any day.
-import ./clips { last_day }
+import ./clips { Day }
 import ./corrections {
-  Lengths, are_within, is_never_negative, is_whole_mm, is_within, minus, no_lengths, out_of_level,
+  Lengths, Offsets, are_within, is_a_drop, is_whole_mm, is_within, minus, no_lengths, out_of_level,
 }
 import ./design { BySupport, Support }
 import ./law { Faces }
@@ -13,13 +13,13 @@ import ./shaft { Shaft, nanometres_per_mm }
 
 // One floor on one day, in nanometres. `settled` is downward, `offsets` are upward from the design
 // level, and `lean` is eastward.
-pub data Reading { settled: Lengths, offsets: Lengths, lean: Int }
+pub data Reading { settled: Lengths, offsets: Offsets, lean: Int }
 
 pub type Forecast {
   pub readonly plan: Plan,
   pub readonly schedule: Schedule,
-  // The plan's target, or the day of the last pour if that's later.
-  pub readonly target: Int,
+  // The plan's target, or the day of the last pour if that's later. The replay can reach any Day.
+  pub readonly target: Day,
   pub readonly corrections: List<Lengths>,
   supports: BySupport<Settling>,
   leaning: Leaning,
@@ -31,12 +31,8 @@ pub type Forecast {
   claim identical(@leaning.faces.east, @supports.east.shaft)
   claim @leaning.faces.span == @plan.design.span
   claim every poured in @schedule.pours { poured <= @target }
-  // The replay and the survey day stop at `last_day`, so they can always reach the target.
-  claim 0 <= @target <= last_day
   claim @corrections.size == @schedule.pours.size
-  claim every correction in @corrections {
-    is_whole_mm(correction) and is_never_negative(correction)
-  }
+  claim every correction in @corrections { is_whole_mm(correction) and is_a_drop(correction) }
   claim every floor, correction in @corrections {
     every support: Support {
       settled = law.settlement(@supports.at(support).shaft, floor, @target)
@@ -45,6 +41,10 @@ pub type Forecast {
   }
 
 pub fn Forecast.new(take plan: Plan) -> Forecast {
+  // Every plan has a forecast, so the claims here leave none out.
+  claim never panics
+  claim terminates
+
   claim identical(result.plan, plan)
   claim if every poured in result.schedule.pours { poured <= plan.target } {
     result.target == plan.target
@@ -68,7 +68,9 @@ pub fn Forecast.new(take plan: Plan) -> Forecast {
 
 // The readings at the end of a day, for each floor that's been poured. The tower is replayed either
 // with the corrections, or with each floor cast at its design level.
-pub fn Forecast.survey(self, day: Int, is_corrected: Bool) -> List<Reading> {
+pub fn Forecast.survey(self, day: Day, is_corrected: Bool) -> List<Reading> {
+  claim never panics
+  claim terminates
   claim result.size == @schedule.floors_on(day)
   claim every floor, reading in result {
     every support: Support {
@@ -112,6 +114,7 @@ pub fn Forecast.survey(self, day: Int, is_corrected: Bool) -> List<Reading> {
 }
 
 pub fn Forecast.is_level(self, reading: Reading) -> Bool {
+  claim never panics
   claim result == is_within(reading.offsets, @plan.tolerance * 1_000_000)
 
   out_of_level(reading.offsets) <= @plan.tolerance * nanometres_per_mm
@@ -169,7 +172,7 @@ fn shaft_of(plan: Plan, schedule: Schedule, support: Support) -> Shaft {
   }
 }
 
-fn settled_on(supports: BySupport<Settling>, day: Int) -> List<Lengths> {
+fn settled_on(supports: BySupport<Settling>, day: Day) -> List<Lengths> {
   (west, core, east) = (supports.west.on(day), supports.core.on(day), supports.east.on(day))
   List.filled_by(core.size, floor => Lengths {
     west: west[floor],

@@ -88,6 +88,9 @@ spec fn working_days(clips: [Clip], from: Int, until: Int) -> Int {
 }
 
 pub fn Schedule.new(clips: [Clip]) -> Schedule {
+  claim never panics
+  claim terminates
+
   // Every floor that's asked for is poured, up to the limit, and is clad if it's there to clad.
   claim result.pours.size == min(floors_asked(clips, :pour), max_floors)
   claim result.west_cladding.size == min(floors_asked(clips, :west_cladding), result.pours.size)
@@ -143,6 +146,9 @@ data LaidOut { days: List<Int>, placed: List<Placed> }
 // One crew works through a lane's clips in order, a floor at a time. It can't begin a floor until
 // the day after that floor's `ready`, and it stops when those run out.
 fn lay_out(clips: [Clip], lane: Lane, ready: [Int]) -> LaidOut {
+  proved require ready.size <= max_floors and every day in ready { day < last_day }
+  claim never panics
+  claim terminates
   claim is_rising(result.days) and comes_after(result.days, ready)
   claim avoids_pauses(result.days, clips)
   claim result.days.size == min(floors_asked(clips, lane), ready.size)
@@ -217,6 +223,9 @@ fn queue_for(clips: [Clip], lane: Lane) -> List<Clip> {
 
 // The day on which a job ends, if it can begin on `from` and takes `count` working days.
 fn last_working_day(clips: [Clip], from: Int, count: Pace) -> Int {
+  proved require from <= 2 * last_day
+  claim never panics
+  claim terminates
   claim from <= result < max(from, all_clear) + count and is_working_day(clips, result)
   claim working_days(clips, from, result + 1) == count
 
@@ -235,10 +244,17 @@ fn last_working_day(clips: [Clip], from: Int, count: Pace) -> Int {
 }
 
 fn next_working_day(clips: [Clip], from: Int) -> Int {
+  claim never panics
+  claim terminates
   claim from <= result <= max(from, all_clear) and is_working_day(clips, result)
   claim every day in from..result { not is_working_day(clips, day) }
 
   var day = from
-  while is_paused(clips, day) { day += 1 }
+  while is_paused(clips, day) {
+    decreases all_clear - day
+
+    day += 1
+  }
+
   day
 }

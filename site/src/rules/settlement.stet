@@ -1,7 +1,8 @@
 // A floor is set out afresh on the day that it's poured, so whatever the storeys under it had lost
 // by then is made up. Its settlement is only what they lose afterward.
+import ./clips { Day }
 import ./law
-import ./shaft { Shaft }
+import ./shaft { Shaft, deepest_drop }
 
 // A shaft, with how far each floor's place had already dropped when that floor was poured.
 pub type Settling { pub readonly shaft: Shaft, before_pour: List<Int> }
@@ -9,8 +10,10 @@ pub type Settling { pub readonly shaft: Shaft, before_pour: List<Int> }
   claim every floor, poured in @shaft.pours {
     @before_pour[floor] == law.drop(@shaft, floor, poured)
   }
+  claim every drop in @before_pour { 0 <= drop <= deepest_drop }
 
 pub fn Settling.new(take shaft: Shaft) -> Settling {
+  claim never panics
   claim identical(result.shaft, shaft)
 
   var before_pour = List<Int>()
@@ -19,7 +22,8 @@ pub fn Settling.new(take shaft: Shaft) -> Settling {
 }
 
 // Each floor's settlement by the end of a day, in nanometres.
-pub fn Settling.on(self, day: Int) -> List<Int> {
+pub fn Settling.on(self, day: Day) -> List<Int> {
+  claim never panics
   claim result.size == @shaft.pours.size
   claim every floor in 0..result.size { result[floor] == law.settlement(@shaft, floor, day) }
 
@@ -28,7 +32,7 @@ pub fn Settling.on(self, day: Int) -> List<Int> {
     if day <= poured { result[floor] == 0 }
   }
 
-  claim every settled in result { settled >= 0 }
+  claim every settled in result { 0 <= settled <= deepest_drop }
 
   drops = @shaft.drops(day)
   var settled = List<Int>()

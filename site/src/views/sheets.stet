@@ -61,6 +61,8 @@ pub data BandRow { floor: Int, floors: Text, west: Int, core: Int, east: Int, le
 pub BandRow is fields.Fields
 
 pub fn band_rows(forecast: Forecast) -> List<BandRow> {
+  claim never panics
+
   // The rows name every floor once, from the lowest up.
   spec roof = forecast.schedule.pours.size
   claim floor_at(result, 0, roof) == 1
@@ -129,6 +131,8 @@ pub fn readings_csv(forecast: Forecast, readings: [Reading]) -> Text {
 }
 
 pub fn corrections_csv(forecast: Forecast) -> Text {
+  claim never panics
+
   // When the file is read, there's a line for each floor under the headings.
   spec lines = csv.table_of(result, ',')
   claim lines.size == 1 + forecast.schedule.pours.size
