@@ -1,11 +1,11 @@
 // The rows of the two tables, and the files that they're downloaded as.
 import csv
 import fields
-import ../rules/corrections { bands, out_of_level }
+import ../rules/corrections { bands, is_within, out_of_level }
 import ../rules/design { Support, Tenths }
 import ../rules/forecast { Forecast, Reading }
 import ../rules/shaft { nanometres_per_mm }
-import ./wording { floor_numbers, in_mm }
+import ./wording { floor_numbers, in_mm, rounds }
 
 // What the table of readings gives for each support.
 pub table Measure | label: Str   | meaning: Str {
@@ -28,6 +28,19 @@ pub data ReadingRow {
 pub ReadingRow is fields.Fields
 
 pub fn reading_rows(forecast: Forecast, readings: [Reading], measure: Measure) -> List<ReadingRow> {
+  // Each floor's row has that floor's own readings, to the nearest tenth of a millimetre.
+  claim result.size == readings.size
+  claim every floor, row in result {
+    reading = readings[floor]
+    row.floor == floor + 1
+      and rounds(row.west, measured(forecast, floor, reading, :west, measure))
+      and rounds(row.core, measured(forecast, floor, reading, :core, measure))
+      and rounds(row.east, measured(forecast, floor, reading, :east, measure))
+      and rounds(row.lean.units, reading.lean)
+      and rounds(row.out.units, out_of_level(reading.offsets))
+      and row.is_level == is_within(reading.offsets, forecast.plan.tolerance * 1_000_000)
+  }
+
   List.filled_by(readings.size, floor => {
     reading = readings[floor]
     design_level = (floor + 1) * forecast.plan.design.storey_height.units * 10 * nanometres_per_mm
@@ -48,6 +61,21 @@ pub fn reading_rows(forecast: Forecast, readings: [Reading], measure: Measure) -
       is_level: forecast.is_level(reading),
     }
   })
+}
+
+spec fn measured(
+  forecast: Forecast,
+  floor: Int,
+  reading: Reading,
+  support: Support,
+  measure: Measure,
+) -> Int {
+  offset = reading.offsets.at(support)
+  match measure {
+    :settlement => reading.settled.at(support)
+    :offset => offset
+    :level => offset + (floor + 1) * forecast.plan.design.storey_height.units * 10_000_000
+  }
 }
 
 type Metres = Decimal(4)

@@ -17,7 +17,15 @@ pub fn work_of(placed: Placed) -> Text {
 }
 
 // A length in nanometres, to the tenth of a millimetre that a surveyor can read.
-pub fn in_mm(nanometres: Int) -> Tenths { Tenths.units((nanometres + 50_000).floor_div(100_000)) }
+pub fn in_mm(nanometres: Int) -> Tenths {
+  claim rounds(result.units, nanometres)
+
+  Tenths.units((nanometres + 50_000).floor_div(100_000))
+}
+
+pub spec fn rounds(tenths: Int, nanometres: Int) -> Bool {
+  -50_000 < tenths * 100_000 - nanometres <= 50_000
+}
 
 // A length with its sign, as in "+4.0", "−0.3" or "0.0".
 pub fn signed_mm(nanometres: Int) -> Text {
