@@ -1,5 +1,7 @@
 import test_tabs { BrowserTab, css, open_tab, role }
-import ../samples { open_with, point_at_day, small_plan }
+import ../rules/clips { Clip }
+import ../rules/plan { Plan }
+import ../samples { enter, open_with, point_at_day, small_plan }
 
 with test_tabs
 
@@ -118,4 +120,60 @@ test "the flag moves as far as the pointer does" {
   tab.point_at(css(pouring), flag.x - lane.x + 10.0 - thirty_days, 10.0)
   tab.pointer_up()
   expect tab.value("Level by") == "2030-03-12"
+}
+
+test "the flag keeps up with the pointer through the squeezed years" {
+  tab = open_with(small_plan())
+  lane = tab.bounding_box(css(pouring))
+  tab.point_at("Move the target date", 10.0, 10.0)
+  tab.pointer_down()
+  flag = tab.bounding_box("Move the target date")
+
+  // The flag is 65% of the way along, and the years from day 120 to day 10,957 begin at 78%. Half
+  // way through them is day √(120 × 10,957), or 1147, where a pixel is about a month.
+  tab.point_at(css(pouring), flag.x - lane.x + 10.0 + lane.width * 0.24, 10.0)
+  tab.pointer_up()
+  tab.click("Target")
+  day = tab.attribute("Scrub through time", "aria-valuenow")?.to_int() else panic("there's a day")
+  expect (day - 1147).abs() <= 30
+}
+
+// The second pour asks for 6 January, but has to wait until day 40.
+fn with_a_waiting_pour() -> Plan {
+  plan = small_plan()
+  Plan { ..plan, clips: plan.clips + [Clip { id: 3, lane: :pour, start: 5, length: 2, pace: 5 }] }
+}
+
+test "a clip that waits is drawn where it works, and is dragged from there" {
+  tab = open_with(with_a_waiting_pour())
+  expect tab.attribute("Pouring: Floors 5–6", "style") == "left: 26%; width: 6.5%;"
+  hold_and_move(tab, pouring, 43.0, 53.0)
+  tab.pointer_up()
+  expect tab.value("Start") == "2030-02-20"
+}
+
+test "a clip that's brought back to where it was is left alone" {
+  tab = open_with(with_a_waiting_pour())
+  hold_and_move(tab, pouring, 43.0, 53.0)
+  point_at_day(tab, pouring, 43.0)
+  tab.pointer_up()
+  expect tab.value("Start") == "2030-01-06" and tab.is_disabled("Undo")
+}
+
+test "cladding that has run out of floors is shortened from those that it does" {
+  tab = open_with(small_plan())
+  tab.click("West cladding: Floors 1–2")
+  enter(tab, role(:field, "Floors"), "9")
+  hold_and_move(tab, ".lane[data-lane=west_cladding]", 69.5, 64.5)
+  tab.pointer_up()
+  expect tab.value(role(:field, "Floors")) == "3"
+}
+
+test "the scale holds still under a drag, and makes room after it" {
+  tab = open_with(small_plan())
+  hold_and_move(tab, ".lane[data-lane=west_cladding]", 53.0, 113.0)
+  expect tab.value("Start") == "2030-04-21"
+  expect tab.attribute("Pouring: Floors 1–4", "style") == "left: 0%; width: 26%;"
+  tab.pointer_up()
+  expect tab.attribute("Pouring: Floors 1–4", "style") == "left: 0%; width: 20.8%;"
 }
