@@ -67,6 +67,14 @@ pub fn points(tab: BrowserTab, selector: Str) -> Text {
   tab.attribute(css(selector), "points") else ""
 }
 
+// Some attributes of an SVG shape, to the hundredth.
+pub fn numbers(tab: BrowserTab, selector: Str, names: [Str]) -> List<F64> {
+  names.map(name => {
+    number = tab.attribute(css(selector), name)?.to_float() else panic("{selector} has no {name}")
+    number.round_to(2)
+  })
+}
+
 // Puts the pointer on a day of the small plan's timeline, whose first 120 days take 78% of the
 // width.
 pub fn point_at_day(tab: BrowserTab, selector: Str, day: F64) {

@@ -1,5 +1,6 @@
 import test_tabs { BrowserTab, css }
-import ../samples { open_with, points, small_plan }
+import ../rules/plan { Plan }
+import ../samples { numbers, open_with, points, small_plan }
 
 with test_tabs
 
@@ -36,4 +37,12 @@ test "a click on the tower follows that floor, for as long as there is one" {
   expect tab.texts(css(".offsets strong")) == ["−8.0", "−4.0", "−16.0"]
   tab.press_in("Pouring: Floors 1–4", "delete")
   expect tab.count(css(".followed")) == 0 and tab.count(css(".history polyline")) == 0
+}
+
+test "the history's band is the tolerance on each side of the design level" {
+  tab = open_with(Plan { ..small_plan(), tolerance: 4 })
+  tab.type("Floor to follow", "Floor 2")
+
+  // The gauge runs from 4 down to -16 mm in 90 units, so a millimetre is 4.5.
+  expect numbers(tab, ".history .tolerance", ["y", "height"]) == [5.0, 36.0]
 }

@@ -51,6 +51,8 @@ test "a target before the last pour is explained, and leaves no floor out" {
     "The top floor isn't poured until Feb 9, 2030, so the corrections are for that day."
   )
   expect rows(tab) == ["4 +0 +0 +0 0.0", "3 +6 +3 +12 0.0", "2 +8 +4 +16 0.0", "1 +6 +3 +12 0.0"]
+  tab.click("Download corrections")
+  expect tab.downloads()[0].name == "corrections for 2030-02-09.csv"
 }
 
 test "a replay starts from the ground, even during another, and ends level on the target date" {
@@ -104,6 +106,26 @@ test "each table downloads, with a line for every floor" {
   expect readings.name == "readings 2030-02-09 as designed.csv"
   expect readings.text().lines().size == 5
   expect readings.text().lines()[1] == "1,6.0,3.0,12.0,3.9940,3.9970,3.9880,12.0,0.6"
+}
+
+test "the readings download as they're shown, on the survey day and with the corrections" {
+  tab = open_with(Plan { ..small_plan(), tolerance: 4 })
+  tab.click("Readings")
+  tab.click("Target")
+  tab.click("Corrected")
+  expect tab.is_visible("Expected on Apr 11, 2030, corrected")
+  tab.click("Download readings")
+  expect tab.downloads()[0].name == "readings 2030-04-11 corrected.csv"
+
+  // The three lowest floors are cast 10, 4 and 14 mm high.
+  expect tab.downloads()[0].text().lines() == [
+    "Floor,West settlement (mm),Core settlement (mm),East settlement (mm),"
+      + "West level (m),Core level (m),East level (m),Out of level (mm),Lean east (mm)",
+    "1,8.0,3.0,12.0,4.0020,4.0010,4.0020,2.0,0.4",
+    "2,11.0,4.0,16.0,7.9990,8.0000,7.9980,2.0,0.9",
+    "3,9.0,3.0,12.0,12.0010,12.0010,12.0020,2.0,0.5",
+    "4,3.0,0.0,0.0,16.0000,16.0000,16.0000,0.0,-1.9",
+  ]
 }
 
 test "a tall tower's table gives every floor the figures that its download does" {

@@ -1,6 +1,6 @@
 import test_tabs { css }
 import ../rules/plan { Plan }
-import ../samples { open_with, points, small_plan }
+import ../samples { enter, numbers, open_with, points, small_plan }
 
 with test_tabs
 
@@ -79,4 +79,24 @@ test "each face's cladding is drawn on its own side of the core" {
     == [true, true]
   expect tab.bounding_boxes(css(".cladding.east")).map(box => box.x > middle)
     == [true, true, true, true]
+}
+
+test "the chart's numbers stand at their own millimetres and floors" {
+  tab = open_with(Plan { ..small_plan(), tolerance: 4 })
+  expect tab.attribute(css(".profile .mark", text: "-10"), "x") == "116"
+  expect numbers(tab, ".profile .zero", ["x1", "x2"]) == [236.0, 236.0]
+
+  // The second floor is at 404, and a number's baseline is 4 lower.
+  expect tab.attribute(css(".profile text", text: "2"), "y") == "408"
+}
+
+test "a corrected tower that sinks out of level after the target date isn't said to be settling" {
+  tab = open_with(Plan { ..small_plan(), target: 40 })
+  tab.click("Corrected")
+  tab.click("Target")
+  expect tab.texts(css(".verdict")) == ["Every floor is level to within 1 mm."]
+
+  // The cladding comes later, and takes the west side down by 2, 3, 3 and 3 mm.
+  enter(tab, "Survey day", "2030-03-01")
+  expect tab.texts(css(".verdict")) == ["4 of 4 floors are more than 1 mm out of level."]
 }

@@ -1,0 +1,46 @@
+// At ×200 the small plan's storeys are 40 units, its faces are at 100 and 300, and a millimetre
+// is 2.
+import test_tabs { css }
+import ../samples { enter, numbers, open_with, points, small_plan }
+
+with test_tabs
+
+test "each face's columns run through its own end of every floor, over its own name" {
+  tab = open_with(small_plan())
+  expect points(tab, ".columns-line.west")
+    == "100.00,484.00 101.20,456.00 103.20,420.00 103.60,376.00 100.00,324.00"
+  expect points(tab, ".columns-line.east")
+    == "300.00,484.00 301.20,468.00 303.20,436.00 303.60,388.00 300.00,324.00"
+  expect ["west", "core", "east"].map(side => numbers(tab, ".side.{side}", ["x"])[0])
+    == [100.0, 200.0, 300.0]
+}
+
+test "the outline is the tower as designed, and the crane and the marker are on their floors" {
+  tab = open_with(small_plan())
+  expect numbers(tab, ".outline", ["x", "y", "width", "height"]) == [100.0, 324.0, 200.0, 160.0]
+  expect points(tab, ".followed polyline")
+    == "103.60,376.00 183.60,370.00 223.60,370.00 303.60,388.00"
+  enter(tab, "Survey day", "2030-01-30")
+  expect tab.attribute(css(".crane"), "transform") == "translate(200 364)"
+}
+
+test "each floor's cladding fills its own storey, between its face and the core" {
+  tab = open_with(small_plan())
+  tab.click("Add to East cladding")
+  tab.click("Target")
+  tab.type("Exaggeration", "1")
+
+  // The core takes the middle 40 units of the 200, and there's a small gap round each pane.
+  outline = tab.bounding_box(css(".outline"))
+  unit = outline.width / 200.0
+  for (face, from, floors) in [("west", 0.0, 2), ("east", 120.0, 4)] {
+    boxes = tab.bounding_boxes(css(".cladding.{face}"))
+    expect boxes.size == floors
+    for floor, box in boxes {
+      expect ((box.x - outline.x) / unit).is_near(from, 3.0)
+        and (box.width / unit).is_near(80.0, 4.0)
+      expect ((box.y - outline.y) / unit).is_near(120.0 - 40.0 * F64(floor), 2.0)
+      expect (box.height / unit).is_near(40.0, 2.0)
+    }
+  }
+}
