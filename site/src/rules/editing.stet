@@ -23,7 +23,7 @@ pub fn edited(take plan: Plan, change: Edit) -> Plan {
   match change {
     :add_clip(clip) if plan.clips.size < max_clips => Plan { ..plan, clips: plan.clips + [clip] }
     :add_clip(_) => plan
-    :move_clip(id, start) => Plan { ..plan, clips: moved(plan.clips, id, as_start(start)) }
+    :move_clip(id, start) => Plan { ..plan, clips: moved(plan.clips, id, start) }
     :resize_clip(id, length) =>
       with_clip(plan, id, clip => Clip { ..clip, length: length.clamp(1, clip.lane.longest) })
     :set_pace(id, pace) => with_clip(plan, id, clip => Clip { ..clip, pace })
@@ -42,14 +42,22 @@ fn with_clip(take plan: Plan, id: Int, change: fn(Clip) -> Clip) -> Plan {
 
 // A clip that's waiting asked for an earlier day than the one where it's drawn. So the others in
 // the lane are first pinned to where they're drawn, or the moved one could pass them without
-// reaching them. It goes first in the list, which puts it ahead of one that starts on the same day.
-fn moved(clips: [Clip], id: Int, start: Start) -> List<Clip> {
+// reaching them. Those that are drawn past the latest start all ask for that day, and so take their
+// turns from the list, where the moved one goes behind just those that are drawn before `wanted`.
+fn moved(clips: [Clip], id: Int, wanted: Int) -> List<Clip> {
   clip = clips.first_where(it => it.id == id) else return clips.list()
-  others = Schedule(clips).placed.filter(it => it.clip.id != id).map(it => {
-    if it.clip.lane == clip.lane { Clip { ..it.clip, start: as_start(it.from) } } else { it.clip }
-  })
+  var ahead = List<Clip>(), rest = List<Clip>()
+  for other in Schedule(clips).placed.filter(it => it.clip.id != id) {
+    if other.clip.lane != clip.lane {
+      rest.push(other.clip)
+      continue
+    }
 
-  [Clip { ..clip, start }] + others
+    pinned = Clip { ..other.clip, start: as_start(other.from) }
+    if other.from < wanted { ahead.push(pinned) } else { rest.push(pinned) }
+  }
+
+  ahead + [Clip { ..clip, start: as_start(wanted) }] + rest
 }
 
 // A step by the arrow keys. Steps to the left add up from the day that the clip asked for, so that

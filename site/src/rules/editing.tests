@@ -1,4 +1,4 @@
-import ../samples { small_plan }
+import ../samples { Sketch, small_plan }
 
 // The second and third both ask for an early day, and are drawn from days 40 and 50.
 fn queued_pours() -> Plan {
@@ -57,4 +57,39 @@ test "clips can be added up to the limit" {
   }
 
   expect plan.clips.size == max_clips
+}
+
+test "a clip that has been pushed past the latest start keeps its turn when it's nudged" {
+  plan = Plan {
+    ..small_plan(),
+    clips: [
+      Clip { id: 1, lane: :pour, start: latest_start, length: 4, pace: 10 },
+      Clip { id: 2, lane: :pour, start: latest_start, length: 2, pace: 5 },
+    ],
+  }
+
+  schedule = Schedule(plan.clips)
+  expect order(edited(plan, nudge(schedule, schedule.placed[1], each(-1, 1, 7)))) == [1, 2]
+  expect order(edited(plan, :move_clip(2, latest_start))) == [2, 1]
+  expect order(edited(plan, :move_clip(1, latest_start + 41))) == [2, 1]
+}
+
+test "a clip that's put back where it's drawn changes no floor's day" (
+  sketch: Sketch,
+  is_late: Bool,
+) {
+  early = sketch.plan()
+  delay = if is_late { latest_start - 255 } else { 0 }
+  plan = Plan {
+    ..early,
+    clips: early.clips.map(clip => Clip { ..clip, start: clip.start + delay }),
+  }
+
+  before = Schedule(plan.clips)
+  for placed in before.placed {
+    after = Schedule(edited(plan, :move_clip(placed.clip.id, placed.from)).clips)
+    expect after.pours == before.pours
+    expect after.west_cladding == before.west_cladding
+      and after.east_cladding == before.east_cladding
+  }
 }
