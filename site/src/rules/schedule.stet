@@ -165,11 +165,11 @@ fn lay_out(clips: [Clip], lane: Lane, ready: [Int]) -> LaidOut {
   var days = List<Int>(), placed = List<Placed>(), free = 0
   for turn, clip in queue {
     invariant days.size == min(queue[..turn].sum(it => it.length), ready.size)
-    invariant every floor, day in days { floor < queue.sum(it => asked_by(it, day)) }
-    invariant 0 <= free <= unhindered + slowest_pace * days.size and are_before(days, free)
-    invariant every each in placed { 0 <= each.from <= each.until <= free }
     invariant keeps_pace(days, jobs_of(queue), clips, ready)
     invariant days.size == ready.size or free == (days.last() else -1) + 1
+
+    // This is why the work ends in time: each floor adds at most the slowest pace.
+    invariant 0 <= free <= unhindered + slowest_pace * days.size and are_before(days, free)
 
     proof clip_has_its_floors(queue, turn)
 
@@ -193,14 +193,10 @@ fn lay_out(clips: [Clip], lane: Lane, ready: [Int]) -> LaidOut {
       }
 
       invariant every lower, day in days { lower < queue.sum(it => asked_by(it, day)) }
-      invariant keeps_pace(days, jobs_of(queue), clips, ready)
       invariant floors == 0 or free == max(clip.start, (days.last() else -1) + 1)
 
       done = last_working_day(clips, max(free, ready[floor] + 1), clip.pace)
       proof earlier_clips_have_started(queue, turn, done)
-      prove jobs_of(queue)[floor] == clip
-      prove from <= done
-      proof one_more_keeps_pace(days, done, jobs_of(queue), clips, ready)
       days.push(done)
       free = done + 1
     }
@@ -230,14 +226,10 @@ fn last_working_day(clips: [Clip], from: Int, count: Pace) -> Int {
   claim working_days(clips, from, result + 1) == count
 
   var day = next_working_day(clips, from)
-  proof paused_days_dont_count(clips, from, day, day + 1)
   for worked in 1..count {
     invariant day >= from and working_days(clips, from, day + 1) == worked
 
-    spec before = day
     day = next_working_day(clips, day + 1)
-    proof paused_days_dont_count(clips, before + 1, day, day + 1)
-    proof working_days_add_up(clips, from, before + 1, day + 1)
   }
 
   day

@@ -8,7 +8,7 @@ pub const nanometres_per_mm = 1_000_000
 
 // No figures that can be entered go past these, which is why nothing overflows.
 const heaviest_load = 600_000_000
-pub const most_shortening = 73_000_000_000
+const most_shortening = 73_000_000_000
 pub const deepest_drop = max_floors * most_shortening
 
 // `pours` and `claddings` have the day on which each floor's loads arrive, from the lowest up.
@@ -45,7 +45,6 @@ pub fn Shaft.drops(self, day: Day) -> List<Int> {
     invariant every drop in drops { 0 <= drop <= deepest_drop }
     invariant every floor in 0..storey { drops[floor] == law.drop(self, floor, day) }
 
-    proof law.carried_only_grows(self, storey, day)
     total += carried * @storey_height.units / rigidity + @dried(storey, day)
     drops.push(total)
     carried -= @load(storey, day)

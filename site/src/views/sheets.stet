@@ -216,8 +216,6 @@ fn as_csv(rows: [List<Text>]) -> Text {
 
   var writer = csv.Writer.for_programs(',')
   for at, row in rows {
-    invariant csv.is_written_table(writer.pending_text(), rows[..at], ',', false)
-
     spec before = writer.pending_text()
     writer.write_row(row)
     proof csv.written_table_grows(writer.pending_text(), before, rows, at, writer)

@@ -35,7 +35,7 @@ proof fn drop_only_grows(shaft: Shaft, floor: Int, day: Int) {
   }
 }
 
-pub proof fn carried_only_grows(shaft: Shaft, storey: Int, day: Int) {
+proof fn carried_only_grows(shaft: Shaft, storey: Int, day: Int) {
   decreases shaft.pours.size - storey
   claim 0 <= carried(shaft, storey, day) <= carried(shaft, storey, day + 1)
 
