@@ -45,7 +45,7 @@ pub fn Forecast.new(take plan: Plan) -> Forecast {
   claim never panics
   claim terminates
 
-  claim identical(result.plan, plan)
+  claim identical(result.plan, plan) and identical(result.schedule, Schedule(plan.clips))
   claim if every poured in result.schedule.pours { poured <= plan.target } {
     result.target == plan.target
   } else {

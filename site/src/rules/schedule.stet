@@ -136,7 +136,8 @@ pub fn Schedule.floors_on(self, day: Int) -> Size {
 
 // The day after the last clip ends.
 pub fn Schedule.end(self) -> Int {
-  claim 0 <= result <= last_day
+  claim 0 <= result <= last_day and every each in @placed { each.until <= result }
+  claim result == 0 or any each in @placed { each.until == result }
 
   @placed.map(placed => placed.until).max() else 0
 }
