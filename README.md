@@ -43,29 +43,51 @@ The brief left two things open:
 
 ## The rules, and how they're checked
 
-These are proved for every plan, in [site/src/rules](site/src/rules):
+These are proved for every plan, in [site/src/rules](site/src/rules) and
+[sheets.stet](site/src/views/sheets.stet):
 
 - **A floor's settlement counts only movement after it's built.** It's the sum of that floor's daily
   movements under the law, from the day after its pour. It's zero until then, and never negative.
+- **So does its lean.** Rounding aside, a floor leans toward a face no further than its own
+  settlement on that face could tip it. Like faces that are clad on the same days give no lean.
 - **No floor is poured before the one beneath it,** or on the same day. No cladding is hung until
   after its floor's pour, and no floor is poured or clad on a paused day.
+- **Every floor that's asked for is poured,** up to the hundredth, and all the cladding that has a
+  floor is hung. None is done before its clip starts. Each floor takes just its clip's pace in
+  working days, from the first day that it could begin.
+- **All the work ends within the thirty years,** and the target date is within them too.
 - **With the suggested corrections, every floor is within the tolerance on the target date,** and
-  every floor has been poured by then.
+  every floor has been poured by then. How far a floor is out of level is worked out exactly, and it
+  counts as level just when that's within the tolerance.
+- **The crew is given those very corrections.** They're whole millimetres, and never negative. The
+  table's rows name each floor once, and the CSV reads back as a line for each floor. Both have the
+  figures that the replay is built to.
+- **The readings' rows** have each floor's own readings, to the nearest tenth of a millimetre.
+- **No plan is left out by a crash.** Working out the schedule, the corrections and any day's survey
+  always ends, and never overflows.
 
-These are only tested:
+The proofs stop at the law on one side, and at the rows and the corrections' file on the other. They
+rely on the claims of Stet's own libraries. These are only tested:
 
-- Which day each floor lands on, against a crew that's simulated day by day.
-- That the law has the right units, and that each support is given the right loads, against a tower
-  worked out by hand. A second model, which casts and stacks each storey, also checks the law and the
-  corrections on generated towers.
-- That corrections are whole millimetres, and that floors share one for as long as they can.
-- The lean, the warning of an overload, and all that the page draws, lists, saves and downloads,
-  with its dragging, keys and undo.
+- That the law is good physics and has the right units, against a tower worked out by hand and two
+  other models on generated towers. One casts and stacks each storey to the crew's millimetres, and
+  the other bends the tower as a beam to check the lean.
+- That floors share a correction for as long as they can, and the "Still out" column, which is only
+  proved to be within the tolerance.
+- The headings and dates in the corrections' file, and the text of the readings' file.
+- Which of two clips that start on the same day goes first, where each clip's bar is drawn, and what
+  each edit does to the plan.
+- That the replay plays as far as the target, the warning of an overload, and all that the page
+  draws, lists, saves and downloads, with its dragging, keys and undo. The tests of the drags, the
+  tolerance bands and the cladding's place have each been seen to catch planted mistakes.
+
+The limits on a plan, such as each figure's range, the 60 clips and their distinct ids, are checked
+at run time, whenever it's edited or loaded.
 
 ## The code
 
-In site/src, rules/ has the model, drawing/ has the pictures' geometry, state/ has the vars, and
-views/ has the markup.
+In site/src, rules/ has the model, rules/proofs/ has its lemmas, drawing/ has the pictures' geometry,
+state/ has the vars, and views/ has the markup.
 
 The page uses Stet's look, data_table, undo, sortable's dragging, tabs, menus, dialog, toasts,
 tooltips, shortcuts and icons. It leaves these:
