@@ -177,3 +177,19 @@ test "the scale holds still under a drag, and makes room after it" {
   tab.pointer_up()
   expect tab.attribute("Pouring: Floors 1–4", "style") == "left: 0%; width: 20.8%;"
 }
+
+test "a clip that's moved away and back leaves the next one where it was" {
+  tab = open_tab("/")
+  tab.click("Pouring: Floors 7–26")
+  for _ in 0..8 { tab.press("shift+right") }
+  for _ in 0..8 { tab.press("shift+left") }
+  expect tab.value("Start") == "2027-05-30"
+  tab.click("Pouring: Floors 27–40")
+  expect tab.value("Start") == "2027-11-16"
+}
+
+test "a step that goes nowhere leaves nothing to undo" {
+  tab = open_tab("/")
+  tab.press_in("Pouring: Floors 1–6", "left")
+  expect tab.is_disabled("Undo")
+}
