@@ -20,6 +20,11 @@ pub type Edit =
 // A start or a length that's out of range stops at its limit, and an edit to a clip that has gone
 // does nothing.
 pub fn edited(take plan: Plan, change: Edit) -> Plan {
+  // An edit loses nothing that was entered for another clip.
+  claim every clip in plan.clips {
+    is_about(change, clip) or any kept in result.clips { asks_the_same(kept, clip) }
+  }
+
   match change {
     :add_clip(clip) if plan.clips.size < max_clips => Plan { ..plan, clips: plan.clips + [clip] }
     :add_clip(_) => plan
@@ -34,6 +39,18 @@ pub fn edited(take plan: Plan, change: Edit) -> Plan {
     :set_first_date(first_date) => Plan { ..plan, first_date }
     :start_over(other) => other
   }
+}
+
+spec fn is_about(change: Edit, clip: Clip) -> Bool {
+  match change {
+    :move_clip(id, _) | :resize_clip(id, _) | :set_pace(id, _) | :remove_clip(id) => id == clip.id
+    :start_over(_) => true
+    else => false
+  }
+}
+
+spec fn asks_the_same(a: Clip, b: Clip) -> Bool {
+  (a.id, a.lane, a.start, a.length, a.pace) == (b.id, b.lane, b.start, b.length, b.pace)
 }
 
 fn with_clip(take plan: Plan, id: Int, change: fn(Clip) -> Clip) -> Plan {
