@@ -23,8 +23,8 @@ pub table Lane  | label: Str      | unit: Str | longest: Int {
 
 // `length` is in the lane's unit. `pace` is the working days that each floor takes, which a pause
 // doesn't use. A clip doesn't name its floors: it takes the lowest that are left when its turn
-// comes.
-pub data Clip { key id: Int, lane: Lane, start: Start, length: Int, pace: Pace = 1 }
+// comes. A lane's clips go in the order of their `turn`, and then of their `start`.
+pub data Clip { key id: Int, lane: Lane, start: Start, length: Int, pace: Pace = 1, turn: Int = 0 }
   where 1 <= length <= lane.longest
 
 pub Lane is Json

@@ -28,7 +28,7 @@ pub fn edited(take plan: Plan, change: Edit) -> Plan {
   match change {
     :add_clip(clip) if plan.clips.size < max_clips => Plan { ..plan, clips: plan.clips + [clip] }
     :add_clip(_) => plan
-    :move_clip(id, start) => Plan { ..plan, clips: moved(plan.clips, id, start) }
+    :move_clip(id, start) => moved(plan, id, start)
     :resize_clip(id, length) =>
       with_clip(plan, id, clip => Clip { ..clip, length: length.clamp(1, clip.lane.longest) })
     :set_pace(id, pace) => with_clip(plan, id, clip => Clip { ..clip, pace })
@@ -57,24 +57,24 @@ fn with_clip(take plan: Plan, id: Int, change: fn(Clip) -> Clip) -> Plan {
   Plan { ..plan, clips: plan.clips.map(clip => if clip.id == id { change(clip) } else { clip }) }
 }
 
-// A clip that's waiting asked for an earlier day than the one where it's drawn. So the others in
-// the lane are first pinned to where they're drawn, or the moved one could pass them without
-// reaching them. Those that are drawn past the latest start all ask for that day, and so take their
-// turns from the list, where the moved one goes behind just those that are drawn before `wanted`.
-fn moved(clips: [Clip], id: Int, wanted: Int) -> List<Clip> {
-  clip = clips.first_where(it => it.id == id) else return clips.list()
-  var ahead = List<Clip>(), rest = List<Clip>()
-  for other in Schedule(clips).placed.filter(it => it.clip.id != id) {
-    if other.clip.lane != clip.lane {
-      rest.push(other.clip)
-      continue
-    }
+// A clip that's waiting asked for an earlier day than the one where it's drawn. So the turns go by
+// where the others are drawn, or the moved one could pass them without reaching them.
+fn moved(take plan: Plan, id: Int, wanted: Int) -> Plan {
+  clip = plan.clips.first_where(it => it.id == id) else return plan
+  restarted = with_clip(plan, id, it => Clip { ..it, start: as_start(wanted) })
+  if clip.lane == :pause { return restarted }
 
-    pinned = Clip { ..other.clip, start: as_start(other.from) }
-    if other.from < wanted { ahead.push(pinned) } else { rest.push(pinned) }
-  }
+  others = in_turn(plan, clip.lane).filter(it => it.clip.id != id)
+  var order = others.map(it => it.clip.id)
+  order.insert(others.count(it => it.from < wanted), id)
+  if order == in_turn(restarted, clip.lane).map(it => it.clip.id) { return restarted }
 
-  ahead + [Clip { ..clip, start: as_start(wanted) }] + rest
+  clips = restarted.clips.map(it => Clip { ..it, turn: order.find(it.id) else it.turn })
+  Plan { ..restarted, clips }
+}
+
+fn in_turn(plan: Plan, lane: Lane) -> List<Placed> {
+  Schedule(plan.clips).placed.filter(it => it.clip.lane == lane)
 }
 
 // A step by the arrow keys. Steps to the left add up from the day that the clip asked for, so that
@@ -108,5 +108,12 @@ pub fn new_clip(plan: Plan, lane: Lane, survey_day: Day) -> Clip {
     10
   }
 
-  Clip { id, lane, start: as_start(last?.until else 0), length, pace: last?.clip.pace else 7 }
+  Clip {
+    id,
+    lane,
+    start: as_start(last?.until else 0),
+    length,
+    pace: last?.clip.pace else 7,
+    turn: last?.clip.turn else 0,
+  }
 }

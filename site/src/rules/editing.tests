@@ -93,3 +93,20 @@ test "a clip that's put back where it's drawn changes no floor's day" (
       and after.east_cladding == before.east_cladding
   }
 }
+
+test "a clip that was pushed along comes back when there's room" {
+  pushed = edited(queued_pours(), :move_clip(1, 30))
+  expect Schedule(pushed.clips).pours == [39, 49, 59, 69, 74, 79, 82]
+  expect Schedule(edited(pushed, :remove_clip(1)).clips).pours == [9, 14, 17]
+}
+
+test "new work goes last in its lane, however the others have been moved" (
+  sketch: Sketch,
+  moves: List<(u8, u8)>,
+) {
+  var plan = sketch.plan()
+  for (id, start) in moves { plan = edited(plan, :move_clip(id % 5, start)) }
+  lane = each(Lane.pour, Lane.west_cladding)
+  clip = new_clip(plan, lane, 0)
+  expect in_turn(edited(plan, :add_clip(clip)), lane).last()?.clip == clip
+}

@@ -75,7 +75,7 @@ pub spec fn keeps_pace(days: [Int], jobs: [Clip], clips: [Clip], ready: [Int]) -
   }
 }
 
-// The clip that does each floor. A lane's clips take their turns in the order of their starts.
+// The clip that does each floor.
 pub spec fn jobs_in(clips: [Clip], lane: Lane) -> [Clip] { jobs_of(queue_for(clips, lane)) }
 
 spec fn jobs_of(queue: [Clip]) -> [Clip] { queue.flat_map(clip => List.filled(clip.length, clip)) }
@@ -167,6 +167,7 @@ fn lay_out(clips: [Clip], lane: Lane, ready: [Int]) -> LaidOut {
   for turn, clip in queue {
     invariant days.size == min(queue[..turn].sum(it => it.length), ready.size)
     invariant keeps_pace(days, jobs_of(queue), clips, ready)
+    invariant every earlier in queue[..turn] { earlier.start <= free }
     invariant days.size == ready.size or free == (days.last() else -1) + 1
 
     // This is why the work ends in time: each floor adds at most the slowest pace.
@@ -186,6 +187,7 @@ fn lay_out(clips: [Clip], lane: Lane, ready: [Int]) -> LaidOut {
     for floor in first_floor..first_floor + floors {
       invariant is_rising(days) and comes_after(days, ready) and avoids_pauses(days, clips)
       invariant days.size == floor and are_before(days, free)
+      invariant every earlier in queue[..turn] { earlier.start <= free }
       invariant clip.start <= free <= unhindered + slowest_pace * floor
       invariant if floor > first_floor or floors == 0 {
         from <= free
@@ -212,10 +214,13 @@ fn queue_for(clips: [Clip], lane: Lane) -> List<Clip> {
   claim never panics
   claim is_permutation(result, clips.filter(clip => clip.lane == lane))
   claim every later in 0..result.size {
-    every earlier in 0..later { result[earlier].start <= result[later].start }
+    every earlier in 0..later {
+      (first, second) = (result[earlier], result[later])
+      first.turn < second.turn or first.turn == second.turn and first.start <= second.start
+    }
   }
 
-  clips.filter(clip => clip.lane == lane).sorted_by(clip => clip.start)
+  clips.filter(clip => clip.lane == lane).sorted_by(clip => (clip.turn, clip.start))
 }
 
 // The day on which a job ends, if it can begin on `from` and takes `count` working days.

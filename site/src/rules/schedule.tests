@@ -59,7 +59,7 @@ test "the slowest work, begun as late as it can be, ends within the thirty years
 // This model lives through the days one by one, as the crew would.
 fn days_worked(clips: [Clip], lane: Lane, ready: [Int]) -> List<Int> {
   var jobs = List<Clip>(), days = List<Int>(), worked = 0
-  for each in clips.filter(it => it.lane == lane).sorted_by(it => it.start) {
+  for each in clips.filter(it => it.lane == lane).sorted_by(it => (it.turn, it.start)) {
     jobs.append(List.filled(each.length, each))
   }
 

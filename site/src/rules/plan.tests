@@ -1,0 +1,19 @@
+import ./schedule { Schedule }
+
+// The page saved this before clips had turns.
+const without_turns = """
+  \{"first_date":"2030-01-01","design":\{"storey_height":4.00,"span":20,"supports":\{
+  "west":\{"stiffness":40,"area":1.0,"floor_load":20000,"cladding_load":10000,"creep":0.00,"half_time":100,"shrinkage":0.00},
+  "core":\{"stiffness":40,"area":1.0,"floor_load":10000,"cladding_load":0,"creep":0.00,"half_time":100,"shrinkage":0.00},
+  "east":\{"stiffness":40,"area":1.0,"floor_load":40000,"cladding_load":10000,"creep":0.00,"half_time":100,"shrinkage":0.00}}},
+  "clips":[\{"id":2,"lane":"pour","start":30,"length":2,"pace":5},\{"id":1,"lane":"pour","start":0,"length":4,"pace":10}],
+  "target":100,"tolerance":1}
+  """
+
+test "a plan that has no turns goes in the order of its starts" {
+  expect Schedule(json.decode<Plan>(without_turns).clips).pours == [9, 19, 29, 39, 44, 49]
+}
+
+test "every plan reads back as it was saved" (plan: Plan) {
+  expect json.try_decode<Plan>(json.encode(plan)) == plan
+}
