@@ -193,3 +193,27 @@ test "a step that goes nowhere leaves nothing to undo" {
   tab.press_in("Pouring: Floors 1–6", "left")
   expect tab.is_disabled("Undo")
 }
+
+test "the edge of cladding that waits for its floors goes where the pointer does" {
+  tab = open_with(Plan {
+    ..small_plan(),
+    clips: [
+      Clip { id: 1, lane: :pour, start: 0, length: 8, pace: 10 },
+      Clip { id: 2, lane: :west_cladding, start: 0, length: 8, pace: 1 },
+    ],
+  })
+
+  // The floors come ten days apart, so ten days to the left is one floor less.
+  hold_and_move(tab, ".lane[data-lane=west_cladding]", 80.5, 70.5)
+  tab.pointer_up()
+  expect tab.value(role(:field, "Floors")) == "7"
+}
+
+test "cladding that has run out of floors isn't shortened by a drag to the right" {
+  tab = open_with(small_plan())
+  tab.click("West cladding: Floors 1–2")
+  enter(tab, role(:field, "Floors"), "9")
+  hold_and_move(tab, ".lane[data-lane=west_cladding]", 69.5, 75.5)
+  tab.pointer_up()
+  expect tab.value(role(:field, "Floors")) == "9"
+}
