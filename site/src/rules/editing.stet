@@ -9,6 +9,7 @@ pub type Edit =
   | add_clip(Clip)
   | move_clip(id: Int, start: Int)
   | resize_clip(id: Int, length: Int)
+  | stretch_clip(id: Int, until: Int)
   | set_pace(id: Int, pace: Pace)
   | remove_clip(id: Int)
   | set_target(Day)
@@ -29,8 +30,8 @@ pub fn edited(take plan: Plan, change: Edit) -> Plan {
     :add_clip(clip) if plan.clips.size < max_clips => Plan { ..plan, clips: plan.clips + [clip] }
     :add_clip(_) => plan
     :move_clip(id, start) => moved(plan, id, start)
-    :resize_clip(id, length) =>
-      with_clip(plan, id, clip => Clip { ..clip, length: length.clamp(1, clip.lane.longest) })
+    :resize_clip(id, length) => resized(plan, id, length)
+    :stretch_clip(id, until) => stretched(plan, id, until)
     :set_pace(id, pace) => with_clip(plan, id, clip => Clip { ..clip, pace })
     :remove_clip(id) => Plan { ..plan, clips: plan.clips.filter(clip => clip.id != id) }
     :set_target(target) => Plan { ..plan, target }
@@ -43,7 +44,8 @@ pub fn edited(take plan: Plan, change: Edit) -> Plan {
 
 spec fn is_about(change: Edit, clip: Clip) -> Bool {
   match change {
-    :move_clip(id, _) | :resize_clip(id, _) | :set_pace(id, _) | :remove_clip(id) => id == clip.id
+    :move_clip(id, _) | :resize_clip(id, _) | :stretch_clip(id, _) => id == clip.id
+    :set_pace(id, _) | :remove_clip(id) => id == clip.id
     :start_over(_) => true
     else => false
   }
@@ -55,6 +57,17 @@ spec fn asks_the_same(a: Clip, b: Clip) -> Bool {
 
 fn with_clip(take plan: Plan, id: Int, change: fn(Clip) -> Clip) -> Plan {
   Plan { ..plan, clips: plan.clips.map(clip => if clip.id == id { change(clip) } else { clip }) }
+}
+
+fn resized(take plan: Plan, id: Int, length: Int) -> Plan {
+  with_clip(plan, id, clip => Clip { ..clip, length: length.clamp(1, clip.lane.longest) })
+}
+
+fn stretched(take plan: Plan, id: Int, until: Int) -> Plan {
+  placed = Schedule(plan.clips).placed.first_where(it => it.clip.id == id) else return plan
+  (clip, days) = (placed.clip, until - placed.until)
+  if clip.lane == :pause { return resized(plan, id, clip.length + days) }
+  resized(plan, id, placed.floors + (days + clip.pace / 2).floor_div(clip.pace))
 }
 
 // A clip that's waiting asked for an earlier day than the one where it's drawn. So the turns go by

@@ -36,7 +36,13 @@ test "steps to the left take a clip past the one before it, and no sooner" {
 }
 
 test "an edit to a clip that has gone does nothing" {
-  change = each(Edit.move_clip(9, 5), :resize_clip(9, 5), :set_pace(9, 5), :remove_clip(9))
+  change = each(
+    Edit.move_clip(9, 5),
+    :resize_clip(9, 5),
+    :stretch_clip(9, 5),
+    :set_pace(9, 5),
+    :remove_clip(9),
+  )
   expect edited(small_plan(), change) == small_plan()
 }
 
@@ -109,4 +115,25 @@ test "new work goes last in its lane, however the others have been moved" (
   lane = each(Lane.pour, Lane.west_cladding)
   clip = new_clip(plan, lane, 0)
   expect in_turn(edited(plan, :add_clip(clip)), lane).last()?.clip == clip
+}
+
+fn end_of(plan: Plan, id: Int) -> Int {
+  Schedule(plan.clips).placed.first_where(it => it.clip.id == id)?.until else panic("it's placed")
+}
+
+test "a stretch ends as near to its day as any length would, and changes nothing unseen" (
+  sketch: Sketch,
+  which: u8,
+  days: i8,
+) {
+  plan = sketch.plan()
+  clip = plan.clips[which % 6]
+  wanted = end_of(plan, clip.id) + days
+  after = edited(plan, :stretch_clip(clip.id, wanted))
+  miss = (end_of(after, clip.id) - wanted).abs()
+  for length in 1..=clip.lane.longest {
+    expect miss <= (end_of(edited(plan, :resize_clip(clip.id, length)), clip.id) - wanted).abs()
+  }
+
+  expect after == plan or end_of(after, clip.id) != end_of(plan, clip.id)
 }

@@ -51,15 +51,9 @@ fn edit_for(grip: Grip, share: F64) -> Edit? {
   if days == 0 { return none }
   match grip {
     :body(placed) => :move_clip(placed.clip.id, placed.from + days)
-    :right_edge(placed) => stretched(placed, days)
+    :right_edge(placed) => :stretch_clip(placed.clip.id, placed.until + days)
     :target(day) => :set_target(project.axis.day_at(project.axis.position(day) + share))
   }
-}
-
-fn stretched(placed: Placed, days: Int) -> Edit {
-  clip = placed.clip
-  if clip.lane == :pause { return :resize_clip(clip.id, clip.length + days) }
-  :resize_clip(clip.id, placed.floors + (days + clip.pace / 2).floor_div(clip.pace))
 }
 
 fn put_down() {
