@@ -1,5 +1,5 @@
 // The ways to change a plan. An edit is a value, so a drag can show one before it's made.
-import ./clips { Clip, Day, Lane, Pace, Start, latest_start }
+import ./clips { Clip, Day, Lane, Pace, Start, latest_start, max_floors }
 import ./corrections { Tolerance }
 import ./design { Design }
 import ./plan { FirstDate, Plan, max_clips }
@@ -63,11 +63,23 @@ fn resized(take plan: Plan, id: Int, length: Int) -> Plan {
   with_clip(plan, id, clip => Clip { ..clip, length: length.clamp(1, clip.lane.longest) })
 }
 
+// A clip's floors may wait for pours and pauses, so its pace doesn't say where it would end. This
+// lets it do all the floors that are left, and then stops it at the one that ends nearest `until`.
 fn stretched(take plan: Plan, id: Int, until: Int) -> Plan {
   placed = Schedule(plan.clips).placed.first_where(it => it.clip.id == id) else return plan
-  (clip, days) = (placed.clip, until - placed.until)
-  if clip.lane == :pause { return resized(plan, id, clip.length + days) }
-  resized(plan, id, placed.floors + (days + clip.pace / 2).floor_div(clip.pace))
+  longest = Schedule(resized(plan, id, max_floors).clips)
+  days = match placed.clip.lane {
+    :pour => longest.pours
+    :west_cladding => longest.west_cladding
+    :east_cladding => longest.east_cladding
+    :pause => return resized(plan, id, until - placed.from)
+  }
+
+  misses = days[placed.first_floor..].map(day => (day + 1 - until).abs())
+  floors = 1 + (misses.find(misses.min() else return plan) else panic("the least is among them"))
+
+  // A clip that has run out of floors goes on asking for more, unless it's seen to get shorter.
+  if floors == placed.floors { plan } else { resized(plan, id, floors) }
 }
 
 // A clip that's waiting asked for an earlier day than the one where it's drawn. So the turns go by
