@@ -217,3 +217,12 @@ test "cladding that has run out of floors isn't shortened by a drag to the right
   tab.pointer_up()
   expect tab.value(role(:field, "Floors")) == "9"
 }
+
+test "an arrow key during a drag doesn't stop Escape from calling it off" {
+  tab = open_with(small_plan())
+  hold_and_move(tab, pouring, 10.0, 25.0)
+  tab.press("right")
+  tab.press("escape")
+  tab.pointer_up()
+  expect tab.value("Start") == "2030-01-01" and tab.is_disabled("Undo")
+}
