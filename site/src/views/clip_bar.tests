@@ -226,3 +226,21 @@ test "an arrow key during a drag doesn't stop Escape from calling it off" {
   tab.pointer_up()
   expect tab.value("Start") == "2030-01-01" and tab.is_disabled("Undo")
 }
+
+test "no key saves anything before the drop, whatever is held" {
+  set_time_limit(120s)
+  tab = open_with(small_plan())
+  tab.click("Add to Pause")
+  saved = tab.stored(:local, "tower-plan")
+  tab.hover(each("Pouring: Floors 1–4", css("{pouring} .edge"), "Move the target date"))
+  tab.pointer_down()
+  point_at_day(tab, pouring, 80.0)
+  point_at_day(tab, pouring, 90.0)
+  for key in ["left", "shift+right", "delete", "backspace", "enter", "space", "ctrl+z"] {
+    tab.press(key)
+    expect tab.stored(:local, "tower-plan") == saved
+  }
+
+  tab.pointer_up()
+  expect tab.stored(:local, "tower-plan") != saved
+}
