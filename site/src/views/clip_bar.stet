@@ -26,6 +26,7 @@ pub view ClipBar(placed: Placed) {
     on.click={selection.choose(@id)}
     on.pointerdown={gesture.begin(:body(placed), event)}
     on.keydown={
+      if gesture.is_dragging { return }
       if event.key is "Delete" | "Backspace" { project.apply(:remove_clip(@id)) }
       if days_for(event) is some(days) {
         project.apply(nudge(project.forecast.schedule, placed, days))
@@ -61,6 +62,7 @@ pub view TargetFlag() {
     style.translate="{-percent_at(@day)}% 0"
     on.pointerdown={gesture.begin(:target(@day), event)}
     on.keydown={
+      if gesture.is_dragging { return }
       if days_for(event) is some(days) {
         project.apply(:set_target((@day + days).clamp(0, last_day)))
       }
