@@ -1,4 +1,4 @@
-import test_tabs { css, open_tab, role }
+import test_tabs { BrowserTab, css, open_tab, role }
 import ../samples { enter, open_with, small_plan }
 
 with test_tabs
@@ -73,4 +73,22 @@ test "Undo can't erase another tab's work" {
   other = open_tab("/")
   other.click("Add to East cladding")
   expect tab.count(css(".clip")) == 4 and tab.is_disabled("Undo")
+}
+
+// Drags a finger across the small plan's cladding lane, from this day to day 80.
+fn swipe_cladding(tab: BrowserTab, from: F64) {
+  lane = css(".lane[data-lane=west_cladding]")
+  day = tab.bounding_box(lane).width * 0.78 / 120.0
+  tab.finger_down(lane, from * day, 12.0)
+  tab.finger_move(lane, 80.0 * day, 12.0)
+  tab.finger_up()
+}
+
+test "a figure that's just been typed is kept when a finger drags another clip" {
+  tab = open_with(small_plan())
+  tab.click("Pouring: Floors 1–4")
+  tab.type("Days a floor", "7")
+  swipe_cladding(tab, 53.0)
+  tab.click("Pouring: Floors 1–4")
+  expect tab.value("Days a floor") == "7"
 }
