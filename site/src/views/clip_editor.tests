@@ -1,4 +1,6 @@
+import json
 import test_tabs { BrowserTab, css, open_tab, role }
+import ../rules/plan { Plan }
 import ../samples { enter, open_with, small_plan }
 
 with test_tabs
@@ -91,4 +93,31 @@ test "a figure that's just been typed is kept when a finger drags another clip" 
   swipe_cladding(tab, 53.0)
   tab.click("Pouring: Floors 1–4")
   expect tab.value("Days a floor") == "7"
+}
+
+type WayOut = click_clip | tap_clip | drag_clip | swipe_clip | swipe_edge | tap_plus
+
+test "an entry in any of a clip's fields is kept, however another clip is chosen" {
+  set_time_limit(120s)
+  tab = open_with(small_plan())
+  tab.click("Pouring: Floors 1–4")
+  (field, text, expected) = each(
+    ("Start", "2030-01-03", (2, 4, 10)),
+    ("Floors", "3", (0, 3, 10)),
+    ("Days a floor", "7", (0, 4, 7)),
+  )
+
+  tab.type(role(:field, field), text)
+  match each(WayOut.all) {
+    :click_clip => tab.click("West cladding: Floors 1–2")
+    :tap_clip => tab.tap("West cladding: Floors 1–2")
+    :drag_clip => tab.drag("West cladding: Floors 1–2", css(".ruler"))
+    :swipe_clip => swipe_cladding(tab, 53.0)
+    :swipe_edge => swipe_cladding(tab, 59.5)
+    :tap_plus => tab.tap("Add to Pause")
+  }
+
+  expect tab.attribute(css(".clip[data-lane=pour]"), "aria-pressed") == "false"
+  pour = json.decode<Plan>(tab.stored(:local, "tower-plan") else "").clips[0]
+  expect (pour.start, pour.length, pour.pace) == expected
 }
