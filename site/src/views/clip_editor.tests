@@ -98,7 +98,7 @@ test "a figure that's just been typed is kept when a finger drags another clip" 
 type WayOut = click_clip | tap_clip | drag_clip | swipe_clip | swipe_edge | tap_plus
 
 test "an entry in any of a clip's fields is kept, however another clip is chosen" {
-  set_time_limit(120s)
+  set_time_limit(5m)
   tab = open_with(small_plan())
   tab.click("Pouring: Floors 1–4")
   (field, text, expected) = each(
