@@ -1,5 +1,6 @@
 import ../examples { Example }
-import ../rules/clips { Clip }
+import ../rules/clips { Clip, Day, Pace }
+import ../rules/design { BySupport, Design, Figures, HalfTime, Shrinkage, Span }
 import ../rules/plan { Plan }
 
 test "no floor is ever drawn through the one beneath it" {
@@ -26,4 +27,52 @@ test "a tower that leans far over while one face is bare stays in the picture" {
   })
 
   expect is_in_view(Frame(forecast, 200), forecast.survey(1160, false))
+}
+
+type Floors = Int where 1 <= it <= 100
+type Wait = Int where 0 <= it <= 1500
+
+test "an exaggerated tower is in the picture throughout its life" (
+  floors: Floors,
+  span: Span,
+  paces: [Pace; 3],
+  waits: [Wait; 2],
+  half_times: [HalfTime; 2],
+  shrinkage: Shrinkage,
+  target: Day,
+) {
+  set_time_limit(120s)
+  lopsided = Example.lopsided.plan()
+  [west, east] = half_times.map(half_time => Figures {
+    ..lopsided.design.supports.west,
+    half_time,
+    shrinkage,
+  }) else panic("there are two faces")
+
+  forecast = Forecast(Plan {
+    ..lopsided,
+    design: Design {
+      ..lopsided.design,
+      span,
+      supports: BySupport { ..lopsided.design.supports, west, east },
+    },
+    clips: [
+      Clip { id: 1, lane: :pour, start: 0, length: floors, pace: paces[0] },
+      Clip { id: 2, lane: :west_cladding, start: waits[0], length: floors, pace: paces[1] },
+      Clip { id: 3, lane: :east_cladding, start: waits[1], length: floors, pace: paces[2] },
+    ],
+    target,
+  })
+
+  frame = Frame(forecast, 400)
+
+  // A tower is never drawn smaller than life, even if it would have fallen over.
+  if frame.exaggeration == 1 { return }
+  schedule = forecast.schedule
+  var days = schedule.pours + schedule.west_cladding + schedule.east_cladding
+  for day in 0..=last_day by 97 { days.push(day) }
+  for day in days {
+    expect is_in_view(frame, forecast.survey(day, false))
+    expect is_in_view(frame, forecast.survey(day, true))
+  }
 }
