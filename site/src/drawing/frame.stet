@@ -1,8 +1,9 @@
 // Where the tower goes in its picture. Its movement is drawn larger than life, and its size isn't.
-import ../rules/clips { last_day }
+import ../rules/clips { Day, last_day }
 import ../rules/corrections { minus, no_lengths }
 import ../rules/design { Support }
 import ../rules/forecast { Forecast, Reading }
+import ../rules/schedule { Schedule }
 
 pub const width = 400.0
 pub const height = 520.0
@@ -11,7 +12,9 @@ pub const ground = 484.0
 
 const tallest_tower = 400.0
 const tallest_storey = 40.0
-const furthest_movement = 90.0
+
+// There's just room over the tallest tower for a roof that's cast this much too high.
+const furthest_movement = 80.0
 
 pub data Point { x: F64, y: F64 }
 
@@ -46,8 +49,8 @@ pub fn Frame.new(forecast: Forecast, wanted: Int) -> Frame {
   }
 }
 
-// The most that two floors ever close up, and the furthest that one ends from its place. Storeys
-// only get shorter, so the last day is the worst.
+// The most that two floors ever close up, and the furthest that one gets from its place. Storeys
+// only get shorter, so the last day is the worst for all but the lean.
 fn extremes(forecast: Forecast) -> (Int, Int) {
   var squeeze = 1, movement = 1
   for is_corrected in [false, true] {
@@ -55,14 +58,33 @@ fn extremes(forecast: Forecast) -> (Int, Int) {
     for reading in forecast.survey(last_day, is_corrected) {
       for support in Support.all {
         squeeze = max(squeeze, minus(beneath, reading.offsets).at(support))
-        movement = max(movement, max(reading.settled.at(support), reading.lean.abs()))
+        movement = max(movement, reading.settled.at(support))
       }
 
       beneath = reading.offsets
     }
   }
 
+  for day in days_to_try(forecast.schedule) {
+    for reading in forecast.survey(day, false) { movement = max(movement, reading.lean.abs()) }
+  }
+
   (squeeze, movement)
+}
+
+// A lean comes and goes as the faces are loaded and creep. Trying every day would slow a drag, so
+// these are where it turns, and the room at the picture's sides takes up what falls between them.
+fn days_to_try(schedule: Schedule) -> List<Day> {
+  end = schedule.end()
+  var days = Set.of([last_day])
+  for placed in schedule.placed.filter(it => it.floors > 0) {
+    days.add(placed.from)
+    days.add(placed.until)
+  }
+
+  for step in 1..=16 { days.add(end * step / 16) }
+  for later in [10, 30, 100, 300, 1000, 3000] { days.add(min(end + later, last_day)) }
+  days.keys().map(day => Day.of(day) else panic("the works end within the thirty years"))
 }
 
 // Where the design puts a floor. The ground is floor -1.
