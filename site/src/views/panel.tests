@@ -1,7 +1,7 @@
 import csv
 import test_tabs { css, role, wait }
 import ../examples { Example }
-import ../rules/clips { Clip }
+import ../rules/clips { Clip, Day }
 import ../rules/plan { Plan }
 import ../samples { enter, open_with, rows, small_plan }
 
@@ -141,4 +141,25 @@ test "a tall tower's table gives every floor the figures that its download does"
   tab.click("Download corrections")
   lines = csv.rows(tab.downloads()[0].text(), ',')[1..].list()
   expect shown.size == 84 and shown == lines.map(line => "{line[0]} {line[2..].join(" ")}")
+}
+
+// One floor is poured on the first day, and its cladding takes it out of level on day 50.
+fn one_quick_floor(target: Day) -> Plan {
+  clips: List<Clip> = [
+    Clip { id: 1, lane: :pour, start: 0, length: 1, pace: 1 },
+    Clip { id: 2, lane: :west_cladding, start: 50, length: 1, pace: 1 },
+  ]
+
+  var plan = Plan { ..small_plan(), clips, target }
+  plan.design.supports.west.cladding_load = 50_000
+  plan
+}
+
+test "a replay whose target is the very first day ends there, level" {
+  tab = open_with(one_quick_floor(0))
+  tab.set_frame_rate(5)
+  tab.click("Replay with corrections")
+  wait(15s)
+  expect tab.texts(css(".verdict")) == ["Every floor is level to within 1 mm."]
+  expect tab.value("Survey day") == "2030-01-01"
 }
