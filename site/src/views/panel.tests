@@ -1,7 +1,7 @@
 import csv
 import test_tabs { css, role, wait }
 import ../examples { Example }
-import ../rules/clips { Clip, Day }
+import ../rules/clips { Clip, Day, last_day }
 import ../rules/plan { Plan }
 import ../samples { enter, open_with, rows, small_plan }
 
@@ -162,4 +162,17 @@ test "a replay whose target is the very first day ends there, level" {
   wait(15s)
   expect tab.texts(css(".verdict")) == ["Every floor is level to within 1 mm."]
   expect tab.value("Survey day") == "2030-01-01"
+}
+
+test "a replay comes to rest on its target, wherever on the timeline that is" {
+  set_time_limit(120s)
+
+  // The squeezed years begin after day 120.
+  target = each(0, 1, 50, 120, 121, last_day - 1, last_day)
+  tab = open_with(one_quick_floor(target))
+  tab.set_frame_rate(4)
+  tab.click("Replay with corrections")
+  wait(15s)
+  expect tab.attribute("Scrub through time", "aria-valuenow") == "{target}"
+  expect tab.is_visible("Play") and tab.count(css(".slab.out")) == 0
 }
