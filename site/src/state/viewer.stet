@@ -42,8 +42,9 @@ pub fn play_or_stop() {
   @is_playing = not @is_playing
 }
 
+// If the target is the first day, the replay is there already.
 pub fn replay_corrected() {
-  (@is_corrected, @day, @is_playing) = (true, 0, true)
+  (@is_corrected, @day, @is_playing) = (true, 0, project.forecast.target > 0)
   @replays += 1
 }
 
