@@ -244,3 +244,9 @@ test "no key saves anything before the drop, whatever is held" {
   tab.pointer_up()
   expect tab.stored(:local, "tower-plan") != saved
 }
+
+test "the left arrow doesn't put off a target that's before the last pour" {
+  tab = open_with(Plan { ..small_plan(), target: 14 })
+  tab.press_in("Move the target date", "left")
+  expect tab.value("Level by") == "2030-01-14"
+}
