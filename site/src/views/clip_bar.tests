@@ -250,3 +250,16 @@ test "the left arrow doesn't put off a target that's before the last pour" {
   tab.press_in("Move the target date", "left")
   expect tab.value("Level by") == "2030-01-14"
 }
+
+test "an arrow key moves the target date its own way, on either side of the last pour" {
+  set_time_limit(120s)
+
+  // The last pour is on day 39.
+  tab = open_with(Plan { ..small_plan(), target: each(14, 38, 39, 40, 100) })
+  for key in each(["left", "shift+right"], ["shift+left", "right"], ["right", "left"]) {
+    before = tab.value("Level by")
+    tab.press_in("Move the target date", key)
+    after = tab.value("Level by")
+    expect if key.ends_with("left") { after < before } else { after > before }
+  }
+}
