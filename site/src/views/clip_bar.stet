@@ -72,7 +72,9 @@ pub view TargetFlag() {
     on.keydown={
       if gesture.is_dragging { return }
       if days_for(event) is some(days) {
-        project.apply(:set_target((@day + days).clamp(0, last_day)))
+        // The flag waits at the last pour, so it may be later than the date that was chosen.
+        from = if days > 0 { @day } else { project.plan.target }
+        project.apply(:set_target((from + days).clamp(0, last_day)))
       }
     }
   >
