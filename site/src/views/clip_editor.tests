@@ -121,3 +121,11 @@ test "an entry in any of a clip's fields is kept, however another clip is chosen
   pour = json.decode<Plan>(tab.stored(:local, "tower-plan") else "").clips[0]
   expect (pour.start, pour.length, pour.pace) == expected
 }
+
+test "a look at an example doesn't lose a person's own plan" {
+  tab = open_with(small_plan())
+  tab.click("Start from")
+  tab.click("Lopsided tower")
+  tab.reload()
+  expect tab.texts(css(".clip")) == ["Floors 1–4", "1–2"]
+}
