@@ -1,5 +1,6 @@
 import json
 import test_tabs { BrowserTab, css, open_tab, role }
+import ../examples { Example }
 import ../rules/plan { Plan }
 import ../samples { enter, open_with, small_plan }
 
@@ -128,4 +129,24 @@ test "a look at an example doesn't lose a person's own plan" {
   tab.click("Lopsided tower")
   tab.reload()
   expect tab.texts(css(".clip")) == ["Floors 1–4", "1–2"]
+}
+
+test "whatever a person has changed, no example replaces it unasked" {
+  set_time_limit(120s)
+  office = Example.office.plan()
+  own = each(
+    Plan { ..office, tolerance: 7 },
+    Plan { ..office, target: 900 },
+    Plan { ..office, first_date: small_plan().first_date },
+    Plan { ..office, clips: office.clips[1..].list() },
+    Plan { ..Example.empty.plan(), design: small_plan().design },
+  )
+
+  tab = open_with(own)
+  for example in Example.all {
+    tab.click("Start from")
+    tab.click(example.label)
+    tab.press("escape")
+    expect json.try_decode<Plan>(tab.stored(:local, "tower-plan") else "") == own
+  }
 }
