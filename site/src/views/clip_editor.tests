@@ -65,6 +65,7 @@ test "starting from an example can be undone" {
   tab = open_with(small_plan())
   tab.click("Start from")
   tab.click("Empty site")
+  tab.click("Replace it")
   expect tab.count(css(".clip")) == 0
   tab.click("Undo")
   expect tab.count(css(".clip")) == 2
@@ -149,4 +150,14 @@ test "whatever a person has changed, no example replaces it unasked" {
     tab.press("escape")
     expect json.try_decode<Plan>(tab.stored(:local, "tower-plan") else "") == own
   }
+}
+
+test "an example that hasn't been changed is replaced at once" {
+  tab = open_tab("/")
+  tab.click("Start from")
+  tab.click("Lopsided tower")
+  tab.reload()
+  tab.click("Start from")
+  tab.click("Empty site")
+  expect tab.count(css(".clip")) == 0
 }

@@ -1,4 +1,5 @@
 import icons { Icon }
+import widgets/dialog
 import widgets/menus
 import ../examples { Example }
 import ../state/commands
@@ -47,7 +48,21 @@ pub view TopBar() {
   </header>
 }
 
-fn start_from(example: Example) {
+action start_from(example: Example) {
+  skip if running
+
+  if not Example.all.any(it => it.plan() == project.plan) {
+    is_sure = await dialog.confirm(
+      "Replace your plan?",
+      detail: "This browser keeps just one plan. Undo can bring yours back, but not after you reload or close the page.",
+      accept: "Replace it",
+      decline: "Keep it",
+      is_destructive: true,
+    )
+
+    if not is_sure { return }
+  }
+
   project.apply(:start_over(example.plan()))
   selection.choose(none)
   viewer.follow(none)
