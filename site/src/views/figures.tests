@@ -75,9 +75,10 @@ test "no example is overloaded" {
   expect not Forecast(each(Example.all).plan()).shaft(each(Support.all)).is_overloaded()
 }
 
-test "a saved plan that breaks a rule gives way to the example" {
+test "a saved plan that breaks a rule gives way to the example, and the page says so" {
   tab = open_tab("/")
   tab.store(:local, "tower-plan", json.encode(small_plan()).replace(`"id":2`, `"id":1`))
   tab.reload()
   expect tab.count(css(".clip")) == 6
+  expect tab.has_text(css("body"), "Your saved plan couldn't be read")
 }
