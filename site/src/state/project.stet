@@ -13,6 +13,8 @@ var history = undo.History<Plan>.new(max_steps: 200)
 // Undo mustn't erase what another tab has done.
 live store = storage.slot("tower-plan", Example.office.plan(), on.outside_change: @history.clear())
 
+pub live is_unreadable = @store.is_unreadable
+
 // An edit that's shown, but hasn't been made.
 pub var preview: Edit? = none
 

@@ -81,4 +81,6 @@ test "a saved plan that breaks a rule gives way to the example, and the page say
   tab.reload()
   expect tab.count(css(".clip")) == 6
   expect tab.has_text(css("body"), "Your saved plan couldn't be read")
+  tab.click("Add to Pause")
+  expect not tab.has_text(css("body"), "Your saved plan couldn't be read")
 }

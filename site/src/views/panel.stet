@@ -15,6 +15,11 @@ pub view Panel() {
   var topic = Topic.corrections
 
   <aside class="panel">
+    if project.is_unreadable {
+      <p class="alert warning" role="alert">
+        "Your saved plan couldn't be read, so this is the office tower example."
+      </p>
+    }
     <tabs.Tabs
       id="topics"
       aria-label="Topics"
