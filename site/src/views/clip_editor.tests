@@ -1,6 +1,7 @@
 import json
 import test_tabs { BrowserTab, css, open_tab, role }
 import ../examples { Example }
+import ../rules/clips { Clip, latest_start }
 import ../rules/plan { Plan }
 import ../samples { enter, open_with, small_plan }
 
@@ -160,4 +161,14 @@ test "an example that hasn't been changed is replaced at once" {
   tab.click("Start from")
   tab.click("Empty site")
   expect tab.count(css(".clip")) == 0
+}
+
+test "the keyboard can reorder clips that all ask for the latest start, by their dates" {
+  pour = Clip { id: 1, lane: :pour, start: latest_start, length: 4, pace: 10 }
+  tab = open_with(Plan { ..small_plan(), clips: [pour, Clip { ..pour, id: 2, length: 2 }] })
+  tab.press_in("Pouring: Floors 5–6", "enter")
+  enter(tab, "Start", "2039-12-29")
+  enter(tab, "Start", "2039-12-30")
+  expect tab.is_visible("Pouring: Floors 1–2") and tab.is_visible("Pouring: Floors 3–6")
+  expect tab.value("Start") == "2039-12-30"
 }
