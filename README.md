@@ -8,13 +8,15 @@ how much higher to cast each support so that the floors are level on a date that
     stet test
     stet prove
 
-It has no server, and keeps your plan in the browser. Stet's pages are experimental, and this one
-has only been tried in Chromium.
+It has no server, and keeps one plan in the browser, so it asks before an example replaces yours.
+Stet's pages are experimental, and this one has only been tried in Chromium.
 
 ## Using it
 
 - **Plan.** Drag the clips for pouring, cladding and pauses. A clip's right edge stretches it, and +
-  adds one. Work that can't begin yet waits its turn. Every change can be undone.
+  adds one. Work that can't begin yet waits its turn, and comes back when there's room. A clip that's
+  moved goes ahead of those that are drawn from its new start or later. The last 200 changes can be
+  undone, until the page is reloaded or another tab changes the plan.
 - **Watch.** Scrub the ruler, or press Play. A red floor is out of level, and a green one is within
   the tolerance. Click a floor to follow it over time.
 - **Figures** has each support's stiffness, area, loads, creep and shrinkage.
@@ -34,12 +36,16 @@ concrete's gain in stiffness with age, load that floors pass between supports, a
 of a correction on its own storey's shortening. The corrections don't take out the lean. A plan has
 at most 100 floors and 60 clips, which start in its first ten years, and is followed for thirty.
 
-The brief left two things open:
+These are open, for the owner to decide:
 
 - **"Within the tolerance"** is taken the strict way. No two of a floor's supports differ by more
   than it, and none is further than that from the design level. So each correction aims within half.
 - **A target before the last pour** would leave some floors out. The corrections are then for the day
-  of the last pour, and the page says so.
+  of the last pour, and the page says so. The floors that stand on the chosen date aren't level then.
+  The other way is to refuse such a date.
+- **A storey shortens by its design height,** though it's cast a little longer. Counting that moves
+  the examples' floors by up to 0.2 mm, which takes the supertall to 1.06 mm out at a tolerance of 1.
+  The law could count it, or the least tolerance could be 2 mm.
 
 ## The rules, and how they're checked
 
@@ -63,6 +69,8 @@ These are proved for every plan, in [site/src/rules](site/src/rules) and
   table's rows name each floor once, and the CSV reads back as a line for each floor. Both have the
   figures that the replay is built to.
 - **The readings' rows** have each floor's own readings, to the nearest tenth of a millimetre.
+- **An edit loses nothing of another clip.** Each clip that it isn't about keeps its lane, start,
+  length and pace. Only starting from an example replaces them all.
 - **No plan is left out by a crash.** Working out the schedule, the corrections and any day's survey
   always ends, and never overflows.
 
@@ -75,8 +83,8 @@ rely on the claims of Stet's own libraries. These are only tested:
 - That floors share a correction for as long as they can, and the "Still out" column, which is only
   proved to be within the tolerance.
 - The headings and dates in the corrections' file, and the text of the readings' file.
-- Which of two clips that start on the same day goes first, where each clip's bar is drawn, and what
-  each edit does to the plan.
+- The turn that each clip is given, where its bar is drawn, and all else that an edit does to the plan.
+- That the tower stays in its picture, unless it would leave even at life size.
 - That the replay plays as far as the target, the warning of an overload, and all that the page
   draws, lists, saves and downloads, with its dragging, keys and undo. The tests of the drags, the
   tolerance bands and the cladding's place have each been seen to catch planted mistakes.
