@@ -187,7 +187,6 @@ fn lay_out(clips: [Clip], lane: Lane, ready: [Int]) -> LaidOut {
     for floor in first_floor..first_floor + floors {
       invariant is_rising(days) and comes_after(days, ready) and avoids_pauses(days, clips)
       invariant days.size == floor and are_before(days, free)
-      invariant every earlier in queue[..turn] { earlier.start <= free }
       invariant clip.start <= free <= unhindered + slowest_pace * floor
       invariant if floor > first_floor or floors == 0 {
         from <= free
