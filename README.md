@@ -24,6 +24,40 @@ Stet's pages are experimental, and this one has only been tried in Chromium.
 - **Corrections** has how much higher to cast each support, and replays the works with that done.
   Both tables download as CSV.
 
+## Following a tower that's being built
+
+**Cast floors.** In Corrections, set how many floors are cast, from the ground up.
+
+- Each newly cast floor records its pour date, and its suggested corrections as its cast heights.
+  Those can be overtyped, in whole millimetres from −999 to 999. A suggestion over 999 is recorded as
+  it is.
+- An edit that would remove a cast floor or change its pour date is refused, naming the lowest. A drag
+  shows the plan unchanged while it's over such a place. "Work begins" and the storey height can't
+  change while any floor is cast.
+- Floors still to cast get the corrections that they'd get with none cast. "Corrected", its readings
+  and the replay use the cast heights, and "As designed" doesn't.
+- Corrections names each cast floor that will be outside the tolerance on the target date, and the
+  summary never counts one as settling into place. The CSV gives each floor's status.
+- Lowering the count asks first, and then drops those floors' records and measurements. A survey that
+  has no floor left goes too.
+
+**Surveys.** For the survey day, type or paste lines of floor, west, core and east, with commas or
+tabs between them. They're millimetres above the design level, within ±999.9.
+
+- Each floor must be cast, poured by that day, and given once. A number is written with one decimal
+  at most, so 2.50 and 1e2 are refused. The first bad line refuses them all. Blank lines are skipped,
+  but count in its number.
+- A date has one survey, and new lines replace only their own floors. With 100 surveys kept, a new
+  date is refused until one is deleted.
+- A survey shows each measurement, the reading expected from the cast heights and the current figures,
+  and the first less the second. On its day, its measurements are dots on the corrected height chart.
+- Each support's measured settlement is given as a percentage of its forecast, both summed over the
+  survey's floors, to the nearest whole. A forecast under 1 mm gives a dash. Measurements change no
+  forecast.
+
+All this is saved and can be undone. Older plans open with nothing cast, and starting from an example
+asks and then clears it all.
+
 ## The model
 
 Each floor rests on the core and on a west and an east line of columns. A storey shortens by
@@ -36,16 +70,12 @@ concrete's gain in stiffness with age, load that floors pass between supports, a
 of a correction on its own storey's shortening. The corrections don't take out the lean. A plan has
 at most 100 floors and 60 clips, which start in its first ten years, and is followed for thirty.
 
-These are open, for the owner to decide:
-
-- **"Within the tolerance"** is taken the strict way. No two of a floor's supports differ by more
-  than it, and none is further than that from the design level. So each correction aims within half.
-- **A target before the last pour** would leave some floors out. The corrections are then for the day
-  of the last pour, and the page says so. The floors that stand on the chosen date aren't level then.
-  The other way is to refuse such a date.
-- **A storey shortens by its design height,** though it's cast a little longer. Counting that moves
-  the examples' floors by up to 0.2 mm, which takes the supertall to 1.06 mm out at a tolerance of 1.
-  The law could count it, or the least tolerance could be 2 mm.
+- **"Within the tolerance"** is strict. No two of a floor's supports differ by more than it, and none
+  is further than that from the design level. So each correction aims within half.
+- **A target before the last pour** means the day of that pour, and the page says so.
+- **A storey shortens by its design height,** though it's cast a little longer. This is a limit of the
+  model. Counting the extra would move the examples' floors by up to 0.2 mm, which takes the supertall
+  to 1.06 mm out at a tolerance of 1.
 
 ## The rules, and how they're checked
 
