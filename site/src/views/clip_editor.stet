@@ -7,6 +7,7 @@ import ../rules/schedule { Placed }
 import ../state/project
 import ../state/selection
 import ./date_field { DateField }
+import ./entry
 
 pub view ClipEditor() {
   <div class="clip-editor toolbar" tabindex="-1">
@@ -24,7 +25,13 @@ view ClipFields(placed: Placed) {
   live clip = placed.clip
   live plan = project.plan
 
-  fn set_pace(pace: Pace) { project.apply(:set_pace(@clip.id, pace)) }
+  fn set_pace(typed: Str) {
+    if entry.whole(typed) is some(number) and Pace.of(number) is some(pace) {
+      project.apply(:set_pace(@clip.id, pace))
+    } else {
+      entry.refuse("Days a floor", "a whole number from 1 to 30")
+    }
+  }
 
   <DateField
     label="Start"
@@ -47,7 +54,7 @@ view ClipFields(placed: Placed) {
   if @clip.lane != :pause {
     <label>
       "Days a floor"
-      <input class="short" type="number" value={@clip.pace} on.change={set_pace(value)}/>
+      <input class="short" type="number" value="{@clip.pace}" on.change={set_pace(value)}/>
     </label>
   }
   <p class="clip-note muted">{note(placed, @plan)}</p>

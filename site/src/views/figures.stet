@@ -1,11 +1,12 @@
 // The building's figures. Each takes effect as soon as it's entered.
 import time { Date }
 import widgets/toasts
-import ../rules/design { Design, Support }
+import ../rules/design { Design, Span, StoreyHeight, Support }
 import ../rules/figure { Figure }
 import ../rules/plan { FirstDate }
 import ../state/project
 import ./date_field { DateField }
+import ./entry
 
 pub view FiguresForm() {
   <p class="hint">
@@ -57,22 +58,34 @@ view FigureField(figure: Figure, support: Support) {
 view Layout() {
   live design = project.plan.design
 
+  fn set_storey_height(typed: Str) {
+    if entry.hundredths(typed) is some(number) and StoreyHeight.of(number) is some(storey_height) {
+      project.apply(:set_design(Design { ..@design, storey_height }))
+    } else {
+      entry.refuse("Storey height", "from 2.5 to 6, with two decimals at most")
+    }
+  }
+
+  fn set_span(typed: Str) {
+    if entry.whole(typed) is some(number) and Span.of(number) is some(span) {
+      project.apply(:set_design(Design { ..@design, span }))
+    } else {
+      entry.refuse("West to east", "a whole number from 10 to 100")
+    }
+  }
+
   <div class="pair">
     <label>
       "Storey height, 2.5–6 m"
       <input
         inputmode="decimal"
-        value={@design.storey_height}
-        on.change={project.apply(:set_design(Design { ..@design, storey_height: value }))}
+        value="{@design.storey_height}"
+        on.change={set_storey_height(value)}
       />
     </label>
     <label>
       "West to east, 10–100 m"
-      <input
-        inputmode="numeric"
-        value={@design.span}
-        on.change={project.apply(:set_design(Design { ..@design, span: value }))}
-      />
+      <input inputmode="numeric" value="{@design.span}" on.change={set_span(value)}/>
     </label>
   </div>
   <DateField

@@ -1,5 +1,5 @@
 import json
-import test_tabs { css, open_tab }
+import test_tabs { css, open_blank_tab, open_tab }
 import ../examples { Example }
 import ../rules/design { Figures }
 import ../rules/forecast { Forecast }
@@ -83,4 +83,38 @@ test "a saved plan that breaks a rule gives way to the example, and the page say
   expect tab.has_text(css("body"), "Your saved plan couldn't be read")
   tab.click("Add to Pause")
   expect not tab.has_text(css("body"), "Your saved plan couldn't be read")
+}
+
+test "a tolerance that's turned down says what its range is" {
+  tab = open_with(small_plan())
+  enter(tab, "Tolerance, mm", each("0", "26", "2.5"))
+  expect tab.is_visible("Tolerance has to be a whole number from 1 to 25.")
+  expect tab.value("Tolerance, mm") == "1" and tab.is_disabled("Undo")
+}
+
+test "a storey height that's turned down says what its range is" {
+  tab = open_with(small_plan())
+  tab.click("Figures")
+  enter(tab, "Storey height, 2.5–6 m", each("2.49", "6.01", "3.555", "tall"))
+  expect tab.is_visible("Storey height has to be from 2.5 to 6, with two decimals at most.")
+  expect tab.value("Storey height, 2.5–6 m") == "4.00" and tab.is_disabled("Undo")
+}
+
+test "a span or a pace that's turned down says what its range is" {
+  tab = open_with(small_plan())
+  tab.click("Figures")
+  enter(tab, "West to east, 10–100 m", "9")
+  expect tab.is_visible("West to east has to be a whole number from 10 to 100.")
+  tab.click("Pouring: Floors 1–4")
+  enter(tab, "Days a floor", "31")
+  expect tab.is_visible("Days a floor has to be a whole number from 1 to 30.")
+}
+
+test "a storey height can have the reader's own decimal mark" {
+  tab = open_blank_tab()
+  tab.set_language("fr")
+  tab.visit("/")
+  tab.click("Figures")
+  enter(tab, "Storey height, 2.5–6 m", "3,5")
+  expect json.decode<Plan>(tab.stored(:local, "tower-plan") else "").design.storey_height == 3.5
 }

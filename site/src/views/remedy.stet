@@ -8,6 +8,7 @@ import ../rules/corrections { Tolerance }
 import ../state/project
 import ../state/viewer
 import ./date_field { DateField }
+import ./entry
 import ./sheets { band_rows, corrections_csv }
 
 pub view Remedy() {
@@ -67,7 +68,13 @@ pub view Remedy() {
 view Goal() {
   live plan = project.plan
 
-  fn set_tolerance(tolerance: Tolerance) { project.apply(:set_tolerance(tolerance)) }
+  fn set_tolerance(typed: Str) {
+    if entry.whole(typed) is some(number) and Tolerance.of(number) is some(tolerance) {
+      project.apply(:set_tolerance(tolerance))
+    } else {
+      entry.refuse("Tolerance", "a whole number from 1 to 25")
+    }
+  }
 
   <div class="pair">
     <DateField
@@ -79,7 +86,7 @@ view Goal() {
     />
     <label>
       "Tolerance, mm"
-      <input type="number" value={@plan.tolerance} on.change={set_tolerance(value)}/>
+      <input type="number" value="{@plan.tolerance}" on.change={set_tolerance(value)}/>
     </label>
   </div>
   if project.forecast.target != @plan.target {
