@@ -68,6 +68,10 @@ main {
 .hint { color: var(--muted-foreground); font-size: 0.85rem; line-height: 1.35; }
 .pair { display: grid; grid-auto-flow: column; grid-auto-columns: minmax(0, 1fr); gap: 0.75rem; }
 .topic .sheet { flex: 0 1 auto; min-height: 6rem; max-height: 100%; }
+
+/* The columns share the width evenly. Left alone, the table gives all that's spare to the last. */
+.sheet table { table-layout: fixed; min-width: 0 !important; }
+.sheet :is(col, th) { width: auto !important; }
 .sheet th, .sheet td { padding: 0.3rem 0.35rem 0.3rem 0; height: auto; font-size: 0.9rem; }
 .sheet th { font-size: 0.8rem; }
 .sheet :is(.west, .core, .east) { color: var(--support); }
@@ -91,4 +95,5 @@ dialog.help { width: min(40rem, 94vw); max-width: none; }
   .top { gap: 0; padding-right: 0.3rem; }
   .top h1 { font-size: 0.95rem; line-height: 1.15; }
   .toolbar { column-gap: 0.6rem; }
+  .sheet td { font-size: 0.78rem; }
 }

@@ -35,6 +35,7 @@ test "a click on the tower follows that floor, for as long as there is one" {
   tab.click(css(".storey:nth-of-type(4)"))
   expect tab.texts(css(".followed")) == ["Floor 2"]
   expect tab.texts(css(".offsets strong")) == ["−8.0", "−4.0", "−16.0"]
+  expect tab.texts(css(".offsets span")) == ["West −8.0", "Core −4.0", "East −16.0"]
   tab.press_in("Pouring: Floors 1–4", "delete")
   expect tab.count(css(".followed")) == 0 and tab.count(css(".history polyline")) == 0
 }

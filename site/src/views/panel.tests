@@ -176,3 +176,20 @@ test "a replay comes to rest on its target, wherever on the timeline that is" {
   expect tab.attribute("Scrub through time", "aria-valuenow") == "{target}"
   expect tab.is_visible("Play") and tab.count(css(".slab.out")) == 0
 }
+
+test "a table's columns are evenly spaced" {
+  tab = open_with(small_plan())
+  for topic in ["Corrections", "Readings"] {
+    tab.click(topic)
+    widths = tab.bounding_boxes(css(".sheet th")).map(box => box.width)
+    expect widths.size >= 5 and widths.all(width => width.is_near(widths[0], 1.0))
+  }
+}
+
+test "a tall tower's levels aren't cut short on a phone" {
+  tab = open_with(Example.supertall.plan())
+  tab.resize(390, 800)
+  tab.click("Readings")
+  tab.click("Level")
+  expect not tab.overflows_horizontally(css(".sheet tr[aria-rowindex='2'] td:has(.east)"))
+}

@@ -13,12 +13,12 @@ pub view Readings() {
   live date = project.plan.date(viewer.day)
   live built = if viewer.is_corrected { "corrected" } else { "as designed" }
   live columns = [
-    column("floor", "Floor", width: 58),
-    column("west", "West", width: 66),
-    column("core", "Core", width: 66),
-    column("east", "East", width: 66),
-    column("out", "Out", width: 48),
-    column("lean", "Lean", width: 52),
+    column("floor", "Floor"),
+    column("west", "West"),
+    column("core", "Core"),
+    column("east", "East"),
+    column("out", "Out"),
+    column("lean", "Lean"),
   ]
 
   live rows = reading_rows(project.forecast, viewer.readings, @measure)

@@ -13,11 +13,11 @@ import ./sheets { band_rows, corrections_csv }
 
 pub view Remedy() {
   live columns = [
-    column("floor", "Floors", width: 76),
-    column("west", "West", width: 64),
-    column("core", "Core", width: 64),
-    column("east", "East", width: 64),
-    column("left", "Still out", width: 80),
+    column("floor", "Floors"),
+    column("west", "West"),
+    column("core", "Core"),
+    column("east", "East"),
+    column("left", "Still out"),
   ]
 
   live rows = band_rows(project.forecast)

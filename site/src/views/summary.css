@@ -18,7 +18,9 @@ p, dl, dd { margin: 0; }
 dl { display: grid; gap: 0.5rem; }
 dt { font-size: 0.8rem; font-weight: 400; }
 strong { color: white; }
-.offsets strong { margin-right: 0.5rem; color: var(--support); }
+.offsets { display: flex; flex-wrap: wrap; gap: 0 0.55rem; }
+.offsets span { font-size: 0.72rem; white-space: nowrap; }
+.offsets strong { color: var(--support); font-size: 0.875rem; }
 
 @media (max-width: 48rem) {
   .summary { grid-template-columns: minmax(0, 1fr) auto; gap: 0.5rem; min-height: 11rem; }

@@ -41,7 +41,9 @@ pub view Summary() {
             <dt>"Floor {floor + 1} against design, mm"</dt>
             <dd class="offsets">
               for support in Support.all {
-                <strong class="{support.name}">"{signed_mm(reading.offsets.at(support))} "</strong>
+                <span class="{support.name}">
+                  "{support.label} "<strong>{signed_mm(reading.offsets.at(support))}</strong>
+                </span>
               }
             </dd>
           </div>

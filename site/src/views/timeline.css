@@ -1,5 +1,5 @@
 .timeline { grid-area: timeline; --lane-height: 1.8rem; --history-height: 4.4rem; min-width: 0; border-top: 1px solid var(--line); }
-.board { display: grid; grid-template-columns: 9.5rem minmax(0, 1fr); padding: 1.2rem 1rem 0 0; user-select: none; }
+.board { display: grid; grid-template-columns: 9.5rem minmax(0, 1fr); padding: 1.2rem 1rem 0.6rem 0; user-select: none; }
 .head, .lane { height: var(--lane-height); }
 .head { display: flex; align-items: center; justify-content: space-between; padding: 0 0.3rem 0 1rem; font-size: 0.85rem; }
 .tracks { position: relative; background: #0c1220; }
@@ -7,7 +7,8 @@
 
 .afterward, .stoppage, .playhead { position: absolute; inset-block: 0; pointer-events: none; }
 .afterward { right: 0; border-left: 1px dashed #ffffff40; background: linear-gradient(90deg, #ffffff0a, #ffffff00); }
-.afterward span { position: absolute; top: calc(var(--lane-height) + 0.4rem); right: 0.5rem; color: var(--muted-foreground); font-size: 0.72rem; }
+/* The words are under the tracks, where no line can cross them. */
+.afterward span { position: absolute; top: 100%; right: 0; color: var(--muted-foreground); font-size: 0.72rem; line-height: 1.3; white-space: nowrap; }
 
 .stoppage {
   top: var(--lane-height);

@@ -89,3 +89,9 @@ test "a date field that has the focus doesn't take back a scrub" {
   wait(1s)
   expect tab.value("Survey day") == "2030-01-20"
 }
+
+test "the target's line stops short of the words about the squeezed years" {
+  tab = open_with(small_plan())
+  line = tab.bounding_box(css(".target-line"))
+  expect line.y + line.height <= tab.bounding_box(css(".afterward span")).y
+}
