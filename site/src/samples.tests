@@ -2,6 +2,7 @@
 import json
 import test_tabs { BrowserTab, css, open_tab }
 import time { Date }
+import ./rules/casting { CastFloor }
 import ./rules/clips { Clip, Day, Lane, Pace }
 import ./rules/corrections { Tolerance }
 import ./rules/design { BySupport, Design, Figures }
@@ -34,6 +35,13 @@ pub fn small_plan() -> Plan {
   }
 }
 
+// The small tower, with its lowest floors cast at their suggested corrections.
+pub fn small_cast(floors: Size) -> Plan {
+  cast = [(9, 8, 3, 12), (19, 11, 4, 16), (29, 9, 3, 12), (39, 3, 0, 0)][..floors]
+    .map(((poured, west, core, east)) => CastFloor { poured, heights: BySupport { west, core, east } })
+  Plan { ..small_plan(), cast }
+}
+
 pub type FewFloors = Int where 1 <= it <= 6
 
 // A plan to generate. It always has some floors, and its clips are near enough to get in each
@@ -60,6 +68,10 @@ pub fn open_with(plan: Plan) -> BrowserTab {
   tab.store(:local, "tower-plan", json.encode(plan))
   tab.reload()
   tab
+}
+
+pub fn saved_plan(tab: BrowserTab) -> Plan {
+  json.try_decode<Plan>(tab.stored(:local, "tower-plan") else "") else panic("a plan is saved")
 }
 
 // The points of an SVG shape, as they're written.

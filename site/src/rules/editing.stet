@@ -1,8 +1,10 @@
 // The ways to change a plan. An edit is a value, so a drag can show one before it's made.
+import ./casting { lowest_disturbed }
 import ./clips { Clip, Day, Lane, Pace, Start, latest_start, max_floors }
 import ./corrections { Tolerance }
 import ./design { Design }
 import ./plan { FirstDate, Plan, max_clips }
+import ./refusal { Refusal }
 import ./schedule { Placed, Schedule }
 
 pub type Edit =
@@ -19,25 +21,37 @@ pub type Edit =
   | start_over(Plan)
 
 // A start or a length that's out of range stops at its limit, and an edit to a clip that has gone
-// does nothing.
+// does nothing. One that would disturb a cast floor is refused.
 pub fn edited(take plan: Plan, change: Edit) -> Plan {
   // An edit loses nothing that was entered for another clip.
-  claim every clip in plan.clips {
-    is_about(change, clip) or any kept in result.clips { asks_the_same(kept, clip) }
+  claim if succeeds {
+    every clip in plan.clips {
+      is_about(change, clip) or any kept in result.clips { asks_the_same(kept, clip) }
+    }
   }
 
+  clips = plan.clips
   match change {
-    :add_clip(clip) if plan.clips.size < max_clips => Plan { ..plan, clips: plan.clips + [clip] }
+    :add_clip(clip) if clips.size < max_clips => with_clips(plan, clips + [clip])
     :add_clip(_) => plan
-    :move_clip(id, start) => moved(plan, id, start)
-    :resize_clip(id, length) => resized(plan, id, length)
-    :stretch_clip(id, until) => stretched(plan, id, until)
-    :set_pace(id, pace) => with_clip(plan, id, clip => Clip { ..clip, pace })
-    :remove_clip(id) => Plan { ..plan, clips: plan.clips.filter(clip => clip.id != id) }
+    :move_clip(id, start) => with_clips(plan, moved(clips, id, start))
+    :resize_clip(id, length) => with_clips(plan, resized(clips, id, length))
+    :stretch_clip(id, until) => with_clips(plan, stretched(clips, id, until))
+    :set_pace(id, pace) => with_clips(plan, with_clip(clips, id, clip => Clip { ..clip, pace }))
+    :remove_clip(id) => with_clips(plan, clips.filter(clip => clip.id != id))
     :set_target(target) => Plan { ..plan, target }
     :set_tolerance(tolerance) => Plan { ..plan, tolerance }
-    :set_design(design) => Plan { ..plan, design }
-    :set_first_date(first_date) => Plan { ..plan, first_date }
+    :set_design(design)
+      if plan.cast.is_empty() or design.storey_height == plan.design.storey_height => Plan {
+        ..plan,
+        design,
+      }
+    :set_design(_) => fail Refusal.changes_storey_height
+    :set_first_date(first_date) if plan.cast.is_empty() or first_date == plan.first_date => Plan {
+      ..plan,
+      first_date,
+    }
+    :set_first_date(_) => fail Refusal.changes_first_date
     :start_over(other) => other
   }
 }
@@ -55,51 +69,56 @@ spec fn asks_the_same(a: Clip, b: Clip) -> Bool {
   (a.id, a.lane, a.start, a.length, a.pace) == (b.id, b.lane, b.start, b.length, b.pace)
 }
 
-fn with_clip(take plan: Plan, id: Int, change: fn(Clip) -> Clip) -> Plan {
-  Plan { ..plan, clips: plan.clips.map(clip => if clip.id == id { change(clip) } else { clip }) }
+fn with_clips(take plan: Plan, take clips: List<Clip>) -> Plan {
+  floor = lowest_disturbed(plan.cast, clips) else return Plan { ..plan, clips }
+  if floor < Schedule(clips).pours.size { fail Refusal.moves_floor(floor) }
+  fail Refusal.removes_floor(floor)
 }
 
-fn resized(take plan: Plan, id: Int, length: Int) -> Plan {
-  with_clip(plan, id, clip => Clip { ..clip, length: length.clamp(1, clip.lane.longest) })
+fn with_clip(clips: [Clip], id: Int, change: fn(Clip) -> Clip) -> List<Clip> {
+  clips.map(clip => if clip.id == id { change(clip) } else { clip })
+}
+
+fn resized(clips: [Clip], id: Int, length: Int) -> List<Clip> {
+  with_clip(clips, id, clip => Clip { ..clip, length: length.clamp(1, clip.lane.longest) })
 }
 
 // A clip's floors may wait for pours and pauses, so its pace doesn't say where it would end. This
 // lets it do all the floors that are left, and then stops it at the one that ends nearest `until`.
-fn stretched(take plan: Plan, id: Int, until: Int) -> Plan {
-  placed = Schedule(plan.clips).placed.first_where(it => it.clip.id == id) else return plan
-  longest = Schedule(resized(plan, id, max_floors).clips)
+fn stretched(clips: [Clip], id: Int, until: Int) -> List<Clip> {
+  placed = Schedule(clips).placed.first_where(it => it.clip.id == id) else return clips
+  longest = Schedule(resized(clips, id, max_floors))
   days = match placed.clip.lane {
     :pour => longest.pours
     :west_cladding => longest.west_cladding
     :east_cladding => longest.east_cladding
-    :pause => return resized(plan, id, until - placed.from)
+    :pause => return resized(clips, id, until - placed.from)
   }
 
   misses = days[placed.first_floor..].map(day => (day + 1 - until).abs())
-  floors = 1 + (misses.find(misses.min() else return plan) else panic("the least is among them"))
+  floors = 1 + (misses.find(misses.min() else return clips) else panic("the least is among them"))
 
   // A clip that has run out of floors goes on asking for more, unless it's seen to get shorter.
-  if floors == placed.floors { plan } else { resized(plan, id, floors) }
+  if floors == placed.floors { clips } else { resized(clips, id, floors) }
 }
 
 // A clip that's waiting asked for an earlier day than the one where it's drawn. So the turns go by
 // where the others are drawn, or the moved one could pass them without reaching them.
-fn moved(take plan: Plan, id: Int, wanted: Int) -> Plan {
-  clip = plan.clips.first_where(it => it.id == id) else return plan
-  restarted = with_clip(plan, id, it => Clip { ..it, start: as_start(wanted) })
+fn moved(clips: [Clip], id: Int, wanted: Int) -> List<Clip> {
+  clip = clips.first_where(it => it.id == id) else return clips
+  restarted = with_clip(clips, id, it => Clip { ..it, start: as_start(wanted) })
   if clip.lane == :pause { return restarted }
 
-  others = in_turn(plan, clip.lane).filter(it => it.clip.id != id)
+  others = in_turn(clips, clip.lane).filter(it => it.clip.id != id)
   var order = others.map(it => it.clip.id)
   order.insert(others.count(it => it.from < wanted), id)
   if order == in_turn(restarted, clip.lane).map(it => it.clip.id) { return restarted }
 
-  clips = restarted.clips.map(it => Clip { ..it, turn: order.find(it.id) else it.turn })
-  Plan { ..restarted, clips }
+  restarted.map(it => Clip { ..it, turn: order.find(it.id) else it.turn })
 }
 
-fn in_turn(plan: Plan, lane: Lane) -> List<Placed> {
-  Schedule(plan.clips).placed.filter(it => it.clip.lane == lane)
+fn in_turn(clips: [Clip], lane: Lane) -> List<Placed> {
+  Schedule(clips).placed.filter(it => it.clip.lane == lane)
 }
 
 // A step by the arrow keys. Steps to the left add up from the day that the clip asked for, so that

@@ -1,4 +1,4 @@
-import ../samples { Sketch, small_plan }
+import ../samples { Sketch, small_cast, small_plan }
 
 // The second and third both ask for an early day, and are drawn from days 40 and 50.
 fn queued_pours() -> Plan {
@@ -114,7 +114,7 @@ test "new work goes last in its lane, however the others have been moved" (
   for (id, start) in moves { plan = edited(plan, :move_clip(id % 5, start)) }
   lane = each(Lane.pour, Lane.west_cladding)
   clip = new_clip(plan, lane, 0)
-  expect in_turn(edited(plan, :add_clip(clip)), lane).last()?.clip == clip
+  expect in_turn(edited(plan, :add_clip(clip)).clips, lane).last()?.clip == clip
 }
 
 fn end_of(plan: Plan, id: Int) -> Int {
@@ -136,4 +136,25 @@ test "a stretch ends as near to its day as any length would, and changes nothing
   }
 
   expect after == plan or end_of(after, clip.id) != end_of(plan, clip.id)
+}
+
+fn pause_from(start: Start) -> Edit { :add_clip(Clip { id: 3, lane: :pause, start, length: 14 }) }
+
+test "an edit that would disturb cast floors is refused, naming the lowest" {
+  plan = small_cast(2)
+  expect edited(plan, pause_from(14)) fails :moves_floor(1)
+  expect edited(plan, pause_from(19)) fails :moves_floor(1)
+  expect edited(plan, :resize_clip(1, 1)) fails :removes_floor(1)
+  expect edited(plan, :stretch_clip(1, 10)) fails :removes_floor(1)
+  expect edited(plan, :remove_clip(1)) fails :removes_floor(0)
+  expect edited(plan, :set_pace(1, 9)) fails :moves_floor(0)
+  expect edited(plan, :move_clip(1, 1)) fails :moves_floor(0)
+}
+
+test "later pours and cladding can change while floors are cast" {
+  plan = small_cast(2)
+  expect Schedule(edited(plan, pause_from(20)).clips).pours.map(day => "{plan.date(day)}")
+    == ["2030-01-10", "2030-01-20", "2030-02-13", "2030-02-23"]
+  expect Schedule(edited(plan, :resize_clip(1, 2)).clips).pours == [9, 19]
+  expect Schedule(edited(plan, :move_clip(2, 0)).clips).west_cladding == [14, 24]
 }

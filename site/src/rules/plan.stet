@@ -1,6 +1,7 @@
 // All that a surveyor has entered. Everything else on the page is worked out from this.
 import json { Json }
 import time { Date }
+import ./casting { CastFloor, lowest_disturbed }
 import ./clips { Clip, Day }
 import ./corrections { Tolerance }
 import ./design { Design }
@@ -9,14 +10,19 @@ pub const max_clips = 60
 
 pub type FirstDate = Date where 1900 <= it.year <= 2200, "Choose a date from 1900 to 2200."
 
-// `target` is the day on which the floors should be level.
+// `target` is the day on which the floors should be level. `cast` has the floors that are cast,
+// from the ground up.
 pub data Plan {
   first_date: FirstDate,
   design: Design,
   clips: List<Clip>,
   target: Day,
   tolerance: Tolerance,
-} where clips.size <= max_clips and Set.of(clips.map(clip => clip.id)).size == clips.size
+  cast: List<CastFloor> = [],
+}
+  where clips.size <= max_clips
+    and Set.of(clips.map(clip => clip.id)).size == clips.size
+    and lowest_disturbed(cast, clips) is none
 
 pub Plan is Json
 

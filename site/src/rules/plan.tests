@@ -1,3 +1,4 @@
+import ../samples { small_cast, small_plan }
 import ./schedule { Schedule }
 
 // The page saved this before clips had turns.
@@ -16,4 +17,18 @@ test "a plan that has no turns goes in the order of its starts" {
 
 test "every plan reads back as it was saved" (plan: Plan) {
   expect json.try_decode<Plan>(json.encode(plan)) == plan
+}
+
+test "a plan that was saved before floors could be cast has none" {
+  old_clips = `{"id":2,"lane":"pour","start":30,"length":2,"pace":5},{"id":1,"lane":"pour","start":0,"length":4,"pace":10}`
+  small_clips = `{"id":1,"lane":"pour","start":0,"length":4,"pace":10,"turn":0},{"id":2,"lane":"west_cladding","start":50,"length":2,"pace":5,"turn":0}`
+  plan = json.decode<Plan>(without_turns.replace(old_clips, small_clips))
+  expect plan == small_plan() and plan.cast == []
+}
+
+test "a saved plan whose clips disagree with its cast floors isn't read" {
+  saved = json.encode(small_cast(2))
+  expect json.try_decode<Plan>(saved) == small_cast(2)
+  expect json.try_decode<Plan>(saved.replace(`"poured":19`, `"poured":18`)) is none
+  expect json.try_decode<Plan>(saved.replace(`"length":4`, `"length":1`)) is none
 }

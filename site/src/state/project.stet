@@ -1,6 +1,7 @@
 // The plan, which is saved in the browser, and the history of its changes.
 import storage
 import extra/undo
+import widgets/toasts
 import ../drawing/axis { Axis }
 import ../examples { Example }
 import ../rules/editing { Edit, edited }
@@ -18,7 +19,12 @@ pub live is_unreadable = @store.is_unreadable
 // An edit that's shown, but hasn't been made.
 pub var preview: Edit? = none
 
-pub live plan = if @preview is some(change) { edited(@store.value, change) } else { @store.value }
+// A preview that would be refused shows nothing, and its drop says why.
+pub live plan = match @preview {
+  some(change) => edited(@store.value, change) catch _ { @store.value }
+  none => @store.value
+}
+
 pub live forecast = Forecast(@plan)
 
 // The scale ignores the preview, so that it holds still under a drag.
@@ -29,10 +35,16 @@ pub live can_redo = @history.can_redo()
 
 pub fn show_preview(change: Edit?) { @preview = change }
 
-pub fn apply(change: Edit) {
+// Returns false if the edit is refused, and says why.
+pub fn apply(change: Edit) -> ignorable Bool {
   var next = copy @store.value
-  @history.change(edit next, it => it = edited(it, change))
+  @history.change(edit next, it => it = edited(copy it, change)) catch refusal {
+    toasts.show(refusal.words())
+    return false
+  }
+
   @store.set(next)
+  true
 }
 
 pub fn go_back() {

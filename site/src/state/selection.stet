@@ -13,7 +13,7 @@ pub fn choose(id: Int?) { @chosen_id = id }
 
 pub fn add(lane: Lane) {
   clip = new_clip(project.plan, lane, viewer.day)
-  project.apply(:add_clip(clip))
+  if not project.apply(:add_clip(clip)) { return }
   @chosen_id = clip.id
 
   // The first pour would otherwise seem to do nothing, since the survey day is before it.

@@ -5,10 +5,15 @@ import time { Date }
 // a date on only when the typing has rested or is over, and only if it's from `first` to `last`.
 pub view DateField(label: Str, date: Date, first: Date, last: Date, on.pick: Date) {
   var typed: Date? = date
+
+  // A date that's turned down isn't passed on twice, and Enter puts the old one back.
+  var passed_on: Date? = none
+  var enters = 0
+
   live is_outside = @typed is some(entry) and (entry < first or entry > last)
 
   task follow {
-    restart on date
+    restart on date, @enters
     @typed = date
   }
 
@@ -16,12 +21,16 @@ pub view DateField(label: Str, date: Date, first: Date, last: Date, on.pick: Dat
     run while @typed != date
     restart on @typed
 
+    @passed_on = none
     await sleep(600ms)
     pick()
   }
 
   fn pick() {
-    if @typed is some(entry) and entry != date and not @is_outside { on.pick(entry) }
+    entry = @typed else return
+    if entry == date or entry == @passed_on or @is_outside { return }
+    @passed_on = entry
+    on.pick(entry)
   }
 
   <label class="date-field">
@@ -31,7 +40,10 @@ pub view DateField(label: Str, date: Date, first: Date, last: Date, on.pick: Dat
       aria-label={label}
       aria-invalid={@is_outside}
       value={edit @typed}
-      on.keydown.enter={pick()}
+      on.keydown.enter={
+        pick()
+        @enters += 1
+      }
       on.blur={
         pick()
         @typed = date

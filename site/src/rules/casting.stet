@@ -1,0 +1,37 @@
+// The record of the floors that are already concrete.
+import json { Json }
+import ./clips { Clip, Day }
+import ./design { BySupport }
+import ./schedule { Schedule }
+import ./shaft { deepest_drop, nanometres_per_mm }
+
+// These are millimetres above the design level. A cast height begins as the suggested correction,
+// which in a very soft tower is more than can be typed.
+pub type TypedHeight = Int where -999 <= it <= 999
+pub type CastHeight = Int where -999 <= it <= deepest_drop / nanometres_per_mm
+
+pub data CastFloor { poured: Day, heights: BySupport<CastHeight> }
+pub CastFloor is Json
+
+pub spec fn is_poured_on(clips: [Clip], floor: Int, day: Int) -> Bool {
+  pours = Schedule(clips).pours
+  0 <= floor < pours.size and pours[floor] == day
+}
+
+// The lowest cast floor that these clips would leave out, or pour on another day.
+pub fn lowest_disturbed(cast: [CastFloor], clips: [Clip]) -> Size? {
+  claim never panics
+  claim if result is some(floor) {
+    floor < cast.size and not is_poured_on(clips, floor, cast[floor].poured)
+  }
+
+  claim every floor in 0..(result else cast.size) { is_poured_on(clips, floor, cast[floor].poured) }
+
+  if cast.is_empty() { return none }
+  pours = Schedule(clips).pours
+  for floor, record in cast {
+    if pours.get(floor) != record.poured { return floor }
+  }
+
+  none
+}
