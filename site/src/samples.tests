@@ -2,11 +2,12 @@
 import json
 import test_tabs { BrowserTab, css, open_tab }
 import time { Date }
-import ./rules/casting { CastFloor }
+import ./rules/casting { CastFloor, TypedHeight }
 import ./rules/clips { Clip, Day, Lane, Pace }
 import ./rules/corrections { Tolerance }
 import ./rules/design { BySupport, Design, Figures }
 import ./rules/plan { Plan }
+import ./rules/schedule { Schedule }
 
 // A floor squeezes each storey under it by 2 mm in the west, 1 mm at the core and 4 mm in the east,
 // and its cladding by 1 mm. Nothing creeps. The four floors are poured on 10, 20 and 30 January and
@@ -60,6 +61,27 @@ pub fn Sketch.plan(self) -> Plan {
   }
 
   Plan { ..small_plan(), design: @design, clips, target: @target, tolerance: @tolerance }
+}
+
+// The small tower with two floors cast, whose east floor load then turns out to be 50,000 kN.
+pub fn heavier_east() -> Plan {
+  var plan = small_cast(2)
+  plan.design.supports.east.floor_load = 50_000
+  plan
+}
+
+// A plan to generate, whose lowest floors are cast at any heights that could be typed.
+pub data Site { sketch: Sketch, heights: [[TypedHeight; 3]; 2] }
+
+pub fn Site.plan(self) -> Plan {
+  plan = @sketch.plan()
+  pours = Schedule(plan.clips).pours
+  var cast = List<CastFloor>()
+  for floor, [west, core, east] in @heights {
+    cast.push(CastFloor { poured: pours[floor], heights: BySupport { west, core, east } })
+  }
+
+  Plan { ..plan, cast }
 }
 
 // Opens the page with this plan already saved.

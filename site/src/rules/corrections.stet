@@ -10,11 +10,14 @@ pub type Tolerance = Int where 1 <= it <= 25, "Enter a whole number from 1 to 25
 // One floor's length at each support, in nanometres.
 pub type Lengths = BySupport<Int>
 
+// A support can be cast nearly a metre low, and sink from there.
+const lowest_offset = -deepest_drop - 1000 * nanometres_per_mm
+
 // How far each support is above its design level.
 pub type Offsets = Lengths
-  where -deepest_drop <= it.west <= deepest_drop
-    and -deepest_drop <= it.core <= deepest_drop
-    and -deepest_drop <= it.east <= deepest_drop
+  where lowest_offset <= it.west <= deepest_drop
+    and lowest_offset <= it.core <= deepest_drop
+    and lowest_offset <= it.east <= deepest_drop
 
 pub const no_lengths = Lengths { west: 0, core: 0, east: 0 }
 

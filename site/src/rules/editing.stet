@@ -1,8 +1,9 @@
 // The ways to change a plan. An edit is a value, so a drag can show one before it's made.
-import ./casting { lowest_disturbed }
+import ./casting { CastFloor, TypedHeight, lowest_disturbed }
 import ./clips { Clip, Day, Lane, Pace, Start, latest_start, max_floors }
 import ./corrections { Tolerance }
-import ./design { Design }
+import ./design { BySupport, Design, Support }
+import ./forecast { Forecast }
 import ./plan { FirstDate, Plan, max_clips }
 import ./refusal { Refusal }
 import ./schedule { Placed, Schedule }
@@ -18,10 +19,13 @@ pub type Edit =
   | set_tolerance(Tolerance)
   | set_design(Design)
   | set_first_date(FirstDate)
+  | cast_up_to(count: Size)
+  | uncast_down_to(count: Size)
+  | set_cast_height(floor: Size, support: Support, height: TypedHeight)
   | start_over(Plan)
 
-// A start or a length that's out of range stops at its limit, and an edit to a clip that has gone
-// does nothing. One that would disturb a cast floor is refused.
+// A start or a length that's out of range stops at its limit, and an edit to a clip or a record
+// that has gone does nothing. One that would disturb a cast floor is refused.
 pub fn edited(take plan: Plan, change: Edit) -> Plan {
   // An edit loses nothing that was entered for another clip.
   claim if succeeds {
@@ -52,6 +56,9 @@ pub fn edited(take plan: Plan, change: Edit) -> Plan {
       first_date,
     }
     :set_first_date(_) => fail Refusal.changes_first_date
+    :cast_up_to(count) => with_cast(plan, count)
+    :uncast_down_to(count) => Plan { ..plan, cast: plan.cast[..min(count, plan.cast.size)] }
+    :set_cast_height(floor, support, height) => with_height(plan, floor, support, height)
     :start_over(other) => other
   }
 }
@@ -67,6 +74,30 @@ spec fn is_about(change: Edit, clip: Clip) -> Bool {
 
 spec fn asks_the_same(a: Clip, b: Clip) -> Bool {
   (a.id, a.lane, a.start, a.length, a.pace) == (b.id, b.lane, b.start, b.length, b.pace)
+}
+
+fn with_cast(take plan: Plan, count: Size) -> Plan {
+  forecast = Forecast(plan)
+  pours = forecast.schedule.pours
+  if count > pours.size { fail Refusal.count_outside(pours.size) }
+
+  var cast = copy plan.cast
+  for floor in plan.cast.size..count {
+    mm = forecast.correction_mm(floor)
+    cast.push(CastFloor {
+      poured: pours[floor],
+      heights: BySupport { west: mm.west, core: mm.core, east: mm.east },
+    })
+  }
+
+  Plan { ..plan, cast }
+}
+
+fn with_height(take plan: Plan, floor: Size, support: Support, height: TypedHeight) -> Plan {
+  if floor >= plan.cast.size { return plan }
+  var cast = copy plan.cast
+  cast[floor].heights.at(support) = height
+  Plan { ..plan, cast }
 }
 
 fn with_clips(take plan: Plan, take clips: List<Clip>) -> Plan {

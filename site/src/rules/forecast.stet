@@ -20,6 +20,7 @@ pub type Forecast {
   pub readonly schedule: Schedule,
   // The plan's target, or the day of the last pour if that's later. The replay can reach any Day.
   pub readonly target: Day,
+  // What's suggested for each floor, whether or not it's cast already.
   pub readonly corrections: List<Lengths>,
   supports: BySupport<Settling>,
   leaning: Leaning,
@@ -31,6 +32,8 @@ pub type Forecast {
   claim identical(@leaning.faces.east, @supports.east.shaft)
   claim @leaning.faces.span == @plan.design.span
   claim every poured in @schedule.pours { poured <= @target }
+  claim @plan.cast.size <= @schedule.pours.size
+  claim every floor, record in @plan.cast { @schedule.pours[floor] == record.poured }
   claim @corrections.size == @schedule.pours.size
   claim every correction in @corrections { is_whole_mm(correction) and is_a_drop(correction) }
   claim every floor, correction in @corrections {
@@ -66,8 +69,25 @@ pub fn Forecast.new(take plan: Plan) -> Forecast {
   Forecast { plan, schedule, target, corrections: suggested, supports, leaning }
 }
 
+// How far above its design level a floor of the corrected tower is cast.
+pub fn Forecast.built_high(self, floor: Size) -> Lengths {
+  require floor < @corrections.size
+  claim never panics
+  claim every support: Support {
+    result.at(support)
+      == if floor < @plan.cast.size {
+        @plan.cast[floor].heights.at(support) * 1_000_000
+      } else {
+        @corrections[floor].at(support)
+      }
+  }
+
+  record = @plan.cast.get(floor) else return @corrections[floor]
+  record.heights.map(mm => mm * nanometres_per_mm)
+}
+
 // The readings at the end of a day, for each floor that's been poured. The tower is replayed either
-// with the corrections, or with each floor cast at its design level.
+// with the cast heights and the corrections, or with each floor cast at its design level.
 pub fn Forecast.survey(self, day: Day, is_corrected: Bool) -> List<Reading> {
   claim never panics
   claim terminates
@@ -75,7 +95,7 @@ pub fn Forecast.survey(self, day: Day, is_corrected: Bool) -> List<Reading> {
   claim every floor, reading in result {
     every support: Support {
       settled = law.settlement(shaft_of(@plan, @schedule, support), floor, day)
-      built_high = if is_corrected { @corrections[floor].at(support) } else { 0 }
+      built_high = if is_corrected { @built_high(floor).at(support) } else { 0 }
       reading.settled.at(support) == settled and reading.offsets.at(support) == built_high - settled
     }
   }
@@ -88,10 +108,12 @@ pub fn Forecast.survey(self, day: Day, is_corrected: Bool) -> List<Reading> {
       and law.is_explained(-reading.lean, reading.settled.west, faces, floor)
   }
 
-  // With the corrections, every floor is there on the target date, and is within the tolerance.
+  // Every floor is there on the target date, and with the corrections, each that's still to cast is
+  // within the tolerance.
   claim if is_corrected and day == @target {
-    result.size == @schedule.pours.size
-      and every reading in result { is_within(reading.offsets, @plan.tolerance * 1_000_000) }
+    result.size == @schedule.pours.size and every floor in @plan.cast.size..result.size {
+      is_within(result[floor].offsets, @plan.tolerance * 1_000_000)
+    }
   }
 
   settled = settled_on(@supports, day)
@@ -104,7 +126,7 @@ pub fn Forecast.survey(self, day: Day, is_corrected: Bool) -> List<Reading> {
   }
 
   List.filled_by(@schedule.floors_on(day), floor => {
-    built_high = if is_corrected { @corrections[floor] } else { no_lengths }
+    built_high = if is_corrected { @built_high(floor) } else { no_lengths }
     Reading {
       settled: settled[floor],
       offsets: minus(built_high, settled[floor]),
@@ -136,7 +158,7 @@ pub spec fn Forecast.is_levelled_by(self, floor: Int, west: Int, core: Int, east
 pub fn Forecast.correction_mm(self, floor: Size) -> BySupport<Int> {
   require floor < @corrections.size
 
-  // The division loses nothing, so these are the very figures that the replay is built to.
+  // The division loses nothing, so these are the very figures that are suggested.
   claim every support: Support {
     result.at(support) * 1_000_000 == @corrections[floor].at(support)
   }
@@ -147,6 +169,46 @@ pub fn Forecast.correction_mm(self, floor: Size) -> BySupport<Int> {
   claim result.west >= 0 and result.core >= 0 and result.east >= 0
 
   @corrections[floor].map(length => length / nanometres_per_mm)
+}
+
+// A cast floor that its own heights won't bring within the tolerance on the target date.
+pub spec fn Forecast.will_miss(self, floor: Int) -> Bool {
+  if not (0 <= floor < @plan.cast.size) { return false }
+  mm = @plan.cast[floor].heights
+  not @is_levelled_by(floor, mm.west, mm.core, mm.east)
+}
+
+pub table Status | label: Str {
+  to_cast        | "to cast"
+  cast           | "cast"
+  cast_out       | "cast out of tolerance"
+}
+
+// How a floor of the corrected tower ends up. `out` is how far out of level it is on the target
+// date.
+pub data Outcome { status: Status, out: Int }
+
+pub fn Forecast.outcomes(self) -> List<Outcome> {
+  claim never panics
+  claim result.size == @schedule.pours.size
+  claim every floor, outcome in result {
+    (outcome.status == :to_cast) == (floor >= @plan.cast.size)
+      and (outcome.status == :cast_out) == @will_miss(floor)
+      and outcome.out == out_of_level(@survey(@target, true)[floor].offsets)
+  }
+
+  readings = @survey(@target, true)
+  List.filled_by(readings.size, floor => {
+    status = if floor >= @plan.cast.size {
+      Status.to_cast
+    } else if @is_level(readings[floor]) {
+      Status.cast
+    } else {
+      Status.cast_out
+    }
+
+    Outcome { status, out: out_of_level(readings[floor].offsets) }
+  })
 }
 
 pub fn Forecast.shaft(self, support: Support) -> Shaft { @supports.at(support).shaft }

@@ -1,4 +1,4 @@
-import ../samples { Sketch, small_plan }
+import ../samples { Site, Sketch, small_plan }
 import ./design { Figures }
 
 fn in_mm(lengths: Lengths) -> List<F64> {
@@ -98,6 +98,35 @@ test "a tower that's really built to the corrections is level on the target date
       // The page rounds each load to a newton, which in the softest tower is worth 0.002 mm.
       expect off_mm.is_near(F64(readings[floor].offsets.at(support)) / 1e6, 0.002)
       expect off_mm.abs() <= F64(tolerance) / 2.0 + 0.002
+    }
+  }
+}
+
+test "a tower that's really built to its cast heights ends as the page says" (site: Site) {
+  plan = site.plan()
+  (forecast, none_cast) = (Forecast(plan), Forecast(site.sketch.plan()))
+  expect forecast.corrections == none_cast.corrections
+  expect forecast.survey(plan.target, false) == none_cast.survey(plan.target, false)
+
+  readings = forecast.survey(forecast.target, true)
+  for support in Support.all {
+    built_high = List.filled_by(readings.size, floor => {
+      mm: Int = if floor < 2 {
+        site.heights[floor][Int(support)]
+      } else {
+        none_cast.correction_mm(floor).at(support)
+      }
+
+      F64(mm) / 1e3
+    })
+
+    for floor, level in built_levels(forecast.shaft(support), built_high, forecast.target) {
+      off_mm = level * 1e3 - F64(plan.design.storey_height.units * 10 * (floor + 1))
+      expect off_mm.is_near(F64(readings[floor].offsets.at(support)) / 1e6, 0.002)
+      expect (built_high[floor] * 1e3 - off_mm).is_near(
+        F64(readings[floor].settled.at(support)) / 1e6,
+        0.002,
+      )
     }
   }
 }
