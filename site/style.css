@@ -76,6 +76,27 @@ main {
 .sheet th { font-size: 0.8rem; }
 .sheet :is(.west, .core, .east) { color: var(--support); }
 .sheet .out { color: var(--out); font-weight: 600; }
+.goal { grid-template-columns: minmax(0, 1.5fr) minmax(0, 1.1fr); white-space: nowrap; }
+.topic h2 .hint { margin-left: 0.4rem; font-weight: 400; }
+
+/* Two tables would squeeze each other, so the panel scrolls instead. */
+.topic:has(.cast) .sheet { flex: none; max-height: 30rem; }
+.sheet.cast :is(col, th):nth-child(2) { width: 6.2rem !important; }
+.sheet input { width: calc(100% - 0.2rem); height: 1.5rem; min-height: 0; padding: 0 0.3rem; text-align: right; }
+.misses { padding-left: 0.7rem; border-left: 3px solid var(--out); font-size: 0.85rem; }
+.misses p { margin: 0; color: var(--out); font-weight: 600; }
+
+.misses ul {
+  display: grid;
+  grid-template-columns: repeat(auto-fill, minmax(7.2rem, 1fr));
+  max-height: 9rem;
+  margin: 0.2rem 0 0;
+  padding: 0;
+  overflow-y: auto;
+  font-size: 0.8rem;
+  list-style: none;
+}
+
 .overload { margin: 0.75rem 0 0; }
 
 dialog.help { width: min(40rem, 94vw); max-width: none; }

@@ -121,10 +121,10 @@ pub fn enter(tab: BrowserTab, field: Str, text: Str) {
   tab.press("enter")
 }
 
-// Each row of the table that's showing, with a space between its cells.
+// Each row of the table that's showing, with a space between its cells. Cast floors are left out.
 pub fn rows(tab: BrowserTab) -> List<Text> {
-  width = tab.count(css(".sheet th"))
-  tab.texts(css(".sheet td:has(*), .sheet td:not(:empty)"))
+  width = tab.count(css(".sheet:not(.cast) th"))
+  tab.texts(css(".sheet:not(.cast) td:has(*), .sheet:not(.cast) td:not(:empty)"))
     .chunks(width)
     .map(cells => cells.join(" "))
 }

@@ -7,6 +7,7 @@ import ../examples { Example }
 import ../rules/editing { Edit, edited }
 import ../rules/forecast { Forecast }
 import ../rules/plan { Plan }
+import ../rules/refusal { Refusal }
 import ../rules/schedule { Schedule }
 
 var history = undo.History<Plan>.new(max_steps: 200)
@@ -39,13 +40,15 @@ pub fn show_preview(change: Edit?) { @preview = change }
 pub fn apply(change: Edit) -> ignorable Bool {
   var next = copy @store.value
   @history.change(edit next, it => it = edited(copy it, change)) catch refusal {
-    toasts.show(refusal.words())
+    refuse(refusal)
     return false
   }
 
   @store.set(next)
   true
 }
+
+pub fn refuse(refusal: Refusal) { toasts.show(refusal.words()) }
 
 pub fn go_back() {
   var next = copy @store.value

@@ -95,5 +95,11 @@ view Layout() {
     last={Date { year: 2200, month: 12, day: 31 }}
     on.pick={if FirstDate.of(value) is some(date) { project.apply(:set_first_date(date)) }}
   />
-  <p class="hint">"The clips and the target move along with this date."</p>
+  <p class="hint">
+    if project.plan.cast.is_empty() {
+      "The clips and the target move along with this date."
+    } else {
+      "This date and the storey height can't change while a floor is cast."
+    }
+  </p>
 }

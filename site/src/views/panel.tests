@@ -96,11 +96,11 @@ test "each table downloads, with a line for every floor" {
   [corrections, readings] = tab.downloads() else panic("there are two downloads")
   expect corrections.name == "corrections for 2030-04-11.csv"
   expect corrections.text().lines() == [
-    "Floor,Poured,West above design (mm),Core above design (mm),East above design (mm)",
-    "1,2030-01-10,10,4,14",
-    "2,2030-01-20,10,4,14",
-    "3,2030-01-30,10,4,14",
-    "4,2030-02-09,3,0,0",
+    "Floor,Poured,West above design (mm),Core above design (mm),East above design (mm),Status",
+    "1,2030-01-10,10,4,14,to cast",
+    "2,2030-01-20,10,4,14,to cast",
+    "3,2030-01-30,10,4,14,to cast",
+    "4,2030-02-09,3,0,0,to cast",
   ]
 
   expect readings.name == "readings 2030-02-09 as designed.csv"
@@ -140,7 +140,7 @@ test "a tall tower's table gives every floor the figures that its download does"
 
   tab.click("Download corrections")
   lines = csv.rows(tab.downloads()[0].text(), ',')[1..].list()
-  expect shown.size == 84 and shown == lines.map(line => "{line[0]} {line[2..].join(" ")}")
+  expect shown.size == 84 and shown == lines.map(line => "{line[0]} {line[2..5].join(" ")}")
 }
 
 // One floor is poured on the first day, and its cladding takes it out of level on day 50.

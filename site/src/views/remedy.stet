@@ -7,9 +7,10 @@ import ../rules/clips { last_day }
 import ../rules/corrections { Tolerance }
 import ../state/project
 import ../state/viewer
+import ./cast_floors { CastCount, CastFloors, Misses }
 import ./date_field { DateField }
 import ./entry
-import ./sheets { band_rows, corrections_csv }
+import ./sheets { band_rows, cast_rows, corrections_csv }
 
 pub view Remedy() {
   live columns = [
@@ -20,6 +21,8 @@ pub view Remedy() {
     column("left", "Still out"),
   ]
 
+  live is_empty = project.forecast.schedule.pours.is_empty()
+  live cast = cast_rows(project.forecast)
   live rows = band_rows(project.forecast)
   live table =
     data_table.table(@rows, row => "{row.floor}", @columns, default_sort: "-floor", is_paged: false)
@@ -31,38 +34,43 @@ pub view Remedy() {
 
   <Goal/>
   <div class="row">
-    <button class="primary" disabled={@rows.is_empty()} on.click={viewer.replay_corrected()}>
+    <button class="primary" disabled={@is_empty} on.click={viewer.replay_corrected()}>
       <Icon name={icons.rotate_ccw}/>"Replay with corrections"
     </button>
     <button
       class="ghost small end"
       aria-label="Download corrections"
-      disabled={@rows.is_empty()}
+      disabled={@is_empty}
       on.click={download()}
     >
       <Icon name={icons.download}/>"CSV"
     </button>
   </div>
-  <p class="hint">
-    "Cast each support this many millimetres above its design level. Floors share a figure where the tolerance allows."
-  </p>
-  <data_table.Table
-    class="sheet"
-    table={@table}
-    label="Corrections"
-    cards={false}
-    empty="There are no floors to correct yet."
-  >
-    view cell(row, field) {
-      match field {
-        "floor" => "{row.floors}"
-        "west" => <span class="west">"+{row.west}"</span>
-        "core" => <span class="core">"+{row.core}"</span>
-        "east" => <span class="east">"+{row.east}"</span>
-        else => "{row.left}"
+  <Misses rows={@cast}/>
+  if @cast.is_empty() or not @rows.is_empty() {
+    if not @cast.is_empty() { <h2>"Still to cast"</h2> }
+    <p class="hint">
+      "Cast each support this many millimetres above its design level. Floors share a figure where the tolerance allows."
+    </p>
+    <data_table.Table
+      class="sheet"
+      table={@table}
+      label="Corrections"
+      cards={false}
+      empty="There are no floors to correct yet."
+    >
+      view cell(row, field) {
+        match field {
+          "floor" => "{row.floors}"
+          "west" => <span class="west">"+{row.west}"</span>
+          "core" => <span class="core">"+{row.core}"</span>
+          "east" => <span class="east">"+{row.east}"</span>
+          else => "{row.left}"
+        }
       }
-    }
-  </data_table.Table>
+    </data_table.Table>
+  }
+  if not @cast.is_empty() { <CastFloors rows={@cast}/> }
 }
 
 view Goal() {
@@ -76,7 +84,7 @@ view Goal() {
     }
   }
 
-  <div class="pair">
+  <div class="pair goal">
     <DateField
       label="Level by"
       date={@plan.date(@plan.target)}
@@ -88,6 +96,7 @@ view Goal() {
       "Tolerance, mm"
       <input type="number" value="{@plan.tolerance}" on.change={set_tolerance(value)}/>
     </label>
+    <CastCount/>
   </div>
   if project.forecast.target != @plan.target {
     <p class="alert warning" role="status">

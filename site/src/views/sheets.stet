@@ -1,4 +1,4 @@
-// The rows of the two tables, and the files that they're downloaded as.
+// The rows of the tables, and the files that they're downloaded as.
 import csv
 import fields
 import ../rules/corrections { bands, is_within, out_of_level }
@@ -84,16 +84,17 @@ pub fn Measure.write(self, tenths: Int) -> Text {
   if self == :level { "{Metres.units(tenths)}" } else { "{Tenths.units(tenths)}" }
 }
 
-// A run of floors that share a correction. `left` is the most that any is out on the target date.
+// A run of floors still to cast that share a correction. `left` is the most that any is out on the
+// target date.
 pub data BandRow { floor: Int, floors: Text, west: Int, core: Int, east: Int, left: Tenths }
 pub BandRow is fields.Fields
 
 pub fn band_rows(forecast: Forecast) -> List<BandRow> {
   claim never panics
 
-  // The rows name every floor once, from the lowest up.
+  // The rows name every floor that's still to cast once, from the lowest up.
   spec roof = forecast.schedule.pours.size
-  claim floor_at(result, 0, roof) == 1
+  claim floor_at(result, 0, roof) == forecast.plan.cast.size + 1
   claim every at, row in result {
     last = floor_at(result, at + 1, roof) - 1
     1 <= row.floor <= last <= roof
@@ -110,15 +111,17 @@ pub fn band_rows(forecast: Forecast) -> List<BandRow> {
   claim every row in result { 0 <= row.left.units <= 10 * forecast.plan.tolerance }
 
   replayed = forecast.survey(forecast.target, true).map(reading => out_of_level(reading.offsets))
-  bands(forecast.corrections).map(band => {
-    mm = forecast.correction_mm(band.first_floor)
+  cast = forecast.plan.cast.size
+  bands(forecast.corrections[cast..]).map(band => {
+    first_floor = cast + band.first_floor
+    mm = forecast.correction_mm(first_floor)
     BandRow {
-      floor: band.first_floor + 1,
-      floors: floor_numbers(band.first_floor, band.floors),
+      floor: first_floor + 1,
+      floors: floor_numbers(first_floor, band.floors),
       west: mm.west,
       core: mm.core,
       east: mm.east,
-      left: in_mm(replayed[band.first_floor..band.first_floor + band.floors].max() else 0),
+      left: in_mm(replayed[first_floor..first_floor + band.floors].max() else 0),
     }
   })
 }
@@ -131,10 +134,57 @@ spec fn floor_at(rows: [BandRow], at: Int, roof: Int) -> Int {
 // These millimetres are what the replay builds this floor to, and they level it.
 spec fn is_correction(forecast: Forecast, floor: Int, west: Int, core: Int, east: Int) -> Bool {
   if not (0 <= floor < forecast.corrections.size) { return false }
-  built = forecast.corrections[floor]
+  built = forecast.built_high(floor)
   (built.west, built.core, built.east) == (west * 1_000_000, core * 1_000_000, east * 1_000_000)
     and min(west, min(core, east)) >= 0
     and forecast.is_levelled_by(floor, west, core, east)
+}
+
+// A cast floor. `left` is how far it's out of level on the target date.
+pub data CastRow {
+  floor: Int,
+  poured: Int,
+  west: Int,
+  core: Int,
+  east: Int,
+  left: Tenths,
+  will_miss: Bool,
+}
+
+pub CastRow is fields.Fields
+
+pub fn cast_rows(forecast: Forecast) -> List<CastRow> {
+  claim never panics
+
+  // Each cast floor has a row with its own record, which is marked just if it will miss.
+  claim result.size == forecast.plan.cast.size
+  claim every floor, row in result {
+    record = forecast.plan.cast[floor]
+    row.floor == floor + 1
+      and row.poured == record.poured
+      and row.west == record.heights.west
+      and row.core == record.heights.core
+      and row.east == record.heights.east
+      and row.will_miss == forecast.will_miss(floor)
+      and rounds(
+        row.left.units,
+        out_of_level(forecast.survey(forecast.target, true)[floor].offsets),
+      )
+  }
+
+  outcomes = forecast.outcomes()
+  List.filled_by(forecast.plan.cast.size, floor => {
+    record = forecast.plan.cast[floor]
+    CastRow {
+      floor: floor + 1,
+      poured: record.poured,
+      west: record.heights.west,
+      core: record.heights.core,
+      east: record.heights.east,
+      left: in_mm(outcomes[floor].out),
+      will_miss: outcomes[floor].status == :cast_out,
+    }
+  })
 }
 
 pub fn readings_csv(forecast: Forecast, readings: [Reading]) -> Text {
@@ -166,35 +216,53 @@ pub fn corrections_csv(forecast: Forecast) -> Text {
   claim lines.size == 1 + forecast.schedule.pours.size
   claim every floor in 0..forecast.schedule.pours.size {
     line = lines[floor + 1]
-    line.size == 5 and spells_correction(forecast, floor, line[0], line[2], line[3], line[4])
+    line.size == 6 and spells_floor(forecast, floor, line[0], line[2], line[3], line[4], line[5])
   }
 
-  var rows: List<List<Text>> = [["Floor", "Poured"] + headings("above design (mm)")]
+  outcomes = forecast.outcomes()
+  var rows: List<List<Text>> = [["Floor", "Poured"] + headings("above design (mm)") + ["Status"]]
   for floor in 0..forecast.corrections.size {
     invariant rows.size == floor + 1 and every lower in 0..floor {
       row = rows[lower + 1]
-      row.size == 5 and spells_correction(forecast, lower, row[0], row[2], row[3], row[4])
+      row.size == 6 and spells_floor(forecast, lower, row[0], row[2], row[3], row[4], row[5])
     }
 
-    mm = forecast.correction_mm(floor)
+    mm = forecast.built_high(floor).map(length => length / nanometres_per_mm)
     poured = forecast.plan.date(forecast.schedule.pours[floor])
-    rows.push(["{floor + 1}", "{poured}", "{mm.west}", "{mm.core}", "{mm.east}"])
+    rows.push([
+      "{floor + 1}",
+      "{poured}",
+      "{mm.west}",
+      "{mm.core}",
+      "{mm.east}",
+      outcomes[floor].status.label,
+    ])
   }
 
   as_csv(rows)
 }
 
-spec fn spells_correction(
+spec fn spells_floor(
   forecast: Forecast,
   floor: Int,
   number: [u8],
   west: [u8],
   core: [u8],
   east: [u8],
+  status: [u8],
 ) -> Bool {
   (some(west_mm), some(core_mm), some(east_mm)) =
     (parsed_int(west), parsed_int(core), parsed_int(east)) else return false
-  number == signed_decimal(floor + 1) and is_correction(forecast, floor, west_mm, core_mm, east_mm)
+  if number != signed_decimal(floor + 1) { return false }
+  if not (0 <= floor < forecast.plan.cast.size) {
+    return status == "to cast" and is_correction(forecast, floor, west_mm, core_mm, east_mm)
+  }
+
+  heights = forecast.plan.cast[floor].heights
+  west_mm == heights.west
+    and core_mm == heights.core
+    and east_mm == heights.east
+    and status == if forecast.will_miss(floor) { "cast out of tolerance" } else { "cast" }
 }
 
 fn headings(quantity: Str) -> List<Text> {

@@ -1,0 +1,101 @@
+// The floors that are already concrete: how many there are, their heights, and which will miss.
+import locale
+import extra/data_table { column }
+import widgets/dialog
+import ../rules/casting { TypedHeight }
+import ../rules/design { Support }
+import ../state/project
+import ./entry
+import ./sheets { CastRow }
+
+pub view CastCount() {
+  <label>
+    "Floors cast"
+    <input type="number" value="{project.plan.cast.size}" on.change={set_count(value)}/>
+  </label>
+}
+
+action set_count(typed: Text) {
+  skip if running
+
+  count = Size.of(entry.whole(typed) else -1) else {
+    project.refuse(:count_outside(project.forecast.schedule.pours.size))
+    return
+  }
+
+  if count >= project.plan.cast.size {
+    project.apply(:cast_up_to(count))
+    return
+  }
+
+  is_sure = await dialog.confirm(
+    "Lower the floors cast to {count}?",
+    detail: "This drops the recorded pour dates, cast heights and measurements from floor {count + 1} up.",
+    accept: "Drop them",
+    decline: "Keep them",
+    is_destructive: true,
+  )
+
+  if is_sure { project.apply(:uncast_down_to(count)) }
+}
+
+pub view Misses(rows: List<CastRow>) {
+  misses = rows.filter(row => row.will_miss)
+  target = locale.date(project.plan.date(project.forecast.target))
+
+  if not misses.is_empty() {
+    <div class="misses" role="status">
+      <p>
+        "{misses.size.with_noun("cast floor", "cast floors")} will be more than {project.plan.tolerance} mm out of level on {target}."
+      </p>
+      <ul tabindex="0" aria-label="Cast floors out of tolerance">
+        for row in misses key row.floor { <li>"Floor {row.floor}: {row.left} mm"</li> }
+      </ul>
+    </div>
+  }
+}
+
+pub view CastFloors(rows: List<CastRow>) {
+  live columns = [
+    column("floor", "Floor"),
+    column("poured", "Poured"),
+    column("west", "West"),
+    column("core", "Core"),
+    column("east", "East"),
+    column("left", "Out"),
+  ]
+
+  live table =
+    data_table.table(rows, row => "{row.floor}", @columns, default_sort: "-floor", is_paged: false)
+
+  <h2>"Cast " <small class="hint">"Overtype a height that was cast differently."</small></h2>
+  <data_table.Table class="sheet cast" table={@table} label="Cast floors" cards={false}>
+    view cell(row, field) {
+      match field {
+        "floor" => "{row.floor}"
+        "poured" => "{locale.date(project.plan.date(row.poured))}"
+        "west" => <HeightField floor={row.floor - 1} support={:west} height={row.west}/>
+        "core" => <HeightField floor={row.floor - 1} support={:core} height={row.core}/>
+        "east" => <HeightField floor={row.floor - 1} support={:east} height={row.east}/>
+        else => <span class.out={row.will_miss}>"{row.left}"</span>
+      }
+    }
+  </data_table.Table>
+}
+
+view HeightField(floor: Size, support: Support, height: Int) {
+  fn set(typed: Str) {
+    if entry.whole(typed) is some(number) and TypedHeight.of(number) is some(mm) {
+      project.apply(:set_cast_height(floor, support, mm))
+    } else {
+      entry.refuse("A cast height", "a whole number from −999 to 999")
+    }
+  }
+
+  <input
+    class="{support.name}"
+    aria-label="Floor {floor + 1}: {support.label} height"
+    value="{height}"
+    on.change={set(value)}
+  />
+}

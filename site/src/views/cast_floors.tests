@@ -1,0 +1,110 @@
+import test_tabs { BrowserTab, css, open_tab }
+import ../samples { enter, heavier_east, open_with, rows, saved_plan, small_cast, small_plan }
+
+with test_tabs
+
+fn heights(tab: BrowserTab, floor: Int) -> Text {
+  Support.all.map(support => tab.value("Floor {floor}: {support.label} height")).join("/")
+}
+
+fn named(tab: BrowserTab) -> List<Text> { tab.texts(css(".misses li")) }
+
+test "cast floors keep their heights under new figures, and are named if they'll miss" {
+  tab = open_with(small_plan())
+  enter(tab, "Floors cast", "2")
+  expect rows(tab) == ["4 +3 +0 +0 0.0", "3 +9 +3 +12 0.0"] and named(tab) == []
+  expect tab.texts(css(".cast td:nth-child(2)")) == ["Jan 20, 2030", "Jan 10, 2030"]
+  tab.click("Figures")
+  enter(tab, "East: Floor load", "50000")
+  tab.click("Corrections")
+  expect heights(tab, 1) == "8/3/12" and heights(tab, 2) == "11/4/16"
+  expect tab.is_visible("2 cast floors will be more than 1 mm out of level on Apr 11, 2030.")
+  expect named(tab) == ["Floor 1: 3.0 mm", "Floor 2: 4.0 mm"]
+  expect tab.texts(css(".cast .out")) == ["4.0", "3.0"]
+  expect rows(tab) == ["4 +3 +0 +0 0.0", "3 +9 +3 +15 0.0"]
+}
+
+test "the download has the cast heights, and each floor's status" {
+  tab = open_with(heavier_east())
+  tab.click("Download corrections")
+  enter(tab, "Floors cast", "3")
+  tab.click("Download corrections")
+  expect tab.downloads()[0].text().lines()[2..4]
+    == ["2,2030-01-20,11,4,16,cast out of tolerance", "3,2030-01-30,9,3,15,to cast"]
+  expect tab.downloads()[1].text().lines()[3] == "3,2030-01-30,9,3,15,cast"
+}
+
+test "an overtyped height moves a floor's corrected level, and not its settlement" {
+  tab = open_with(small_cast(2))
+  enter(tab, "Floor 1: West height", "7")
+  expect tab.texts(css(".cast td:last-child span")) == ["0.0", "1.0"] and named(tab) == []
+  enter(tab, "Floor 1: West height", "−2")
+  expect named(tab) == ["Floor 1: 10.0 mm"]
+  for button in ["Readings", "Target", "Corrected"] { tab.click(button) }
+  expect rows(tab)[3] == "1 8.0 3.0 12.0 10.0 0.4"
+  tab.click("Level")
+  expect rows(tab)[3] == "1 3.9900 4.0000 4.0000 10.0 0.4"
+  tab.click("As designed")
+  expect rows(tab)[3] == "1 3.9920 3.9970 3.9880 12.0 0.4"
+}
+
+test "each height's field sets its own support, up to the limits" {
+  tab = open_with(small_cast(2))
+  enter(tab, "Floor 2: Core height", "999")
+  enter(tab, "Floor 2: East height", "-999")
+  tab.reload()
+  expect heights(tab, 1) == "8/3/12" and heights(tab, 2) == "11/999/-999"
+}
+
+test "a height or a count that makes no sense is refused, with its range" {
+  tab = open_with(small_cast(2))
+  for typed in ["7.5", "1000", "-1000", ""] {
+    enter(tab, "Floor 1: West height", typed)
+    expect tab.is_visible("A cast height has to be a whole number from −999 to 999.")
+    tab.click("Dismiss")
+  }
+
+  for typed in ["5", "-1", "1.5", ""] {
+    enter(tab, "Floors cast", typed)
+    expect tab.is_visible("Floors cast has to be a whole number from 0 to 4.")
+    tab.click("Dismiss")
+  }
+
+  expect heights(tab, 1) == "8/3/12" and tab.value("Floors cast") == "2" and tab.is_disabled("Undo")
+}
+
+test "lowering the count asks first" {
+  tab = open_with(heavier_east())
+  enter(tab, "Floors cast", "1")
+  tab.click("Keep them")
+  expect tab.value("Floors cast") == "2" and tab.is_disabled("Undo")
+  enter(tab, "Floors cast", "1")
+  tab.click("Drop them")
+  expect heights(tab, 1) == "8/3/12" and rows(tab)[2] == "2 +11 +4 +20 0.0"
+}
+
+test "a yes to lowering the count casts nothing that another tab has dropped meanwhile" {
+  tab = open_with(small_cast(3))
+  other = open_tab("/")
+  enter(tab, "Floors cast", "2")
+  enter(other, "Floors cast", "1")
+  other.click("Drop them")
+  tab.click("Drop them")
+  expect saved_plan(tab) == small_cast(1)
+}
+
+test "a run of floors that share a correction is cut where the casting has reached" {
+  tab = open_tab("/")
+  enter(tab, "Floors cast", "26")
+  expect rows(tab).last()?.starts_with("27–30 +60 +30 +84") == true
+  expect heights(tab, 26) == "60/30/84"
+}
+
+test "a tower that's all cast can still be replayed and downloaded" {
+  tab = open_with(small_cast(3))
+  expect tab.is_visible("Still to cast")
+  enter(tab, "Floors cast", "4")
+  expect not tab.is_visible("Still to cast")
+  expect not tab.is_disabled("Replay with corrections")
+    and not tab.is_disabled("Download corrections")
+}
