@@ -1,6 +1,6 @@
 // Where the tower goes in its picture. Its movement is drawn larger than life, and its size isn't.
 import ../rules/clips { Day, last_day }
-import ../rules/corrections { minus, no_lengths }
+import ../rules/corrections { Lengths, minus, no_lengths }
 import ../rules/design { Support }
 import ../rules/forecast { Forecast, Reading }
 import ../rules/schedule { Schedule }
@@ -32,13 +32,13 @@ pub fn listed(points: [Point]) -> Text {
 pub data Frame { storey: F64, half_width: F64, exaggeration: Int, scale: F64 }
 
 // The exaggeration is less than what's `wanted` if that would tangle the tower or push it out of
-// view.
-pub fn Frame.new(forecast: Forecast, wanted: Int) -> Frame {
+// view. It's the same for both towers, unless the corrected one's cast heights need it to be less.
+pub fn Frame.new(forecast: Forecast, wanted: Int, is_corrected: Bool) -> Frame {
   design = forecast.plan.design
   storey = min(tallest_tower / F64(max(forecast.schedule.pours.size, 1)), tallest_storey)
   per_metre = storey * 100.0 / F64(design.storey_height.units)
   true_scale = per_metre / 1e9
-  (squeeze, movement) = extremes(forecast)
+  (squeeze, movement) = extremes(forecast, is_corrected)
   most_scale = min(0.8 * storey / F64(squeeze), furthest_movement / F64(movement))
   exaggeration = (most_scale / true_scale).floor().to_int_clamped(1, wanted)
   Frame {
@@ -51,17 +51,28 @@ pub fn Frame.new(forecast: Forecast, wanted: Int) -> Frame {
 
 // The most that two floors ever close up, and the furthest that one gets from its place. Storeys
 // only get shorter, so the last day is the worst for all but the lean.
-fn extremes(forecast: Forecast) -> (Int, Int) {
+fn extremes(forecast: Forecast, is_corrected: Bool) -> (Int, Int) {
+  readings = forecast.survey(last_day, false)
+  var towers: List<List<Lengths>> = [List.filled(readings.size, no_lengths), forecast.corrections]
+  if is_corrected {
+    towers.push(List.filled_by(readings.size, floor => forecast.built_high(floor)))
+  }
+
   var squeeze = 1, movement = 1
-  for is_corrected in [false, true] {
+  for built_high in towers {
     var beneath = no_lengths
-    for reading in forecast.survey(last_day, is_corrected) {
+    for floor, reading in readings {
+      offsets = minus(built_high[floor], reading.settled)
+      is_as_suggested = built_high[floor] == forecast.corrections[floor]
       for support in Support.all {
-        squeeze = max(squeeze, minus(beneath, reading.offsets).at(support))
-        movement = max(movement, reading.settled.at(support))
+        squeeze = max(squeeze, minus(beneath, offsets).at(support))
+        movement = max(movement, -offsets.at(support))
+
+        // A suggested height only makes up for settlement, which has been counted.
+        if not is_as_suggested { movement = max(movement, built_high[floor].at(support)) }
       }
 
-      beneath = reading.offsets
+      beneath = offsets
     }
   }
 

@@ -1,11 +1,15 @@
 import ../examples { Example }
 import ../rules/clips { Clip, Day, Pace }
 import ../rules/design { BySupport, Design, Figures, HalfTime, Shrinkage, Span }
+import ../rules/editing { edited }
 import ../rules/plan { Plan }
+import ../samples { Site }
 
 test "no floor is ever drawn through the one beneath it" {
   forecast = Forecast(Plan { ..each(Example.all).plan(), tolerance: each(1, 25) })
-  slabs = Frame(forecast, 1000).slabs(forecast.survey(each(100, 400, last_day), each(false, true)))
+  is_corrected = each(false, true)
+  readings = forecast.survey(each(100, 400, last_day), is_corrected)
+  slabs = Frame(forecast, 1000, is_corrected).slabs(readings)
   for floor in 1..slabs.size {
     for at, point in slabs[floor].points() { expect point.y < slabs[floor - 1].points()[at].y }
   }
@@ -26,7 +30,7 @@ test "a tower that leans far over while one face is bare stays in the picture" {
     ],
   })
 
-  expect is_in_view(Frame(forecast, 200), forecast.survey(1160, false))
+  expect is_in_view(Frame(forecast, 200, false), forecast.survey(1160, false))
 }
 
 type Floors = Int where 1 <= it <= 100
@@ -64,7 +68,8 @@ test "an exaggerated tower is in the picture throughout its life" (
     target,
   })
 
-  frame = Frame(forecast, 400)
+  frame = Frame(forecast, 400, false)
+  expect frame == Frame(forecast, 400, true)
 
   // A tower is never drawn smaller than life, even if it would have fallen over.
   if frame.exaggeration == 1 { return }
@@ -75,4 +80,27 @@ test "an exaggerated tower is in the picture throughout its life" (
     expect is_in_view(frame, forecast.survey(day, false))
     expect is_in_view(frame, forecast.survey(day, true))
   }
+}
+
+test "cast heights don't tangle the corrected tower, or change the one as designed" (site: Site) {
+  design = Example.office.plan().design
+  forecast = Forecast(Plan { ..site.plan(), design })
+  none_cast = Forecast(Plan { ..site.sketch.plan(), design })
+  expect Frame(forecast, 400, false) == Frame(none_cast, 400, false)
+
+  frame = Frame(forecast, 400, true)
+  for day in forecast.schedule.pours + [last_day] {
+    readings = forecast.survey(day, true)
+    slabs = frame.slabs(readings)
+    expect is_in_view(frame, readings)
+    for floor in 1..slabs.size {
+      for at, point in slabs[floor].points() { expect point.y < slabs[floor - 1].points()[at].y }
+    }
+  }
+}
+
+test "a roof that's cast far too high stays in the picture" {
+  all_cast = edited(Example.office.plan(), :cast_up_to(40))
+  forecast = Forecast(edited(all_cast, :set_cast_height(39, :east, 999)))
+  expect is_in_view(Frame(forecast, 400, true), forecast.survey(forecast.schedule.pours[39], true))
 }

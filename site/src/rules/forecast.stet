@@ -211,6 +211,35 @@ pub fn Forecast.outcomes(self) -> List<Outcome> {
   })
 }
 
+// How the floors that stand on a day before the target will fare in the corrected tower.
+pub type Prospect = level | settling | missing
+
+pub fn Forecast.prospects(self, day: Day) -> List<Prospect> {
+  claim never panics
+  claim result.size == @schedule.floors_on(day)
+  claim every floor, prospect in result { (prospect == :missing) == @will_miss(floor) }
+
+  // A floor is settling into place just if it's out of level now, and won't be on the target date.
+  spec limit = @plan.tolerance * 1_000_000
+  claim every floor, prospect in result {
+    (prospect == :settling) == (
+      not is_within(@survey(day, true)[floor].offsets, limit)
+        and is_within(@survey(@target, true)[floor].offsets, limit)
+    )
+  }
+
+  (readings, outcomes) = (@survey(day, true), @outcomes())
+  List.filled_by(readings.size, floor => {
+    if outcomes[floor].status == :cast_out {
+      Prospect.missing
+    } else if @is_level(readings[floor]) {
+      Prospect.level
+    } else {
+      Prospect.settling
+    }
+  })
+}
+
 pub fn Forecast.shaft(self, support: Support) -> Shaft { @supports.at(support).shaft }
 
 // Cladding hangs on the columns of its own face, and none of it on the core.

@@ -21,7 +21,7 @@ pub view Profile(picture: Frame) {
   // scale.
   live gauge = Gauge(
     @forecast.survey(last_day, viewer.is_corrected).map(reading => reading.offsets)
-      + if viewer.is_corrected { @forecast.corrections } else { [] },
+      + if viewer.is_corrected { List.filled_by(@forecast.corrections.size, floor => @forecast.built_high(floor)) } else { [] },
     @tolerance,
   )
 

@@ -4,10 +4,11 @@ import ../state/project
 import ./profile { Profile }
 import ./summary { Summary }
 import ./tower { Tower }
+import ../state/viewer
 
 pub view Stage() {
   var exaggeration = 200
-  live picture = Frame(project.forecast, @exaggeration)
+  live picture = Frame(project.forecast, @exaggeration, viewer.is_corrected)
 
   <section class="stage" aria-label="The tower on the survey day">
     <div class="words">

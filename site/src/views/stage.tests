@@ -1,6 +1,6 @@
-import test_tabs { css }
+import test_tabs { css, wait }
 import ../rules/plan { Plan }
-import ../samples { enter, numbers, open_with, points, small_plan }
+import ../samples { enter, heavier_east, numbers, open_with, points, small_cast, small_plan }
 
 with test_tabs
 
@@ -99,4 +99,41 @@ test "a corrected tower that sinks out of level after the target date isn't said
   // The cladding comes later, and takes the west side down by 2, 3, 3 and 3 mm.
   enter(tab, "Survey day", "2030-03-01")
   expect tab.texts(css(".verdict")) == ["4 of 4 floors are more than 1 mm out of level."]
+}
+
+test "a cast floor that will miss isn't said to be settling, and the replay ends with it out" {
+  tab = open_with(heavier_east())
+  tab.click("Corrected")
+  expect tab.texts(css(".verdict")) == [
+    "2 of 4 floors are still high, and settling into place.",
+    "2 cast floors will be out of level on the target date.",
+  ]
+
+  tab.set_frame_rate(5)
+  tab.click("Replay with corrections")
+  wait(12s)
+  expect tab.value("Survey day") == "2030-04-11"
+  expect tab.texts(css(".verdict")) == ["2 of 4 floors are more than 1 mm out of level."]
+}
+
+test "a floor that's cast flat is level at first, but is said to be going to miss" {
+  tab = open_with(small_cast(1))
+  for name in ["West", "Core", "East"] { enter(tab, "Floor 1: {name} height", "0") }
+  tab.click("Corrected")
+  enter(tab, "Survey day", "2030-01-10")
+  warning = "1 cast floor will be out of level on the target date."
+  expect tab.texts(css(".verdict")) == ["Every floor is level to within 1 mm.", warning]
+  enter(tab, "Survey day", "2030-01-20")
+  expect tab.texts(css(".verdict"))
+    == ["1 of 2 floors is still high, and settling into place.", warning]
+}
+
+test "the corrected chart has room for a floor that's cast higher than was suggested" {
+  tab = open_with(small_cast(1))
+  enter(tab, "Floor 1: West height", "59")
+  tab.click("Corrected")
+  enter(tab, "Survey day", "2030-01-10")
+
+  // The gauge runs from -1 to 59 mm in 240 units.
+  expect points(tab, ".profile .west") == "48.00,484.00 284.00,444.00"
 }

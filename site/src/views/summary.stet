@@ -55,16 +55,29 @@ pub view Summary() {
 
 view Verdict() {
   forecast = project.forecast
+  tolerance = forecast.plan.tolerance
   out = viewer.readings.count(reading => not forecast.is_level(reading))
-  these_are = "{out} of {viewer.readings.size.with_noun("floor", "floors")} {if out == 1 { "is" } else { "are" }}"
 
-  if out == 0 {
-    <p class="verdict">"Every floor is level to within {forecast.plan.tolerance} mm."</p>
-  } else if viewer.is_corrected and viewer.day < forecast.target {
-    <p class="verdict settling">"{these_are} still high, and settling into place."</p>
-  } else {
-    <p class="verdict out">"{these_are} more than {forecast.plan.tolerance} mm out of level."</p>
+  if out == 0 { <p class="verdict">"Every floor is level to within {tolerance} mm."</p> }
+  if viewer.is_corrected and viewer.day < forecast.target {
+    prospects = forecast.prospects(viewer.day)
+    settling = prospects.count(it => it == :settling)
+    missing = prospects.count(it => it == :missing)
+    if settling > 0 {
+      <p class="verdict settling">"{these_are(settling)} still high, and settling into place."</p>
+    }
+    if missing > 0 {
+      <p class="verdict out">
+        "{missing.with_noun("cast floor", "cast floors")} will be out of level on the target date."
+      </p>
+    }
+  } else if out > 0 {
+    <p class="verdict out">"{these_are(out)} more than {tolerance} mm out of level."</p>
   }
+}
+
+fn these_are(count: Int) -> Text {
+  "{count} of {viewer.readings.size.with_noun("floor", "floors")} {if count == 1 { "is" } else { "are" }}"
 }
 
 // Names the floor whose size is the largest.
