@@ -8,6 +8,7 @@
   --level: #8ff0c0;
   --out: #ff8272;
   --target: #8ff0c0;
+  --cast: #9db4d8;
   --line: #ffffff1c;
 }
 

@@ -17,6 +17,11 @@
   background: repeating-linear-gradient(135deg, #0c122038 0 3px, #5a668338 3px 6px);
 }
 
+/* The pouring that's done is boxed and shaded, like the count beside its lane. */
+.cast-so-far, .cast-count { border: 1px solid var(--cast); border-radius: 4px; background: #3d69b060; }
+.cast-so-far { position: absolute; z-index: 1; top: var(--lane-height); left: 0; height: var(--lane-height); border-right-width: 3px; pointer-events: none; }
+.cast-count { display: inline-block; padding: 0 0.2rem; color: white; font-size: 0.68rem; white-space: nowrap; }
+
 .playhead { z-index: 2; width: 2px; margin-left: -1px; background: white; }
 
 .playhead::before {

@@ -34,6 +34,9 @@ pub view Timeline() {
           </div>
         }
         <History/>
+        if project.plan.cast.last() is some(top) {
+          <div class="cast-so-far" style.width="{percent_at(top.poured + 1)}%"></div>
+        }
         <div class="afterward" style.left="{works_share * 100.0}%">
           <span>"The years after, squeezed"</span>
         </div>
@@ -59,7 +62,11 @@ fn in_lane(placed: [Placed], lane: Lane) -> List<Placed> {
 
 view LaneHead(lane: Lane) {
   <div class="head">
-    <span>{lane.label}</span>
+    <span>
+      {lane.label}
+      cast = project.plan.cast.size
+      if lane == :pour and cast > 0 { " "<small class="cast-count">"{cast} cast"</small> }
+    </span>
     <button
       class="ghost icon small"
       aria-label="Add to {lane.label}"

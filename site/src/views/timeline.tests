@@ -1,5 +1,5 @@
 import test_tabs { css, wait }
-import ../samples { open_with, point_at_day, small_plan }
+import ../samples { enter, open_with, point_at_day, small_plan }
 
 with test_tabs
 
@@ -94,4 +94,12 @@ test "the target's line stops short of the words about the squeezed years" {
   tab = open_with(small_plan())
   line = tab.bounding_box(css(".target-line"))
   expect line.y + line.height <= tab.bounding_box(css(".afterward span")).y
+}
+
+test "the pouring lane is shaded to the end of the last cast floor's day" {
+  tab = open_with(small_plan())
+  expect tab.count(css(".cast-so-far, .cast-count")) == 0
+  enter(tab, "Floors cast", "2")
+  expect tab.attribute(css(".cast-so-far"), "style") == "width: 13%;"
+  expect tab.texts(css(".cast-count")) == ["2 cast"]
 }

@@ -10,10 +10,13 @@
 .side { fill: var(--support); font-size: 13px; font-weight: 600; text-anchor: middle; }
 .storey { fill: transparent; cursor: pointer; }
 .storey:hover { fill: #ffffff40; }
+.cast-part polygon { fill: var(--cast); opacity: 0.3; }
+.cast-part polyline { fill: none; stroke: var(--cast); stroke-width: 4; }
+.cast-part text { fill: white; font-size: 13px; }
 .followed polyline { fill: none; stroke: #ffffff70; stroke-width: 7; stroke-linecap: round; stroke-linejoin: round; }
 .followed path { stroke: white; }
 .followed text { fill: white; font-size: 13px; text-anchor: end; }
 
 @media (max-width: 40rem), (max-height: 48rem) {
-  .side, .followed text { font-size: 18px; }
+  .side, .followed text, .cast-part text { font-size: 18px; }
 }

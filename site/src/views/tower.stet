@@ -4,6 +4,7 @@ import ../rules/design { Support }
 import ../state/project
 import ../state/viewer
 import ./scenery { Crane, Skyline }
+import ./wording { floor_numbers }
 
 const panes_in_a_bay = 4
 
@@ -40,6 +41,8 @@ pub view Tower(picture: Frame) {
         />
       }
     }
+    cast = min(project.plan.cast.size, @floors)
+    if cast > 0 { <CastPart slabs={@slabs[..cast + 1]}/> }
     <g stroke-width={(picture.storey / 5.0).clamp(1.1, 4.0)}>
       for floor, reading in viewer.readings key floor {
         <polyline
@@ -80,6 +83,20 @@ view Followed(floor: Size, slab: Slab) {
     <polyline points={listed(slab.points())}/>
     <path d="M{slab.west.x - 6.0} {slab.west.y}h-16"/>
     <text x={slab.west.x - 27.0} y={slab.west.y + 4.0}>"Floor {floor + 1}"</text>
+  </g>
+}
+
+// `slabs` has the ground, and then each cast floor that stands on the survey day.
+view CastPart(slabs: List<Slab>) {
+  top = slabs[slabs.size - 1]
+  (west, east) = (slabs.map(slab => slab.west), slabs.map(slab => slab.east))
+
+  <g class="cast-part">
+    <polygon points={listed(west + [top.core_west, top.core_east] + east.reversed())}/>
+    <polyline points={listed(east.map(point => Point { ..point, x: point.x + 9.0 }))}/>
+    <text x={top.east.x + 16.0} y={top.east.y + 9.0}>
+      "Cast {floor_numbers(0, slabs.size - 1)}"
+    </text>
   </g>
 }
 

@@ -1,7 +1,7 @@
 // At ×200 the small plan's storeys are 40 units, its faces are at 100 and 300, and a millimetre
 // is 2.
 import test_tabs { css }
-import ../samples { enter, numbers, open_with, points, small_plan }
+import ../samples { enter, numbers, open_with, points, small_cast, small_plan }
 
 with test_tabs
 
@@ -43,4 +43,16 @@ test "each floor's cladding fills its own storey, between its face and the core"
       expect (box.height / unit).is_near(40.0, 2.0)
     }
   }
+}
+
+test "the cast floors are shaded, as far as they stand on the survey day" {
+  tab = open_with(small_cast(2))
+  expect tab.texts(css(".cast-part")) == ["Cast 1–2"]
+  expect points(tab, ".cast-part polygon")
+    == "100.00,484.00 101.20,456.00 103.20,420.00 "
+      + "183.20,412.00 223.20,412.00 303.20,436.00 301.20,468.00 300.00,484.00"
+  enter(tab, "Survey day", "2030-01-19")
+  expect tab.texts(css(".cast-part")) == ["Cast 1"]
+  tab.click("First day")
+  expect tab.count(css(".cast-part")) == 0
 }
