@@ -2,7 +2,7 @@
 import json
 import test_tabs { BrowserTab, css, open_tab }
 import time { Date }
-import ./rules/casting { CastFloor, TypedHeight }
+import ./rules/casting { CastFloor, Measured, TypedHeight }
 import ./rules/clips { Clip, Day, Lane, Pace }
 import ./rules/corrections { Tolerance }
 import ./rules/design { BySupport, Design, Figures }
@@ -67,6 +67,14 @@ pub fn Sketch.plan(self) -> Plan {
 pub fn heavier_east() -> Plan {
   var plan = small_cast(2)
   plan.design.supports.east.floor_load = 50_000
+  plan
+}
+
+// The small tower with three floors cast, and two of them measured on 9 February.
+pub fn small_surveyed() -> Plan {
+  var plan = small_cast(3)
+  plan.cast[0].measured[39] = Measured { west: 2, core: 0, east: -3 }
+  plan.cast[1].measured[39] = Measured { west: 2.5, core: 0, east: -4 }
   plan
 }
 

@@ -1,7 +1,7 @@
 // The record of the floors that are already concrete.
 import json { Json }
 import ./clips { Clip, Day }
-import ./design { BySupport }
+import ./design { BySupport, Tenths }
 import ./schedule { Schedule }
 import ./shaft { deepest_drop, nanometres_per_mm }
 
@@ -10,7 +10,18 @@ import ./shaft { deepest_drop, nanometres_per_mm }
 pub type TypedHeight = Int where -999 <= it <= 999
 pub type CastHeight = Int where -999 <= it <= deepest_drop / nanometres_per_mm
 
-pub data CastFloor { poured: Day, heights: BySupport<CastHeight> }
+// This is in millimetres above the design level too.
+pub type Measurement = Tenths where -999.9 <= it <= 999.9
+pub type Measured = BySupport<Measurement>
+
+// A floor keeps its own measurements, by their day, so none can outlast its record. A survey is all
+// those of one day.
+pub data CastFloor {
+  poured: Day,
+  heights: BySupport<CastHeight>,
+  measured: Map<Day, Measured> = Map(),
+} where measured.all((day, _) => day >= poured)
+
 pub CastFloor is Json
 
 pub spec fn is_poured_on(clips: [Clip], floor: Int, day: Int) -> Bool {

@@ -7,6 +7,7 @@ import ./forecast { Forecast }
 import ./plan { FirstDate, Plan, max_clips }
 import ./refusal { Refusal }
 import ./schedule { Placed, Schedule }
+import ./surveys { max_surveys, read_lines, survey_days }
 
 pub type Edit =
   | add_clip(Clip)
@@ -22,6 +23,8 @@ pub type Edit =
   | cast_up_to(count: Size)
   | uncast_down_to(count: Size)
   | set_cast_height(floor: Size, support: Support, height: TypedHeight)
+  | add_measurements(day: Day, lines: Text)
+  | remove_survey(Day)
   | start_over(Plan)
 
 // A start or a length that's out of range stops at its limit, and an edit to a clip or a record
@@ -59,6 +62,8 @@ pub fn edited(take plan: Plan, change: Edit) -> Plan {
     :cast_up_to(count) => with_cast(plan, count)
     :uncast_down_to(count) => Plan { ..plan, cast: plan.cast[..min(count, plan.cast.size)] }
     :set_cast_height(floor, support, height) => with_height(plan, floor, support, height)
+    :add_measurements(day, lines) => with_measurements(plan, day, lines)
+    :remove_survey(day) => without_survey(plan, day)
     :start_over(other) => other
   }
 }
@@ -97,6 +102,28 @@ fn with_height(take plan: Plan, floor: Size, support: Support, height: TypedHeig
   if floor >= plan.cast.size { return plan }
   var cast = copy plan.cast
   cast[floor].heights.at(support) = height
+  Plan { ..plan, cast }
+}
+
+fn with_measurements(take plan: Plan, day: Day, text: Str) -> Plan {
+  lines = read_lines(text, plan.cast, day)
+  cast = List.filled_by(plan.cast.size, floor => {
+    var record = plan.cast[floor]
+    if lines.get(floor) is some(measured) { record.measured[day] = measured }
+    record
+  })
+
+  if survey_days(cast).size > max_surveys { fail Refusal.too_many_surveys }
+  Plan { ..plan, cast }
+}
+
+fn without_survey(take plan: Plan, day: Day) -> Plan {
+  cast = plan.cast.map(it => {
+    var record = it
+    _ = record.measured.swap_remove(day)
+    record
+  })
+
   Plan { ..plan, cast }
 }
 

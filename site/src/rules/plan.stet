@@ -5,6 +5,7 @@ import ./casting { CastFloor, lowest_disturbed }
 import ./clips { Clip, Day }
 import ./corrections { Tolerance }
 import ./design { Design }
+import ./surveys { max_surveys, survey_days }
 
 pub const max_clips = 60
 
@@ -23,6 +24,7 @@ pub data Plan {
   where clips.size <= max_clips
     and Set.of(clips.map(clip => clip.id)).size == clips.size
     and lowest_disturbed(cast, clips) is none
+    and survey_days(cast).size <= max_surveys
 
 pub Plan is Json
 

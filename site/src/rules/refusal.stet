@@ -1,10 +1,25 @@
 // Why an edit wasn't made.
+import ./design { Support }
+import ./surveys { max_surveys }
+
+// Floors and lines count from 0 here, and from 1 in the words.
 pub type Refusal =
   | removes_floor(Size)
   | moves_floor(Size)
   | changes_storey_height
   | changes_first_date
   | count_outside(floors: Size)
+  | bad_line(line: Size, fault: Fault)
+  | too_many_surveys
+
+// What's wrong with a line of a survey.
+pub type Fault =
+  | not_four_values
+  | not_a_floor
+  | bad_measurement(Support)
+  | not_cast(Size)
+  | not_poured(Size)
+  | repeated(Size)
 
 pub fn Refusal.words(self) -> Text {
   match self {
@@ -13,5 +28,19 @@ pub fn Refusal.words(self) -> Text {
     :changes_storey_height => "The storey height can't change while a floor is cast."
     :changes_first_date => "The day that work begins can't change while a floor is cast."
     :count_outside(floors) => "Floors cast has to be a whole number from 0 to {floors}."
+    :bad_line(line, fault) => "Line {line + 1}: {fault.words()}"
+    :too_many_surveys => "There are already {max_surveys} surveys. Delete one to make room."
+  }
+}
+
+fn Fault.words(self) -> Text {
+  match self {
+    :not_four_values => "give just a floor, west, core and east, with commas or tabs between them."
+    :not_a_floor => "begin with a floor's number, counting from 1."
+    :bad_measurement(support) =>
+      "{support.name} has to be a number from −999.9 to 999.9, with one decimal at most."
+    :not_cast(floor) => "floor {floor + 1} isn't cast."
+    :not_poured(floor) => "floor {floor + 1} wasn't poured by the survey day."
+    :repeated(floor) => "floor {floor + 1} is given twice."
   }
 }

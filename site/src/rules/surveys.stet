@@ -1,0 +1,59 @@
+// What a surveyor has measured, and the lines that it's entered as.
+import ./casting { CastFloor, Measured, Measurement }
+import ./clips { Day }
+import ./design { Support, Tenths }
+import ./refusal { Fault, Refusal }
+
+pub const max_surveys = 100
+
+// The days that have a survey, from the earliest.
+pub fn survey_days(cast: [CastFloor]) -> List<Day> {
+  var days = Set<Day>()
+  for record in cast {
+    for day, _ in record.measured { days.add(day) }
+  }
+
+  days.keys().sorted()
+}
+
+// The measurements in some lines for a day's survey, by floor. The first bad line refuses them all.
+pub fn read_lines(text: Str, cast: [CastFloor], day: Day) -> Map<Size, Measured> {
+  claim if succeeds {
+    every floor, _ in result { floor < cast.size and cast[floor].poured <= day }
+  }
+
+  var lines = Map<Size, Measured>()
+  for at, line in text.lines() {
+    if line.is_blank() { continue }
+    (floor, measured) = read_line(line) catch fault { fail Refusal.bad_line(at, fault) }
+    if floor >= cast.size { fail Refusal.bad_line(at, :not_cast(floor)) }
+    if cast[floor].poured > day { fail Refusal.bad_line(at, :not_poured(floor)) }
+    if lines.has(floor) { fail Refusal.bad_line(at, :repeated(floor)) }
+    lines[floor] = measured
+  }
+
+  lines
+}
+
+fn read_line(line: Str) -> (Size, Measured) {
+  with_commas = line.replace("\t", ",")
+  [first, west, core, east] = with_commas.split_text(",") else fail Fault.not_four_values
+  number = first.trim().to_int() else fail Fault.not_a_floor
+  if number < 1 { fail Fault.not_a_floor }
+  floor = Size.of(number - 1) else fail Fault.not_a_floor
+  measured = Measured {
+    west: read_measurement(west) else fail Fault.bad_measurement(:west),
+    core: read_measurement(core) else fail Fault.bad_measurement(:core),
+    east: read_measurement(east) else fail Fault.bad_measurement(:east),
+  }
+
+  (floor, measured)
+}
+
+// Tenths alone would also read 1e2, and 1.000, which some people write for a thousand.
+fn read_measurement(typed: Str) -> Measurement? {
+  text = typed.trim().replace("−", "-")
+  if text.lower_ascii().has('e') { return none }
+  if text.cut('.').1 is some(decimals) and decimals.size > 1 { return none }
+  Measurement.of(try Tenths.read(text))
+}
