@@ -68,7 +68,7 @@ main {
 .topic h2 { font-size: 1rem; }
 .hint { color: var(--muted-foreground); font-size: 0.85rem; line-height: 1.35; }
 .pair { display: grid; grid-auto-flow: column; grid-auto-columns: minmax(0, 1fr); gap: 0.75rem; }
-.topic .sheet { flex: 0 1 auto; min-height: 6rem; max-height: 100%; }
+.topic .sheet { flex: 0 1 auto; min-height: 6rem; max-height: 100%; margin-inline: 0; padding-inline: 0; }
 
 /* The columns share the width evenly. Left alone, the table gives all that's spare to the last. */
 .sheet table { table-layout: fixed; min-width: 0 !important; }
@@ -83,6 +83,7 @@ main {
 /* Two tables would squeeze each other, so the panel scrolls instead. */
 .topic:has(.cast) .sheet { flex: none; max-height: 30rem; }
 .sheet.cast :is(col, th):nth-child(2) { width: 6.2rem !important; }
+.topic .sheet.survey { min-height: 12rem; }
 .sheet input { width: calc(100% - 0.2rem); height: 1.5rem; min-height: 0; padding: 0 0.3rem; text-align: right; }
 .misses { padding-left: 0.7rem; border-left: 3px solid var(--out); font-size: 0.85rem; }
 .misses p { margin: 0; color: var(--out); font-weight: 600; }
@@ -118,4 +119,6 @@ dialog.help { width: min(40rem, 94vw); max-width: none; }
   .top h1 { font-size: 0.95rem; line-height: 1.15; }
   .toolbar { column-gap: 0.6rem; }
   .sheet td { font-size: 0.78rem; }
+  .sheet th { font-size: 0.72rem; }
+  .sheet.cast :is(col, th):nth-child(2) { width: 5.4rem !important; }
 }

@@ -2,7 +2,7 @@ import test_tabs { css, open_tab }
 import ./rules/clips { Clip }
 import ./rules/design { BySupport, Design, Figures }
 import ./rules/plan { Plan }
-import ./samples { open_with, points, small_plan }
+import ./samples { open_with, points, small_plan, small_surveyed }
 
 with test_tabs
 
@@ -54,9 +54,18 @@ test "the page fits a phone, a tablet and a laptop, with every column of its tab
   }
 }
 
+test "cast floors and a survey fit a phone too" {
+  tab = open_with(small_surveyed())
+  tab.resize(390, 800)
+  for (topic, sheet) in [("Corrections", ".cast"), ("Surveys", ".survey")] {
+    tab.click(topic)
+    for part in ["html", ".topic", sheet] { expect not tab.overflows_horizontally(css(part)) }
+  }
+}
+
 test "the page survives someone who presses things at random" {
   set_time_limit(120s)
-  tab = open_with(small_plan())
+  tab = open_with(each(small_plan(), small_surveyed()))
   tab.set_frame_rate(2)
   tab.run_random_steps(80)
 }

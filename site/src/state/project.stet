@@ -38,14 +38,18 @@ pub fn show_preview(change: Edit?) { @preview = change }
 
 // Returns false if the edit is refused, and says why.
 pub fn apply(change: Edit) -> ignorable Bool {
-  var next = copy @store.value
-  @history.change(edit next, it => it = edited(copy it, change)) catch refusal {
+  apply_or_fail(change) catch refusal {
     refuse(refusal)
     return false
   }
 
-  @store.set(next)
   true
+}
+
+pub fn apply_or_fail(change: Edit) {
+  var next = copy @store.value
+  @history.change(edit next, it => it = edited(copy it, change))
+  @store.set(next)
 }
 
 pub fn refuse(refusal: Refusal) { toasts.show(refusal.words()) }

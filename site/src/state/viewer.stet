@@ -1,5 +1,6 @@
 // What the surveyor is looking at. None of this changes the plan.
 import ../rules/clips { Day, last_day }
+import ../rules/comparison { compare }
 import ./project
 
 // How long it takes to play the whole width of the timeline.
@@ -21,6 +22,7 @@ pub live floor: Size? = {
 }
 
 pub live readings = project.forecast.survey(@day, @is_corrected)
+pub live compared = compare(project.forecast, @day)
 
 // The page opens near the end of the pouring, when there's most to see.
 pub fn opening_day() -> Day {

@@ -25,6 +25,10 @@ pub view Help() {
         <strong>"Corrections are for one date."</strong>
         " Floors are high before it, and go on sinking after. They don't take out the lean."
       </li>
+      <li>
+        <strong>"Cast floors are fixed."</strong>
+        " Once you count a floor as cast, it keeps its pour date and heights, and is named if it will miss the tolerance. Surveys compares what you measure on it with the forecast."
+      </li>
     </ul>
     <h3>"Keys"</h3>
     <p>

@@ -4,10 +4,12 @@ import ../state/project
 import ./figures { FiguresForm }
 import ./readings { Readings }
 import ./remedy { Remedy }
+import ./surveying { Surveying }
 
 table Topic   | label: Str {
   corrections | "Corrections"
   readings    | "Readings"
+  surveys     | "Surveys"
   figures     | "Figures"
 }
 
@@ -33,6 +35,7 @@ pub view Panel() {
       match @topic {
         :corrections => <Remedy/>
         :readings => <Readings/>
+        :surveys => <Surveying/>
         :figures => <FiguresForm/>
       }
     </tabs.Panel>

@@ -6,6 +6,7 @@ text { fill: #aab4cc; font-size: 12px; }
 .rule { stroke: #ffffff16; }
 .rule.zero { stroke: #ffffff80; }
 .trace { fill: none; stroke: var(--support); stroke-width: 2; stroke-linejoin: round; }
+.dot { fill: var(--support); stroke: white; stroke-width: 0.8; }
 
 @media (max-width: 40rem), (max-height: 48rem) {
   text { font-size: 16px; }

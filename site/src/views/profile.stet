@@ -3,6 +3,7 @@
 import ../drawing/frame { Frame, Point, ground, listed }
 import ../drawing/gauge { Gauge }
 import ../rules/clips { last_day }
+import ../rules/comparison { Compared }
 import ../rules/design { Support }
 import ../rules/shaft { nanometres_per_mm }
 import ../state/project
@@ -16,11 +17,13 @@ const top = 72.0
 pub view Profile(picture: Frame) {
   live forecast = project.forecast
   live tolerance = @forecast.plan.tolerance
+  live surveyed: List<Compared> = if viewer.is_corrected { viewer.compared } else { [] }
 
   // A floor is highest when it's poured and lowest on the last day, so scrubbing needs no new
-  // scale.
+  // scale, unless it reaches a measurement that's further out.
   live gauge = Gauge(
     @forecast.survey(last_day, viewer.is_corrected).map(reading => reading.offsets)
+      + @surveyed.map(it => it.measured)
       + if viewer.is_corrected { List.filled_by(@forecast.corrections.size, floor => @forecast.built_high(floor)) } else { [] },
     @tolerance,
   )
@@ -54,6 +57,16 @@ pub view Profile(picture: Frame) {
     <FloorNumbers picture={picture} floors={@forecast.schedule.pours.size}/>
     for support in Support.all {
       <polyline class="trace {support.name}" points={listed(trace(support, @gauge, picture))}/>
+    }
+    for each in @surveyed {
+      for support in Support.all {
+        <circle
+          class="dot {support.name}"
+          cx={x_of(@gauge, each.measured.at(support))}
+          cy={picture.level(each.floor)}
+          r={(picture.storey / 3.0).clamp(2.2, 4.0)}
+        />
+      }
     }
   </svg>
 }

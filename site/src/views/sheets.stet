@@ -1,6 +1,7 @@
 // The rows of the tables, and the files that they're downloaded as.
 import csv
 import fields
+import ../rules/comparison { Compared }
 import ../rules/corrections { bands, is_within, out_of_level }
 import ../rules/design { Support, Tenths }
 import ../rules/forecast { Forecast, Reading }
@@ -185,6 +186,18 @@ pub fn cast_rows(forecast: Forecast) -> List<CastRow> {
       will_miss: outcomes[floor].status == :cast_out,
     }
   })
+}
+
+// One measurement of a survey, in millimetres above the design level.
+pub data SurveyRow { floor: Int, support: Support, measured: Tenths, expected: Tenths, difference: Tenths }
+pub SurveyRow is fields.Fields
+
+// The difference is of the rounded figures, so that each row adds up as it's shown.
+pub fn survey_rows(floors: [Compared]) -> List<SurveyRow> {
+  floors.flat_map(it => Support.all.map(support => {
+    (measured, expected) = (in_mm(it.measured.at(support)), in_mm(it.expected.at(support)))
+    SurveyRow { floor: it.floor + 1, support, measured, expected, difference: measured - expected }
+  }))
 }
 
 pub fn readings_csv(forecast: Forecast, readings: [Reading]) -> Text {

@@ -29,6 +29,10 @@ strong { color: white; }
   .segmented { align-self: start; }
   .verdict, dl { grid-column: 1 / -1; font-size: 0.9rem; }
   dl { grid-template-columns: 1fr 1fr; gap: 0.25rem; }
+  dl div:has(.offsets) { grid-column: 1 / -1; }
+
+  /* A second verdict mustn't push the timeline from under a finger. */
+  .summary.has-cast { min-height: 13rem; }
 }
 
 @media (max-height: 48rem) {

@@ -11,7 +11,7 @@ import ./wording { in_mm, lean_in_words, signed_mm }
 pub view Summary() {
   live forecast = project.forecast
 
-  <div class="summary">
+  <div class="summary" class.has-cast={not @forecast.plan.cast.is_empty()}>
     <hgroup>
       <h2>{locale.date(@forecast.plan.date(viewer.day))}</h2>
       <p class="progress">{progress(@forecast, viewer.day)}</p>
