@@ -1,8 +1,11 @@
 import test_tabs { css, open_tab }
+import ./examples { Example }
+import ./rules/casting { Measured }
 import ./rules/clips { Clip }
 import ./rules/design { BySupport, Design, Figures }
+import ./rules/editing { edited }
 import ./rules/plan { Plan }
-import ./samples { open_with, points, small_plan, small_surveyed }
+import ./samples { open_with, points, saved_plan, small_plan, small_surveyed }
 
 with test_tabs
 
@@ -102,4 +105,37 @@ test "the tallest, softest, slowest tower that can be entered still ends level" 
   tab.click("Corrected")
   expect tab.texts(css(".verdict")) == ["Every floor is level to within 1 mm."]
   expect tab.count(css(".slab")) == 100 and tab.count(css(".overload")) == 1
+}
+
+// A hundred floors are cast, and each is measured in every survey.
+fn most_surveyed(surveys: Size) -> Plan {
+  clips: List<Clip> = [
+    Clip { id: 1, lane: :pour, start: 0, length: 100, pace: 6 },
+    Clip { id: 2, lane: :west_cladding, start: 200, length: 100, pace: 6 },
+  ]
+
+  plan = edited(Plan { ..Example.supertall.plan(), clips }, :cast_up_to(100))
+  var cast = copy plan.cast
+  for edit record in cast {
+    for day in 600..600 + surveys {
+      record.measured[day] = Measured { west: -999.9, core: 20, east: 999.9 }
+    }
+  }
+
+  Plan { ..plan, cast }
+}
+
+test "a hundred surveys of a hundred floors are saved and shown, and one more is refused" {
+  set_time_limit(120s)
+  plan = most_surveyed(100)
+  tab = open_with(plan)
+  tab.click("Surveys")
+  tab.type(css("textarea"), List.filled_by(90, floor => "{floor + 1},0,0,0").join("\n"))
+  tab.click("Add to this survey")
+  expect tab.is_visible("There are already 100 surveys. Delete one to make room.")
+  for button in ["Oct 21, 2028", "Add to this survey", "Corrected"] { tab.click(button) }
+  expect tab.count(css(".surveys li")) == 100 and tab.count(css(".dot")) == 300
+  expect saved_plan(tab) != plan
+  tab.click("Undo")
+  expect saved_plan(tab) == plan
 }
