@@ -38,8 +38,9 @@ pub fn small_plan() -> Plan {
 
 // The small tower, with its lowest floors cast at their suggested corrections.
 pub fn small_cast(floors: Size) -> Plan {
-  cast = [(9, 8, 3, 12), (19, 11, 4, 16), (29, 9, 3, 12), (39, 3, 0, 0)][..floors]
-    .map(((poured, west, core, east)) => CastFloor { poured, heights: BySupport { west, core, east } })
+  cast = [(9, 8, 3, 12), (19, 11, 4, 16), (29, 9, 3, 12), (39, 3, 0, 0)][..floors].map(
+    ((poured, west, core, east)) => CastFloor { poured, heights: BySupport { west, core, east } }
+  )
   Plan { ..small_plan(), cast }
 }
 

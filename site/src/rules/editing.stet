@@ -1,5 +1,5 @@
 // The ways to change a plan. An edit is a value, so a drag can show one before it's made.
-import ./casting { CastFloor, TypedHeight, lowest_disturbed }
+import ./casting { CastFloor, TypedHeight, is_poured_on, lowest_disturbed }
 import ./clips { Clip, Day, Lane, Pace, Start, latest_start, max_floors }
 import ./corrections { Tolerance }
 import ./design { BySupport, Design, Support }
@@ -35,6 +35,26 @@ pub fn edited(take plan: Plan, change: Edit) -> Plan {
     every clip in plan.clips {
       is_about(change, clip) or any kept in result.clips { asks_the_same(kept, clip) }
     }
+  }
+
+  // A cast floor keeps its pour date, its heights and its measurements, unless the edit is to that
+  // very record.
+  claim if succeeds {
+    every floor, record in plan.cast {
+      drops(change, floor)
+        or floor < result.cast.size and is_kept(record, result.cast[floor], change, floor)
+    }
+  }
+
+  claim if succeeds and not plan.cast.is_empty() and change is not :start_over(_) {
+    result.first_date == plan.first_date
+      and result.design.storey_height == plan.design.storey_height
+  }
+
+  // The figures, the target and the tolerance can always change.
+  claim if change is :set_target(_) | :set_tolerance(_) { succeeds }
+  claim if change is :set_design(design) and design.storey_height == plan.design.storey_height {
+    succeeds
   }
 
   clips = plan.clips
@@ -77,11 +97,49 @@ spec fn is_about(change: Edit, clip: Clip) -> Bool {
   }
 }
 
+spec fn drops(change: Edit, floor: Int) -> Bool {
+  change is :start_over(_) or change is :uncast_down_to(count) and floor >= count
+}
+
+spec fn is_kept(was: CastFloor, now: CastFloor, change: Edit, floor: Int) -> Bool {
+  keeps_heights = every support: Support {
+    now.heights.at(support) == was.heights.at(support)
+      or change is :set_cast_height(its_floor, its_support, _)
+        and its_floor == floor
+        and its_support == support
+  }
+
+  // with_measurements says which of a day's measurements new lines replace.
+  keeps_surveys = every day: Day {
+    now.measured.get(day) == was.measured.get(day)
+      or change is :remove_survey(its_day) | :add_measurements(its_day, _) and its_day == day
+  }
+
+  now.poured == was.poured and keeps_heights and keeps_surveys
+}
+
 spec fn asks_the_same(a: Clip, b: Clip) -> Bool {
   (a.id, a.lane, a.start, a.length, a.pace) == (b.id, b.lane, b.start, b.length, b.pace)
 }
 
 fn with_cast(take plan: Plan, count: Size) -> Plan {
+  // Each newly cast floor has its suggested corrections, and no measurements.
+  claim succeeds == (count <= Schedule(plan.clips).pours.size)
+  claim if succeeds { result.cast.size == max(count, plan.cast.size) }
+  claim if succeeds {
+    every floor in plan.cast.size..count {
+      is_as_suggested(result.cast[floor], Forecast(plan), floor)
+    }
+  }
+
+  // Nothing else changes.
+  claim if succeeds {
+    identical(result.clips, plan.clips)
+      and identical(result.design, plan.design)
+      and result.first_date == plan.first_date
+      and every floor, record in plan.cast { identical(result.cast[floor], record) }
+  }
+
   forecast = Forecast(plan)
   pours = forecast.schedule.pours
   if count > pours.size { fail Refusal.count_outside(pours.size) }
@@ -98,6 +156,12 @@ fn with_cast(take plan: Plan, count: Size) -> Plan {
   Plan { ..plan, cast }
 }
 
+spec fn is_as_suggested(record: CastFloor, forecast: Forecast, floor: Int) -> Bool {
+  0 <= floor < forecast.corrections.size and record.measured.size == 0 and every support: Support {
+    record.heights.at(support) * 1_000_000 == forecast.corrections[floor].at(support)
+  }
+}
+
 fn with_height(take plan: Plan, floor: Size, support: Support, height: TypedHeight) -> Plan {
   if floor >= plan.cast.size { return plan }
   var cast = copy plan.cast
@@ -106,6 +170,16 @@ fn with_height(take plan: Plan, floor: Size, support: Support, height: TypedHeig
 }
 
 fn with_measurements(take plan: Plan, day: Day, text: Str) -> Plan {
+  // New lines replace their own floors, and no others.
+  claim if succeeds {
+    read_lines(text, plan.cast, day) returns given
+      and result.cast.size == plan.cast.size
+      and every floor, was in plan.cast {
+        result.cast[floor].measured.get(day)
+          == if given.has(floor) { given.get(floor) } else { was.measured.get(day) }
+      }
+  }
+
   lines = read_lines(text, plan.cast, day)
   cast = List.filled_by(plan.cast.size, floor => {
     var record = plan.cast[floor]
@@ -128,6 +202,12 @@ fn without_survey(take plan: Plan, day: Day) -> Plan {
 }
 
 fn with_clips(take plan: Plan, take clips: List<Clip>) -> Plan {
+  // Clips are refused only for the sake of a cast floor, and it's the lowest that's named.
+  claim succeeds == every at, record in plan.cast { is_poured_on(clips, at, record.poured) }
+  claim if fails :moves_floor(named) | :removes_floor(named) {
+    lowest_disturbed(plan.cast, clips) == named
+  }
+
   floor = lowest_disturbed(plan.cast, clips) else return Plan { ..plan, clips }
   if floor < Schedule(clips).pours.size { fail Refusal.moves_floor(floor) }
   fail Refusal.removes_floor(floor)

@@ -69,6 +69,13 @@ pub fn Forecast.new(take plan: Plan) -> Forecast {
   Forecast { plan, schedule, target, corrections: suggested, supports, leaning }
 }
 
+// Nothing that's been cast or measured changes what's suggested.
+pub proof fn casting_changes_no_suggestion(plan: Plan, other: Plan) {
+  require identical(plan.design, other.design) and identical(plan.clips, other.clips)
+  require plan.target == other.target and plan.tolerance == other.tolerance
+  claim Forecast(plan).corrections == Forecast(other).corrections
+}
+
 // How far above its design level a floor of the corrected tower is cast.
 pub fn Forecast.built_high(self, floor: Size) -> Lengths {
   require floor < @corrections.size
@@ -222,10 +229,9 @@ pub fn Forecast.prospects(self, day: Day) -> List<Prospect> {
   // A floor is settling into place just if it's out of level now, and won't be on the target date.
   spec limit = @plan.tolerance * 1_000_000
   claim every floor, prospect in result {
-    (prospect == :settling) == (
-      not is_within(@survey(day, true)[floor].offsets, limit)
-        and is_within(@survey(@target, true)[floor].offsets, limit)
-    )
+    (prospect == :settling)
+      == (not is_within(@survey(day, true)[floor].offsets, limit)
+        and is_within(@survey(@target, true)[floor].offsets, limit))
   }
 
   (readings, outcomes) = (@survey(day, true), @outcomes())

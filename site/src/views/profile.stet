@@ -24,7 +24,11 @@ pub view Profile(picture: Frame) {
   live gauge = Gauge(
     @forecast.survey(last_day, viewer.is_corrected).map(reading => reading.offsets)
       + @surveyed.map(it => it.measured)
-      + if viewer.is_corrected { List.filled_by(@forecast.corrections.size, floor => @forecast.built_high(floor)) } else { [] },
+      + if viewer.is_corrected {
+        List.filled_by(@forecast.corrections.size, floor => @forecast.built_high(floor))
+      } else {
+        []
+      },
     @tolerance,
   )
 

@@ -189,7 +189,14 @@ pub fn cast_rows(forecast: Forecast) -> List<CastRow> {
 }
 
 // One measurement of a survey, in millimetres above the design level.
-pub data SurveyRow { floor: Int, support: Support, measured: Tenths, expected: Tenths, difference: Tenths }
+pub data SurveyRow {
+  floor: Int,
+  support: Support,
+  measured: Tenths,
+  expected: Tenths,
+  difference: Tenths,
+}
+
 pub SurveyRow is fields.Fields
 
 // The difference is of the rounded figures, so that each row adds up as it's shown.

@@ -58,7 +58,9 @@ view Verdict() {
   tolerance = forecast.plan.tolerance
   out = viewer.readings.count(reading => not forecast.is_level(reading))
 
-  if out == 0 { <p class="verdict">"Every floor is level to within {tolerance} mm."</p> }
+  if out == 0 {
+    <p class="verdict">"Every floor is level to within {tolerance} mm."</p>
+  }
   if viewer.is_corrected and viewer.day < forecast.target {
     prospects = forecast.prospects(viewer.day)
     settling = prospects.count(it => it == :settling)
