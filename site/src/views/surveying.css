@@ -3,7 +3,7 @@ form button { justify-self: start; }
 textarea { max-height: 9rem; }
 p { margin: 0; }
 
-.surveys { display: grid; grid-template-columns: repeat(auto-fill, minmax(7.8rem, 1fr)); max-height: 6.5rem; padding: 0; overflow-y: auto; outline: none; list-style: none; }
+.surveys { display: grid; grid-template-columns: repeat(auto-fill, minmax(7.8rem, 1fr)); max-height: 7.3rem; padding: 0; overflow-y: auto; outline: none; list-style: none; }
 .surveys li { display: flex; margin: 0; }
 .surveys [aria-pressed] { padding-inline: 0.4rem; }
 .surveys [aria-pressed="true"] { background: var(--accent); box-shadow: inset 0 0 0 1px var(--cast); }

@@ -54,7 +54,7 @@ action start_from(example: Example) {
   if not Example.all.any(it => it.plan() == project.plan) {
     is_sure = await dialog.confirm(
       "Replace your plan?",
-      detail: "This browser keeps just one plan. Undo can bring yours back, but not after you reload or close the page.",
+      detail: "This browser keeps just one plan, with its cast floors and surveys. Undo can bring yours back, but not after you reload or close the page.",
       accept: "Replace it",
       decline: "Keep it",
       is_destructive: true,
