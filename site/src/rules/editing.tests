@@ -1,3 +1,4 @@
+import json
 import ../samples { Sketch, small_cast, small_plan }
 
 // The second and third both ask for an early day, and are drawn from days 40 and 50.
@@ -157,4 +158,30 @@ test "later pours and cladding can change while floors are cast" {
     == ["2030-01-10", "2030-01-20", "2030-02-13", "2030-02-23"]
   expect Schedule(edited(plan, :resize_clip(1, 2)).clips).pours == [9, 19]
   expect Schedule(edited(plan, :move_clip(2, 0)).clips).west_cladding == [14, 24]
+}
+
+test "whatever is edited or refused, a cast floor stays on its date and the plan can be saved" (
+  sketch: Sketch,
+  steps: [(u8, u8, u8); 20],
+) {
+  var plan = edited(sketch.plan(), :cast_up_to(2))
+  dates = plan.cast.map(record => plan.date(record.poured))
+  for (kind, which, amount) in steps {
+    id = Int(which % 7) - 1
+    change: Edit = match kind % 9 {
+      0 => :move_clip(id, amount)
+      1 => :stretch_clip(id, amount)
+      2 => :remove_clip(id)
+      3 => :add_clip(new_clip(plan, Lane.all[which % 4], amount))
+      4 => :cast_up_to(which % 8)
+      5 => :uncast_down_to(2 + which % 4)
+      6 => :set_cast_height(which % 8, :east, amount)
+      7 => :add_measurements(amount / 60 * 60, "{1 + which % 4},0,0,{amount}")
+      else => :remove_survey(amount / 60 * 60)
+    }
+
+    plan = edited(copy plan, change) catch _ { continue }
+    expect Schedule(plan.clips).pours[..2].map(day => plan.date(day)) == dates
+    expect json.try_decode<Plan>(json.encode(plan)) == plan
+  }
 }
