@@ -23,6 +23,7 @@ Stet's pages are experimental, and this one has only been tried in Chromium.
 - **Readings** has every floor's settlement, level and lean on the survey day.
 - **Corrections** has how much higher to cast each support, and replays the works with that done.
   Both tables download as CSV.
+- **Surveys** compares what's been measured with the forecast.
 
 ## Following a tower that's being built
 
@@ -33,9 +34,11 @@ Stet's pages are experimental, and this one has only been tried in Chromium.
   it is.
 - An edit that would remove a cast floor or change its pour date is refused, naming the lowest. A drag
   shows the plan unchanged while it's over such a place. "Work begins" and the storey height can't
-  change while any floor is cast.
+  change while any floor is cast. To change the pace part way through a clip, cut it to its cast
+  floors and add another.
 - Floors still to cast get the corrections that they'd get with none cast. "Corrected", its readings
-  and the replay use the cast heights, and "As designed" doesn't.
+  and the replay use the cast heights, and "As designed" doesn't. Uneven cast heights can leave
+  room for less exaggeration in the corrected tower.
 - Corrections names each cast floor that will be outside the tolerance on the target date, and the
   summary never counts one as settling into place. The CSV gives each floor's status.
 - Lowering the count asks first, and then drops those floors' records and measurements. A survey that
@@ -56,7 +59,8 @@ tabs between them. They're millimetres above the design level, within ±999.9.
   forecast.
 
 All this is saved and can be undone. Older plans open with nothing cast, and starting from an example
-asks and then clears it all.
+asks and then clears it all. An earlier release of the page would drop the cast floors and surveys
+when it next saved.
 
 ## The model
 
@@ -84,6 +88,7 @@ These are proved for every plan, in [site/src/rules](site/src/rules) and
 
 - **A floor's settlement counts only movement after it's built.** It's the sum of that floor's daily
   movements under the law, from the day after its pour. It's zero until then, and never negative.
+  The height that it was cast at has no part in it.
 - **So does its lean.** Rounding aside, a floor leans toward a face no further than its own
   settlement on that face could tip it. Like faces that are clad on the same days give no lean.
 - **No floor is poured before the one beneath it,** or on the same day. No cladding is hung until
@@ -92,12 +97,26 @@ These are proved for every plan, in [site/src/rules](site/src/rules) and
   floor is hung. None is done before its clip starts. Each floor takes just its clip's pace in
   working days, from the first day that it could begin.
 - **All the work ends within the thirty years,** and the target date is within them too.
-- **With the suggested corrections, every floor is within the tolerance on the target date,** and
-  every floor has been poured by then. How far a floor is out of level is worked out exactly, and it
-  counts as level just when that's within the tolerance.
-- **The crew is given those very corrections.** They're whole millimetres, and never negative. The
-  table's rows name each floor once, and the CSV reads back as a line for each floor. Both have the
-  figures that the replay is built to.
+- **With the suggested corrections, every floor still to cast is within the tolerance on the target
+  date,** and every floor has been poured by then. How far a floor is out of level is worked out
+  exactly, and it counts as level just when that's within the tolerance.
+- **The crew is given those very corrections.** They're whole millimetres, and never negative, and
+  nothing that's cast or measured changes them. The tables' rows name each floor once, and the CSV
+  reads back as a line for each floor. Both have the figures that the replay is built to, which for a
+  cast floor are its cast heights.
+- **A cast floor is marked just if it will miss the tolerance,** in its row and in the CSV's Status,
+  and its row says how far out it will be. A floor counts as settling into place just if it's out of
+  level now and won't be on the target date. Putting these into words on the page is only tested.
+- **An edit keeps every cast floor's pour date, heights and measurements,** but for the one height
+  that it overtypes, the floors that its lines give on their day, the survey that it deletes or the
+  floors that it drops. Starting from an example replaces them all. Undo and saving are only tested.
+- **Cast floors stop no more than they must.** A change to the clips is refused just if it would remove
+  a cast floor or move its pour, and the refusal has the lowest. The supports' figures, the span, the
+  target and the tolerance can always change. Any floor of the plan can be cast, and begins with its
+  suggested corrections.
+- **A comparison has each of the survey's floors once,** with its own measurements, cast heights and
+  corrected reading. A percentage is the nearest whole one, and there's none just if the forecast sum
+  is under 1 mm.
 - **The readings' rows** have each floor's own readings, to the nearest tenth of a millimetre.
 - **An edit loses nothing of another clip.** Each clip that it isn't about keeps its lane, start,
   length and pace. Only starting from an example replaces them all.
@@ -112,6 +131,8 @@ rely on the claims of Stet's own libraries. These are only tested:
   the other bends the tower as a beam to check the lean.
 - That floors share a correction for as long as they can, and the "Still out" column, which is only
   proved to be within the tolerance.
+- How a survey's lines are read and refused, the list of surveys, and the rounding and differences in
+  a survey's rows.
 - The headings and dates in the corrections' file, and the text of the readings' file.
 - The turn that each clip is given, where its bar is drawn, and all else that an edit does to the plan.
 - That the tower stays in its picture, unless it would leave even at life size.
@@ -119,8 +140,9 @@ rely on the claims of Stet's own libraries. These are only tested:
   draws, lists, saves and downloads, with its dragging, keys and undo. The tests of the drags, the
   tolerance bands and the cladding's place have each been seen to catch planted mistakes.
 
-The limits on a plan, such as each figure's range, the 60 clips and their distinct ids, are checked
-at run time, whenever it's edited or loaded.
+The limits on a plan, such as each figure's range, the 60 clips and their distinct ids, and the 100
+surveys, are checked at run time, whenever it's edited or loaded. So is the rule that its clips pour
+each cast floor on the recorded day, and that no floor is measured before that day.
 
 ## The code
 
@@ -132,6 +154,7 @@ tooltips, shortcuts and icons. It leaves these:
 
 - `Sortable` puts rows in order, but clips sit at dates, with gaps between them.
 - data_table's grid edits rows of one type, but each row of Figures has its own unit and range. So
-  that's a form.
+  that's a form. The cast heights are fields in a data_table, since one can begin higher than can be
+  typed, which a row's type can't say.
 - zoomable and panes, because the tower always fits its frame, and has to stay lined up with its chart.
 - range_slider, because a clip's length is in floors, and its end depends on the other clips.
