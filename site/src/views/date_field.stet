@@ -42,7 +42,7 @@ pub view DateField(label: Str, date: Date, first: Date, last: Date, on.pick: Dat
       value={edit @typed}
       on.keydown.enter={
         pick()
-        @enters += 1
+        if @typed is not none and not @is_outside { @enters += 1 }
       }
       on.blur={
         pick()

@@ -45,6 +45,8 @@ test "cladding appears on its own face, on the day that it's hung" {
 test "a survey day outside the project is explained, and dropped on leaving the field" {
   tab = open_with(small_plan())
   tab.type("Survey day", "2029-12-31")
+  expect tab.count(css(".timeline [role=alert]")) == 1
+  tab.press("enter")
   expect tab.texts(css(".timeline [role=alert]"))
     == ["Choose a date from Jan 1, 2030 to Jan 1, 2060."]
   tab.focus("Play")
