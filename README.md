@@ -11,6 +11,13 @@ how much higher to cast each support so that the floors are level on a date that
 It has no server, and keeps one plan in the browser, so it asks before an example replaces yours.
 Stet's pages are experimental, and this one has only been tried in Chromium.
 
+## An open question
+
+**What should happen when a step is too coarse for the tolerance?** Rounding the office tower to
+10 mm would leave floors more than its 6 mm out of level, and the spec says that the corrections must
+bring every floor within the tolerance. So the tolerance wins, and the page uses a finer step and
+says so, as "Round steps" describes. It could instead keep the step and name the floors that miss.
+
 ## Using it
 
 - **Plan.** Drag the clips for pouring, cladding and pauses. A clip's right edge stretches it, and +
@@ -24,6 +31,27 @@ Stet's pages are experimental, and this one has only been tried in Chromium.
 - **Corrections** has how much higher to cast each support, and replays the works with that done.
   Both tables download as CSV.
 - **Surveys** compares what's been measured with the forecast.
+
+## Round steps
+
+Crews raise their formwork with packers of one thickness, so "Step, mm" in Corrections can be 1, 2, 5
+or 10. The suggested corrections are multiples of the step that it shows, in the table, the CSV and
+the replay. "Still out" and the corrected readings follow from those figures.
+
+- Floors share a figure from the ground up, for as long as it's within half the tolerance of each
+  one's settlement. It's the multiple nearest the middle of their least and greatest settlement, and
+  halves go up. A floor that can't share gets the multiple nearest its own.
+- A step that's no larger than the tolerance always fits. A larger one is used just if its figures
+  bring every floor within the tolerance. Otherwise the whole tower gets the largest finer step that
+  does, which the field shows, and a notice says why. Floors that are already cast count in this as
+  if they weren't, so that casting never changes the step or a suggestion.
+- The step that you chose is remembered, and comes back when it fits, unless you press the notice's
+  button to keep the finer one.
+- A newly cast floor records its suggestion in the step that's shown. Its heights can still be
+  overtyped with any whole millimetre, and the step can change while floors are cast. That changes no
+  pour date, settlement, cast height or measurement.
+- The step is saved, and a change to it can be undone. The examples and older plans have a step of 1.
+  An earlier release of the page would drop the step when it next saved.
 
 ## Following a tower that's being built
 
@@ -75,7 +103,8 @@ of a correction on its own storey's shortening. The corrections don't take out t
 at most 100 floors and 60 clips, which start in its first ten years, and is followed for thirty.
 
 - **"Within the tolerance"** is strict. No two of a floor's supports differ by more than it, and none
-  is further than that from the design level. So each correction aims within half.
+  is further than that from the design level. So each correction aims within half, though
+  a step that's larger than the tolerance can leave one further off.
 - **A target before the last pour** means the day of that pour, and the page says so.
 - **A storey shortens by its design height,** though it's cast a little longer. This is a limit of the
   model. Counting the extra would move the examples' floors by up to 0.2 mm, which takes the supertall
