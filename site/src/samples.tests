@@ -4,7 +4,7 @@ import test_tabs { BrowserTab, css, open_tab }
 import time { Date }
 import ./rules/casting { CastFloor, Measured, TypedHeight }
 import ./rules/clips { Clip, Day, Lane, Pace }
-import ./rules/corrections { Tolerance }
+import ./rules/corrections { Step, Tolerance }
 import ./rules/design { BySupport, Design, Figures }
 import ./rules/plan { Plan }
 import ./rules/schedule { Schedule }
@@ -53,6 +53,7 @@ pub data Sketch {
   work: [(Lane, u8, FewFloors, Pace); 5],
   target: Day,
   tolerance: Tolerance,
+  step: Step,
 }
 
 pub fn Sketch.plan(self) -> Plan {
@@ -61,7 +62,7 @@ pub fn Sketch.plan(self) -> Plan {
     clips.push(Clip { id, lane, start, length, pace })
   }
 
-  Plan { ..small_plan(), design: @design, clips, target: @target, tolerance: @tolerance }
+  Plan { ..small_plan(), design: @design, clips, target: @target, tolerance: @tolerance, step: @step }
 }
 
 // The small tower with two floors cast, whose east floor load then turns out to be 50,000 kN.

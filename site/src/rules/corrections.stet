@@ -1,11 +1,16 @@
-// How much higher to build each support. A crew wants whole millimetres, and as few different
-// figures as possible, so neighbouring floors share a correction for as long as the tolerance
-// allows.
+// How much higher to build each support. A crew wants multiples of its packers' thickness, and as
+// few different figures as possible, so neighbouring floors share a correction for as long as the
+// tolerance allows.
 import ./design { BySupport, Support }
 import ./shaft { deepest_drop, nanometres_per_mm }
 
 // In millimetres.
 pub type Tolerance = Int where 1 <= it <= 25, "Enter a whole number from 1 to 25."
+
+// The millimetres that corrections come in multiples of.
+pub type Step = Int where it is 1 | 2 | 5 | 10
+
+pub const all_steps: List<Step> = [1, 2, 5, 10]
 
 // One floor's length at each support, in nanometres.
 pub type Lengths = BySupport<Int>
@@ -38,6 +43,10 @@ pub spec fn is_whole_mm(lengths: Lengths) -> Bool {
   lengths.west % 1_000_000 == 0 and lengths.core % 1_000_000 == 0 and lengths.east % 1_000_000 == 0
 }
 
+pub spec fn is_in_steps(lengths: Lengths, step: Step) -> Bool {
+  every length in [lengths.west, lengths.core, lengths.east] { length % (step * 1_000_000) == 0 }
+}
+
 // No support rises, and none sinks further than the softest tower could.
 pub spec fn is_a_drop(lengths: Lengths) -> Bool {
   every length in [lengths.west, lengths.core, lengths.east] { 0 <= length <= deepest_drop }
@@ -54,21 +63,61 @@ pub fn out_of_level(offsets: Offsets) -> Int {
 }
 
 // A correction for each floor, given how far each will have settled.
-pub fn suggest(settled: [Lengths], tolerance: Tolerance) -> List<Lengths> {
+pub fn suggest(settled: [Lengths], tolerance: Tolerance, step: Step) -> List<Lengths> {
   proved require every floor in settled { is_a_drop(floor) }
   claim never panics
   claim terminates
   claim result.size == settled.size
-  claim every floor in 0..settled.size { suits(result[floor], settled[floor], tolerance) }
+  claim every floor in 0..settled.size {
+    suits(result[floor], settled[floor], max(tolerance, step))
+  }
+
   claim every correction in result { is_whole_mm(correction) and is_a_drop(correction) }
+  claim every correction in result { is_in_steps(correction, step) }
 
   var corrections = List<Lengths>()
   while corrections.size < settled.size {
-    (floors, correction) = longest_run(settled[corrections.size..], tolerance)
+    (floors, correction) = longest_run(settled[corrections.size..], tolerance, step)
     corrections.grow_by(floors, correction)
   }
 
   corrections
+}
+
+// The chosen step, or if that would leave a floor out of level, the largest finer one that doesn't.
+pub fn fitting_step(settled: [Lengths], tolerance: Tolerance, chosen: Step) -> Step {
+  proved require every floor in settled { is_a_drop(floor) }
+  claim never panics
+  claim terminates
+  claim result <= chosen and fits(settled, tolerance, result)
+  claim every step: Step {
+    if result < step <= chosen { not fits(settled, tolerance, step) }
+  }
+
+  // Rounding misses by half a step at most, so one that's within the tolerance needs no trying.
+  for step in reverse all_steps {
+    if step <= chosen and (step <= tolerance or fits(settled, tolerance, step)) { return step }
+  }
+
+  panic("no tolerance is finer than a step of 1")
+}
+
+// Whether the corrections in this step bring every floor within the tolerance.
+pub fn fits(settled: [Lengths], tolerance: Tolerance, step: Step) -> Bool {
+  proved require every floor in settled { is_a_drop(floor) }
+  claim never panics
+  claim terminates
+  claim result == every floor, correction in suggest(settled, tolerance, step) {
+    is_within(minus(correction, settled[floor]), tolerance * 1_000_000)
+  }
+
+  for floor, correction in suggest(settled, tolerance, step) {
+    if out_of_level(minus(correction, settled[floor])) > tolerance * nanometres_per_mm {
+      return false
+    }
+  }
+
+  true
 }
 
 // Each support may miss by half the tolerance, so that no two differ by more than all of it.
@@ -83,23 +132,26 @@ fn suits(correction: Lengths, settled: Lengths, tolerance: Tolerance) -> Bool {
 }
 
 // How many of the first floors can share one correction, and what that is.
-fn longest_run(settled: [Lengths], tolerance: Tolerance) -> (Size, Lengths) {
+fn longest_run(settled: [Lengths], tolerance: Tolerance, step: Step) -> (Size, Lengths) {
   require settled.size > 0
   proved require every floor in settled { is_a_drop(floor) }
   claim never panics
   claim terminates
   claim 1 <= result.0 <= settled.size
-  claim every floor in 0..result.0 { suits(result.1, settled[floor], tolerance) }
-  claim is_whole_mm(result.1) and is_a_drop(result.1)
+  claim every floor in 0..result.0 { suits(result.1, settled[floor], max(tolerance, step)) }
+  claim is_whole_mm(result.1) and is_a_drop(result.1) and is_in_steps(result.1, step)
+  claim if result.0 > 1 {
+    every floor in 0..result.0 { suits(result.1, settled[floor], tolerance) }
+  }
 
   var floors = 1
-  var best = settled[0].map(length => nearest_mm(length))
+  var best = settled[0].map(length => nearest(length, step))
   while floors < settled.size {
     run = settled[..floors + 1]
     shared = Lengths {
-      west: middle(run, :west),
-      core: middle(run, :core),
-      east: middle(run, :east),
+      west: middle(run, :west, step),
+      core: middle(run, :core, step),
+      east: middle(run, :east, step),
     }
 
     if not run.all(floor => suits(shared, floor, tolerance)) { break }
@@ -109,15 +161,17 @@ fn longest_run(settled: [Lengths], tolerance: Tolerance) -> (Size, Lengths) {
   (floors, best)
 }
 
-// If any whole number of millimetres suits all these floors, this one does.
-fn middle(run: [Lengths], support: Support) -> Int {
+// If any multiple of the step suits all these floors, this one does.
+fn middle(run: [Lengths], support: Support, step: Step) -> Int {
   lengths = run.map(floor => floor.at(support))
   (some(least), some(most)) = (lengths.min(), lengths.max()) else panic("a run has a floor")
-  nearest_mm((least + most) / 2)
+  nearest((least + most) / 2, step)
 }
 
-fn nearest_mm(length: Int) -> Int {
-  (length + nanometres_per_mm / 2).floor_div(nanometres_per_mm) * nanometres_per_mm
+// Halves go up.
+fn nearest(length: Int, step: Step) -> Int {
+  packer = step * nanometres_per_mm
+  (length + packer / 2).floor_div(packer) * packer
 }
 
 // Floors that are next to each other and have the same correction.

@@ -1,7 +1,7 @@
 // The ways to change a plan. An edit is a value, so a drag can show one before it's made.
 import ./casting { CastFloor, TypedHeight, is_poured_on, lowest_disturbed }
 import ./clips { Clip, Day, Lane, Pace, Start, latest_start, max_floors }
-import ./corrections { Tolerance }
+import ./corrections { Step, Tolerance }
 import ./design { BySupport, Design, Support }
 import ./forecast { Forecast }
 import ./plan { FirstDate, Plan, max_clips }
@@ -18,6 +18,7 @@ pub type Edit =
   | remove_clip(id: Int)
   | set_target(Day)
   | set_tolerance(Tolerance)
+  | set_step(Step)
   | set_design(Design)
   | set_first_date(FirstDate)
   | cast_up_to(count: Size)
@@ -51,8 +52,8 @@ pub fn edited(take plan: Plan, change: Edit) -> Plan {
       and result.design.storey_height == plan.design.storey_height
   }
 
-  // The figures, the target and the tolerance can always change.
-  claim if change is :set_target(_) | :set_tolerance(_) { succeeds }
+  // The figures, the target, the tolerance and the step can always change.
+  claim if change is :set_target(_) | :set_tolerance(_) | :set_step(_) { succeeds }
   claim if change is :set_design(design) and design.storey_height == plan.design.storey_height {
     succeeds
   }
@@ -68,6 +69,7 @@ pub fn edited(take plan: Plan, change: Edit) -> Plan {
     :remove_clip(id) => with_clips(plan, clips.filter(clip => clip.id != id))
     :set_target(target) => Plan { ..plan, target }
     :set_tolerance(tolerance) => Plan { ..plan, tolerance }
+    :set_step(step) => Plan { ..plan, step }
     :set_design(design)
       if plan.cast.is_empty() or design.storey_height == plan.design.storey_height => Plan {
         ..plan,

@@ -1,5 +1,6 @@
 import json
 import ../samples { Sketch, small_cast, small_plan }
+import ./corrections
 
 // The second and third both ask for an early day, and are drawn from days 40 and 50.
 fn queued_pours() -> Plan {
@@ -168,7 +169,7 @@ test "whatever is edited or refused, a cast floor stays on its date and the plan
   dates = plan.cast.map(record => plan.date(record.poured))
   for (kind, which, amount) in steps {
     id = Int(which % 7) - 1
-    change: Edit = match kind % 9 {
+    change: Edit = match kind % 10 {
       0 => :move_clip(id, amount)
       1 => :stretch_clip(id, amount)
       2 => :remove_clip(id)
@@ -177,6 +178,7 @@ test "whatever is edited or refused, a cast floor stays on its date and the plan
       5 => :uncast_down_to(2 + which % 4)
       6 => :set_cast_height(which % 8, :east, amount)
       7 => :add_measurements(amount / 60 * 60, "{1 + which % 4},0,0,{amount}")
+      8 => :set_step(corrections.all_steps[which % 4])
       else => :remove_survey(amount / 60 * 60)
     }
 

@@ -1,7 +1,8 @@
 // What a plan leads to: its schedule, its corrections, and the readings on any day.
 import ./clips { Day }
 import ./corrections {
-  Lengths, Offsets, are_within, is_a_drop, is_whole_mm, is_within, minus, no_lengths, out_of_level,
+  Lengths, Offsets, Step, are_within, is_a_drop, is_in_steps, is_whole_mm, is_within, minus,
+  no_lengths, out_of_level,
 }
 import ./design { BySupport, Support }
 import ./law { Faces }
@@ -20,6 +21,8 @@ pub type Forecast {
   pub readonly schedule: Schedule,
   // The plan's target, or the day of the last pour if that's later. The replay can reach any Day.
   pub readonly target: Day,
+  // The plan's step, or a finer one if that would leave a floor outside the tolerance.
+  pub readonly step: Step,
   // What's suggested for each floor, whether or not it's cast already.
   pub readonly corrections: List<Lengths>,
   supports: BySupport<Settling>,
@@ -36,11 +39,21 @@ pub type Forecast {
   claim every floor, record in @plan.cast { @schedule.pours[floor] == record.poured }
   claim @corrections.size == @schedule.pours.size
   claim every correction in @corrections { is_whole_mm(correction) and is_a_drop(correction) }
+  claim every correction in @corrections { is_in_steps(correction, @step) }
   claim every floor, correction in @corrections {
     every support: Support {
       settled = law.settlement(@supports.at(support).shaft, floor, @target)
-      2 * (correction.at(support) - settled).abs() <= @plan.tolerance * nanometres_per_mm
+      2 * (correction.at(support) - settled).abs()
+        <= max(@plan.tolerance, @step) * nanometres_per_mm
     }
+  }
+  claim every floor, correction in @corrections {
+    are_within(
+      correction.west - law.settlement(@supports.west.shaft, floor, @target),
+      correction.core - law.settlement(@supports.core.shaft, floor, @target),
+      correction.east - law.settlement(@supports.east.shaft, floor, @target),
+      @plan.tolerance * 1_000_000,
+    )
   }
 
 pub fn Forecast.new(take plan: Plan) -> Forecast {
@@ -63,16 +76,20 @@ pub fn Forecast.new(take plan: Plan) -> Forecast {
   }
 
   target = max(plan.target, schedule.pours.last() else 0)
-  suggested = corrections.suggest(settled_on(supports, target), plan.tolerance)
+  settled = settled_on(supports, target)
+  step = corrections.fitting_step(settled, plan.tolerance, plan.step)
+  suggested = corrections.suggest(settled, plan.tolerance, step)
   leaning =
     Leaning(Faces { west: supports.west.shaft, east: supports.east.shaft, span: plan.design.span })
-  Forecast { plan, schedule, target, corrections: suggested, supports, leaning }
+  Forecast { plan, schedule, target, step, corrections: suggested, supports, leaning }
 }
 
 // Nothing that's been cast or measured changes what's suggested.
 pub proof fn casting_changes_no_suggestion(plan: Plan, other: Plan) {
   require identical(plan.design, other.design) and identical(plan.clips, other.clips)
-  require plan.target == other.target and plan.tolerance == other.tolerance
+  require plan.target == other.target
+    and plan.tolerance == other.tolerance
+    and plan.step == other.step
   claim Forecast(plan).corrections == Forecast(other).corrections
 }
 

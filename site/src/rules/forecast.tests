@@ -88,6 +88,9 @@ test "a tower that's really built to the corrections is level on the target date
   (plan, design, tolerance) = (sketch.plan(), sketch.design, sketch.tolerance)
   forecast = Forecast(plan)
   readings = forecast.survey(forecast.target, true)
+
+  // Each floor's supports are compared with the design level as well as with each other.
+  var offsets = List.filled(readings.size, List.filled(1, 0.0))
   for support in Support.all {
     built_high =
       List.filled_by(readings.size, floor => F64(forecast.correction_mm(floor).at(support)) / 1e3)
@@ -97,8 +100,13 @@ test "a tower that's really built to the corrections is level on the target date
 
       // The page rounds each load to a newton, which in the softest tower is worth 0.002 mm.
       expect off_mm.is_near(F64(readings[floor].offsets.at(support)) / 1e6, 0.002)
-      expect off_mm.abs() <= F64(tolerance) / 2.0 + 0.002
+      expect off_mm.abs() <= F64(max(tolerance, forecast.step)) / 2.0 + 0.002
+      offsets[floor].push(off_mm)
     }
+  }
+
+  for floor in offsets {
+    expect floor.all(high => floor.all(low => high - low <= F64(tolerance) + 0.004))
   }
 }
 

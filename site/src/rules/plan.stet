@@ -3,7 +3,7 @@ import json { Json }
 import time { Date }
 import ./casting { CastFloor, lowest_disturbed }
 import ./clips { Clip, Day }
-import ./corrections { Tolerance }
+import ./corrections { Step, Tolerance }
 import ./design { Design }
 import ./surveys { max_surveys, survey_days }
 
@@ -11,14 +11,15 @@ pub const max_clips = 60
 
 pub type FirstDate = Date where 1900 <= it.year <= 2200, "Choose a date from 1900 to 2200."
 
-// `target` is the day on which the floors should be level. `cast` has the floors that are cast,
-// from the ground up.
+// `target` is the day on which the floors should be level. `step` is the one that was chosen, which
+// the forecast may have to make finer. `cast` has the floors that are cast, from the ground up.
 pub data Plan {
   first_date: FirstDate,
   design: Design,
   clips: List<Clip>,
   target: Day,
   tolerance: Tolerance,
+  step: Step = 1,
   cast: List<CastFloor> = [],
 }
   where clips.size <= max_clips

@@ -32,3 +32,11 @@ test "a saved plan whose clips disagree with its cast floors isn't read" {
   expect json.try_decode<Plan>(saved.replace(`"poured":19`, `"poured":18`)) is none
   expect json.try_decode<Plan>(saved.replace(`"length":4`, `"length":1`)) is none
 }
+
+test "a saved plan's step has to be one of the four" {
+  saved = json.encode(Plan { ..small_plan(), step: 5 })
+  for step in -1..=11 {
+    plan = json.try_decode<Plan>(saved.replace(`"step":5`, `"step":` + "{step}"))
+    expect (plan is not none) == [1, 2, 5, 10].has(step)
+  }
+}
