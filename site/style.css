@@ -77,7 +77,7 @@ main {
 .sheet th { font-size: 0.8rem; }
 .sheet :is(.west, .core, .east) { color: var(--support); }
 .sheet .out { color: var(--out); font-weight: 600; }
-.goal { grid-template-columns: minmax(0, 1.5fr) minmax(0, 1.1fr); white-space: nowrap; }
+.goal { grid-auto-flow: row; grid-template-columns: minmax(0, 2.2fr) minmax(0, 1.5fr) minmax(0, 1fr) minmax(0, 1.15fr); gap: 0.5rem; white-space: nowrap; }
 .topic h2 .hint { margin-left: 0.4rem; font-weight: 400; }
 
 /* Two tables would squeeze each other, so the panel scrolls instead. */
@@ -118,6 +118,7 @@ dialog.help { width: min(40rem, 94vw); max-width: none; }
   .top { gap: 0; padding-right: 0.3rem; }
   .top h1 { font-size: 0.95rem; line-height: 1.15; }
   .toolbar { column-gap: 0.6rem; }
+  .goal { grid-template-columns: repeat(2, minmax(0, 1fr)); }
   .sheet td { font-size: 0.78rem; }
   .sheet th { font-size: 0.72rem; }
   .sheet.cast :is(col, th):nth-child(2) { width: 5.4rem !important; }

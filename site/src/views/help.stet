@@ -26,6 +26,10 @@ pub view Help() {
         " Floors are high before it, and go on sinking after. They don't take out the lean."
       </li>
       <li>
+        <strong>"Corrections come in steps."</strong>
+        " Set Step to the thickness of your packers, and each suggestion is rounded to a multiple of it. If that would leave a floor outside the tolerance, the page uses a finer step and says so. Changing the step changes no cast height."
+      </li>
+      <li>
         <strong>"Cast floors are fixed."</strong>
         " Once you count a floor as cast, it keeps its pour date and heights, and is named if it will miss the tolerance. Surveys compares what you measure on it with the forecast."
       </li>

@@ -11,6 +11,7 @@ import ./cast_floors { CastCount, CastFloors, Misses }
 import ./date_field { DateField }
 import ./entry
 import ./sheets { band_rows, cast_rows, corrections_csv }
+import ./step { FinerStepNotice, StepField }
 
 pub view Remedy() {
   live columns = [
@@ -96,8 +97,10 @@ view Goal() {
       "Tolerance, mm"
       <input type="number" value="{@plan.tolerance}" on.change={set_tolerance(value)}/>
     </label>
+    <StepField/>
     <CastCount/>
   </div>
+  <FinerStepNotice/>
   if project.forecast.target != @plan.target {
     <p class="alert warning" role="status">
       "The top floor isn't poured until {locale.date(@plan.date(project.forecast.target))}, so the corrections are for that day."

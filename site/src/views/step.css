@@ -1,0 +1,2 @@
+.finer-step { display: grid; justify-items: start; gap: 0.5rem; }
+p { margin: 0; }
