@@ -68,8 +68,11 @@ fn extremes(forecast: Forecast, is_corrected: Bool) -> (Int, Int) {
         squeeze = max(squeeze, minus(beneath, offsets).at(support))
         movement = max(movement, -offsets.at(support))
 
-        // A suggested height only makes up for settlement, which has been counted.
-        if not is_as_suggested { movement = max(movement, built_high[floor].at(support)) }
+        // A suggested height only makes up for settlement, which has been counted, unless it's
+        // rounded up to a step.
+        if not is_as_suggested or forecast.step > 1 {
+          movement = max(movement, built_high[floor].at(support))
+        }
       }
 
       beneath = offsets

@@ -3,10 +3,11 @@ import ../rules/clips { Clip, Day, Pace }
 import ../rules/design { BySupport, Design, Figures, HalfTime, Shrinkage, Span }
 import ../rules/editing { edited }
 import ../rules/plan { Plan }
-import ../samples { Site }
+import ../samples { Site, small_plan }
 
 test "no floor is ever drawn through the one beneath it" {
-  forecast = Forecast(Plan { ..each(Example.all).plan(), tolerance: each(1, 25) })
+  forecast =
+    Forecast(Plan { ..each(Example.all).plan(), tolerance: each(1, 25), step: each(1, 10) })
   is_corrected = each(false, true)
   readings = forecast.survey(each(100, 400, last_day), is_corrected)
   slabs = Frame(forecast, 1000, is_corrected).slabs(readings)
@@ -103,4 +104,28 @@ test "a roof that's cast far too high stays in the picture" {
   all_cast = edited(Example.office.plan(), :cast_up_to(40))
   forecast = Forecast(edited(all_cast, :set_cast_height(39, :east, 999)))
   expect is_in_view(Frame(forecast, 400, true), forecast.survey(forecast.schedule.pours[39], true))
+}
+
+test "a roof whose correction is rounded up stays in the picture" {
+  // Only the west cladding weighs anything. It sinks the roof by 15.1 mm, which is rounded to 20.
+  bare = Figures { ..small_plan().design.supports.core, floor_load: 0 }
+  west = Figures { ..bare, cladding_load: 4400 }
+  forecast = Forecast(Plan {
+    ..small_plan(),
+    design: Design {
+      storey_height: 2.5,
+      span: 100,
+      supports: BySupport { west, core: bare, east: bare },
+    },
+    clips: [
+      Clip { id: 1, lane: :pour, start: 0, length: 10 },
+      Clip { id: 2, lane: :west_cladding, start: 50, length: 10 },
+    ],
+    tolerance: 10,
+    step: 10,
+  })
+
+  expect forecast.correction_mm(9).west == 20
+  expect is_in_view(Frame(forecast, 400, true), forecast.survey(9, true))
+  expect Frame(forecast, 400, true) == Frame(forecast, 400, false)
 }
