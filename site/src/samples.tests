@@ -62,7 +62,14 @@ pub fn Sketch.plan(self) -> Plan {
     clips.push(Clip { id, lane, start, length, pace })
   }
 
-  Plan { ..small_plan(), design: @design, clips, target: @target, tolerance: @tolerance, step: @step }
+  Plan {
+    ..small_plan(),
+    design: @design,
+    clips,
+    target: @target,
+    tolerance: @tolerance,
+    step: @step,
+  }
 }
 
 // The small tower with two floors cast, whose east floor load then turns out to be 50,000 kN.

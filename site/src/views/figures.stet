@@ -1,6 +1,5 @@
 // The building's figures. Each takes effect as soon as it's entered.
 import time { Date }
-import widgets/toasts
 import ../rules/design { Design, Span, StoreyHeight, Support }
 import ../rules/figure { Figure }
 import ../rules/plan { FirstDate }
@@ -33,14 +32,17 @@ pub view FiguresForm() {
 view FigureField(figure: Figure, support: Support) {
   live name = "{support.label}: {figure.label}"
 
-  fn set(number: F64) {
+  fn set(typed: Str) {
     var design = project.plan.design
-    design.supports.at(support) = figure.set(design.supports.at(support), number) else {
-      toasts.show("{figure.label} has to be from {figure.range}.")
-      return
+    entered = entry.number(typed)
+    if entered is some(number)
+        and figure.set(design.supports.at(support), number) is some(figures) {
+      design.supports.at(support) = figures
+      project.apply(:set_design(design))
+    } else {
+      advice = if entered is none and typed.has(',') { ", with no thousands separator" } else { "" }
+      entry.refuse(figure.label, "from {figure.range}{advice}")
     }
-
-    project.apply(:set_design(design))
   }
 
   if figure == :cladding_load and support == :core {
@@ -49,7 +51,7 @@ view FigureField(figure: Figure, support: Support) {
     <input
       aria-label={@name}
       inputmode="decimal"
-      value={figure.among(project.plan.design.supports.at(support))}
+      value="{figure.among(project.plan.design.supports.at(support))}"
       on.change={set(value)}
     />
   }

@@ -4,7 +4,7 @@ import ../examples { Example }
 import ../rules/design { Figures }
 import ../rules/forecast { Forecast }
 import ../rules/plan { Plan }
-import ../samples { enter, open_with, rows, small_plan }
+import ../samples { enter, open_with, rows, saved_plan, small_plan }
 
 with test_tabs
 
@@ -117,4 +117,30 @@ test "a storey height can have the reader's own decimal mark" {
   tab.click("Figures")
   enter(tab, "Storey height, 2.5–6 m", "3,5")
   expect json.decode<Plan>(tab.stored(:local, "tower-plan") else "").design.storey_height == 3.5
+}
+
+test "letters in a figure are refused with its range, and leave nothing to undo" {
+  tab = open_with(small_plan())
+  tab.click("Figures")
+  for (typed, words) in [
+    ("abc", "Floor load has to be from 0 to 50000."),
+    ("20,000", "Floor load has to be from 0 to 50000, with no thousands separator."),
+  ] {
+    enter(tab, "West: Floor load", typed)
+    expect tab.is_visible(words) and tab.count(css(".toast")) == 1
+    expect tab.value("West: Floor load") == "20000" and tab.is_disabled("Undo")
+    tab.click("Dismiss")
+  }
+
+  tab.focus("Play")
+  expect not tab.has_text(css("body"), "This isn't valid")
+}
+
+test "a figure can have the reader's own decimal mark" {
+  tab = open_blank_tab()
+  tab.set_language("fr")
+  tab.visit("/")
+  tab.click("Figures")
+  enter(tab, "West: Creep", "2,34")
+  expect saved_plan(tab).design.supports.west.creep == 2.34
 }
