@@ -91,10 +91,8 @@ main {
 .misses ul {
   display: grid;
   grid-template-columns: repeat(auto-fill, minmax(7.2rem, 1fr));
-  max-height: 9rem;
   margin: 0.2rem 0 0;
   padding: 0;
-  overflow-y: auto;
   font-size: 0.8rem;
   list-style: none;
 }

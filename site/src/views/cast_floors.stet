@@ -48,7 +48,7 @@ pub view Misses(rows: List<CastRow>) {
       <p>
         "{misses.size.with_noun("cast floor", "cast floors")} will be more than {project.plan.tolerance} mm out of level on {target}."
       </p>
-      <ul tabindex="0" aria-label="Cast floors out of tolerance">
+      <ul aria-label="Cast floors out of tolerance">
         for row in misses key row.floor { <li>"Floor {row.floor}: {row.left} mm"</li> }
       </ul>
     </div>

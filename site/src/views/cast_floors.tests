@@ -1,4 +1,6 @@
 import test_tabs { BrowserTab, css, open_tab }
+import ../examples { Example }
+import ../rules/editing { edited }
 import ../samples { enter, heavier_east, open_with, rows, saved_plan, small_cast, small_plan }
 
 with test_tabs
@@ -107,4 +109,16 @@ test "a tower that's all cast can still be replayed and downloaded" {
   expect not tab.is_visible("Still to cast")
   expect not tab.is_disabled("Replay with corrections")
     and not tab.is_disabled("Download corrections")
+}
+
+test "every named floor shows, on a phone and on a laptop" {
+  (width, cast, misses) = each((390, 26, 20), (1280, 40, 34))
+  var plan = edited(Example.office.plan(), :cast_up_to(cast))
+  plan.design.supports.west.creep = 2.34
+  plan.design.supports.east.creep = 2.34
+  tab = open_with(plan)
+  tab.resize(width, 800)
+  (list, lines) = (tab.bounding_box(css(".misses ul")), tab.bounding_boxes(css(".misses li")))
+  expect lines.size == misses
+  expect lines.all(line => line.y + line.height <= list.y + list.height + 0.5)
 }
