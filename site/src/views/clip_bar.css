@@ -3,6 +3,7 @@
   inset-block: 3px;
   display: flex;
   align-items: center;
+  gap: 0;
   min-width: 0.9rem;
   min-height: 0;
   padding: 0;
@@ -21,11 +22,20 @@
 .clip[data-lane="east_cladding"] { --clip: #d5a4ff; }
 .clip[data-lane="pause"] { --clip: #5a6683; color: white; }
 
+/* A number that's cut short reads as another. So a part of the label that doesn't fit wraps onto a
+   line that's hidden: first the noun, and then the rest, which leaves the empty ::before. */
+.words { display: flex; flex: 1; flex-flow: row-reverse wrap; justify-content: flex-end; min-width: 0; height: 1.4em; margin-left: 0.4rem; overflow: clip; line-height: 1.4; white-space: pre; }
+.words::before { content: ""; height: 100%; }
+.noun { order: 1; }
+
 @container (max-width: 6rem) {
   .noun { display: none; }
 }
 
-.words { flex: 1; min-width: 0; margin-left: 0.4rem; overflow: hidden; text-align: left; text-overflow: ellipsis; white-space: nowrap; }
+@container (max-width: 4rem) {
+  .words { margin-inline: 0.2rem -0.25rem; }
+}
+
 .clip[aria-pressed="true"] { z-index: 1; outline: 2px solid white; outline-offset: 1px; }
 .clip, .flag { touch-action: none; }
 .clip.idle { opacity: 0.5; }
@@ -54,4 +64,4 @@
 
 /* A pause is usually too short to hold its words. */
 .clip[data-lane="pause"] { justify-content: end; }
-.clip[data-lane="pause"] .words { position: absolute; left: 100%; color: var(--muted-foreground); pointer-events: none; }
+.clip[data-lane="pause"] .words { position: absolute; left: 100%; width: max-content; margin-left: 0.4rem; color: var(--muted-foreground); pointer-events: none; }

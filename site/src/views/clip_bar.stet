@@ -43,10 +43,10 @@ pub view ClipBar(placed: Placed) {
   >
     words = work_of(placed)
     <span class="words">
-      if words.strip_prefix("Floors ") is some(numbers) {
-        <span class="noun">"Floors "</span>{numbers}
+      if words.starts_with("Floor") and words.cut(' ') is (noun, some(numbers)) {
+        <span class="noun">"{noun} "</span><span class="gist">{numbers}</span>
       } else {
-        {words}
+        <span class="gist">{words}</span>
       }
     </span>
     <span

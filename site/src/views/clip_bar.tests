@@ -263,3 +263,25 @@ test "an arrow key moves the target date its own way, on either side of the last
     expect if key.ends_with("left") { after < before } else { after > before }
   }
 }
+
+// The labels that can be seen, without their nouns. Each has to be whole, or else out of sight.
+fn labels(tab: BrowserTab) -> List<Text> {
+  (rooms, texts) = (tab.bounding_boxes(css(".clip .words")), tab.texts(css(".clip .gist")))
+  var seen = List<Text>()
+  for at, box in tab.bounding_boxes(css(".clip .gist")) {
+    room = rooms[at]
+    if box.y >= room.y + room.height - 0.5 { continue }
+    expect box.x >= room.x - 0.5 and box.x + box.width <= room.x + room.width + 0.5
+    seen.push(texts[at])
+  }
+
+  seen
+}
+
+test "a clip's label shows whole, or not at all" {
+  tab = open_tab("/")
+  tab.resize(390, 800)
+  expect labels(tab) == ["1–6", "7–26", "27–40", "1–40", "1–40", "28 days"]
+  tab.resize(300, 800)
+  expect labels(tab) == ["7–26", "1–40", "1–40", "28 days"]
+}
