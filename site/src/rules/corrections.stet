@@ -89,7 +89,7 @@ pub fn fitting_step(settled: [Lengths], tolerance: Tolerance, chosen: Step) -> S
   proved require every floor in settled { is_a_drop(floor) }
   claim never panics
   claim terminates
-  claim result <= chosen and fits(settled, tolerance, result)
+  claim result <= chosen and (result <= tolerance or fits(settled, tolerance, result))
   claim every step: Step {
     if result < step <= chosen { not fits(settled, tolerance, step) }
   }

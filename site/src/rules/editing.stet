@@ -58,6 +58,9 @@ pub fn edited(take plan: Plan, change: Edit) -> Plan {
     succeeds
   }
 
+  // A change of step changes nothing else, so no cast height or measurement.
+  claim if change is :set_step(step) and succeeds { identical(result, Plan { ..plan, step }) }
+
   clips = plan.clips
   match change {
     :add_clip(clip) if clips.size < max_clips => with_clips(plan, clips + [clip])

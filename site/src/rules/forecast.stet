@@ -68,6 +68,13 @@ pub fn Forecast.new(take plan: Plan) -> Forecast {
     result.schedule.pours.last() == result.target
   }
 
+  // The chosen step gives way only to the tolerance, and no further than it must.
+  spec on_target = settled_on(result.supports, result.target)
+  claim result.step <= plan.step and (result.step == plan.step or plan.step > plan.tolerance)
+  claim every it: Step {
+    if result.step < it <= plan.step { not corrections.fits(on_target, plan.tolerance, it) }
+  }
+
   schedule = Schedule(plan.clips)
   supports = BySupport {
     west: Settling(shaft_of(plan, schedule, :west)),
@@ -91,6 +98,16 @@ pub proof fn casting_changes_no_suggestion(plan: Plan, other: Plan) {
     and plan.tolerance == other.tolerance
     and plan.step == other.step
   claim Forecast(plan).corrections == Forecast(other).corrections
+  claim Forecast(plan).step == Forecast(other).step
+}
+
+pub proof fn the_step_changes_no_settlement(plan: Plan, step: Step, day: Day, is_corrected: Bool) {
+  spec was = Forecast(plan)
+  spec now = Forecast(Plan { ..plan, step })
+  claim now.schedule.pours == was.schedule.pours and now.target == was.target
+  claim every floor, reading in was.survey(day, is_corrected) {
+    now.survey(day, is_corrected)[floor].settled == reading.settled
+  }
 }
 
 // How far above its design level a floor of the corrected tower is cast.
@@ -188,6 +205,7 @@ pub fn Forecast.correction_mm(self, floor: Size) -> BySupport<Int> {
   }
 
   claim @is_levelled_by(floor, result.west, result.core, result.east)
+  claim result.west % @step == 0 and result.core % @step == 0 and result.east % @step == 0
 
   // The table writes a + before each, and no support ever has to be cast low.
   claim result.west >= 0 and result.core >= 0 and result.east >= 0

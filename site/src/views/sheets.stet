@@ -132,12 +132,16 @@ spec fn floor_at(rows: [BandRow], at: Int, roof: Int) -> Int {
   if 0 <= at < rows.size { rows[at].floor } else { roof + 1 }
 }
 
-// These millimetres are what the replay builds this floor to, and they level it.
+// These millimetres are what the replay builds this floor to. They're in the step, and they level
+// it.
 spec fn is_correction(forecast: Forecast, floor: Int, west: Int, core: Int, east: Int) -> Bool {
   if not (0 <= floor < forecast.corrections.size) { return false }
   built = forecast.built_high(floor)
   (built.west, built.core, built.east) == (west * 1_000_000, core * 1_000_000, east * 1_000_000)
     and min(west, min(core, east)) >= 0
+    and west % forecast.step == 0
+    and core % forecast.step == 0
+    and east % forecast.step == 0
     and forecast.is_levelled_by(floor, west, core, east)
 }
 
