@@ -23,10 +23,12 @@ says so, as "Round steps" describes. It could instead keep the step and name the
 - **Plan.** Drag the clips for pouring, cladding and pauses. A clip's right edge stretches it, and +
   adds one. Work that can't begin yet waits its turn, and comes back when there's room. A clip that's
   moved goes ahead of those that are drawn from its new start or later. The last 200 changes can be
-  undone, until the page is reloaded or another tab changes the plan.
+  undone, until the page is reloaded or another tab changes the plan. A clip that's too short for its
+  label has none.
 - **Watch.** Scrub the ruler, or press Play. A red floor is out of level, and a green one is within
   the tolerance. Click a floor to follow it over time.
-- **Figures** has each support's stiffness, area, loads, creep and shrinkage.
+- **Figures** has each support's stiffness, area, loads, creep and shrinkage. A comma can be a
+  figure's decimal mark, but 20,000 is refused, since it could be two numbers.
 - **Readings** has every floor's settlement, level and lean on the survey day.
 - **Corrections** has how much higher to cast each support, and replays the works with that done.
   Both tables download as CSV.
@@ -127,22 +129,26 @@ These are proved for every plan, in [site/src/rules](site/src/rules) and
   working days, from the first day that it could begin.
 - **All the work ends within the thirty years,** and the target date is within them too.
 - **With the suggested corrections, every floor still to cast is within the tolerance on the target
-  date,** and every floor has been poured by then. How far a floor is out of level is worked out
-  exactly, and it counts as level just when that's within the tolerance.
-- **The crew is given those very corrections.** They're whole millimetres, and never negative, and
-  nothing that's cast or measured changes them. The tables' rows name each floor once, and the CSV
-  reads back as a line for each floor. Both have the figures that the replay is built to, which for a
-  cast floor are its cast heights.
+  date,** whatever step is chosen, and every floor has been poured by then. How far a floor is out of
+  level is worked out exactly, and it counts as level just when that's within the tolerance.
+- **The crew is given those very corrections.** They're multiples of the step in use, and never
+  negative, and nothing that's cast or measured changes them. The tables' rows name each floor once,
+  and the CSV reads back as a line for each floor. Both have the figures that the replay is built to,
+  which for a cast floor are its cast heights.
+- **The step in use is the chosen one, unless that would leave a floor outside the tolerance.** Then
+  it's the largest finer one that leaves none, counting cast floors as if they weren't cast. That the
+  field shows it is only tested.
+- **Changing the step changes no pour date, settlement, cast height or measurement.**
 - **A cast floor is marked just if it will miss the tolerance,** in its row and in the CSV's Status,
   and its row says how far out it will be. A floor counts as settling into place just if it's out of
   level now and won't be on the target date. Putting these into words on the page is only tested.
 - **An edit keeps every cast floor's pour date, heights and measurements,** but for the one height
   that it overtypes, the floors that its lines give on their day, the survey that it deletes or the
   floors that it drops. Starting from an example replaces them all. Undo and saving are only tested.
-- **Cast floors stop no more than they must.** A change to the clips is refused just if it would remove
-  a cast floor or move its pour, and the refusal has the lowest. The supports' figures, the span, the
-  target and the tolerance can always change. Any floor of the plan can be cast, and begins with its
-  suggested corrections.
+- **Cast floors stop no more than they must.** A change to the clips is refused just if it would
+  remove a cast floor or move its pour, and the refusal has the lowest. The supports' figures, the
+  span, the target, the tolerance and the step can always change. Any floor of the plan can be cast,
+  and begins with its suggested corrections.
 - **A comparison has each of the survey's floors once,** with its own measurements, cast heights and
   corrected reading. A percentage is the nearest whole one, and there's none just if the forecast sum
   is under 1 mm.
@@ -158,8 +164,9 @@ rely on the claims of Stet's own libraries. These are only tested:
 - That the law is good physics and has the right units, against a tower worked out by hand and two
   other models on generated towers. One casts and stacks each storey to the crew's millimetres, and
   the other bends the tower as a beam to check the lean.
-- That floors share a correction for as long as they can, and the "Still out" column, which is only
-  proved to be within the tolerance.
+- That floors share a correction for as long as they can, and that it's the multiple nearest their
+  middle, against a slow model. Also the "Still out" column, which is only proved to be within the
+  tolerance.
 - How a survey's lines are read and refused, the list of surveys, and the rounding and differences in
   a survey's rows.
 - The headings and dates in the corrections' file, and the text of the readings' file.

@@ -98,6 +98,7 @@ test "the tallest, softest, slowest tower that can be entered still ends level" 
       Clip { id: 2, lane: :west_cladding, start: 3650, length: 100, pace: 30 },
     ],
     target: 10_957,
+    step: each(1, 10),
   })
 
   tab.click("30 years")
