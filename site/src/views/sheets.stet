@@ -252,6 +252,11 @@ pub fn corrections_csv(forecast: Forecast) -> Text {
     }
 
     mm = forecast.built_high(floor).map(length => length / nanometres_per_mm)
+    prove if floor >= forecast.plan.cast.size {
+      mm == forecast.correction_mm(floor)
+        and is_correction(forecast, floor, mm.west, mm.core, mm.east)
+    }
+
     poured = forecast.plan.date(forecast.schedule.pours[floor])
     rows.push([
       "{floor + 1}",
