@@ -115,13 +115,14 @@ at most 100 floors and 60 clips, which start in its first ten years, and is foll
 ## The rules, and how they're checked
 
 These are proved for every plan, in [site/src/rules](site/src/rules) and
-[sheets.stet](site/src/views/sheets.stet):
+[sheets.stet](site/src/views/sheets.stet). They're about the model above, and not a real tower:
 
 - **A floor's settlement counts only movement after it's built.** It's the sum of that floor's daily
-  movements under the law, from the day after its pour. It's zero until then, and never negative.
+  movements, from the day after its pour. It's zero until then, and never negative.
   The height that it was cast at has no part in it.
 - **So does its lean.** Rounding aside, a floor leans toward a face no further than its own
-  settlement on that face could tip it. Like faces that are clad on the same days give no lean.
+  settlement on that face could tip it. If the two faces have the same figures and are clad on the
+  same days, there's no lean.
 - **No floor is poured before the one beneath it,** or on the same day. No cladding is hung until
   after its floor's pour, and no floor is poured or clad on a paused day.
 - **Every floor that's asked for is poured,** up to the hundredth, and all the cladding that has a
@@ -136,32 +137,36 @@ These are proved for every plan, in [site/src/rules](site/src/rules) and
   and the CSV reads back as a line for each floor. Both have the figures that the replay is built to,
   which for a cast floor are its cast heights.
 - **The step in use is the chosen one, unless that would leave a floor outside the tolerance.** Then
-  it's the largest finer one that leaves none, counting cast floors as if they weren't cast. That the
-  field shows it is only tested.
+  it's the largest finer one that leaves none. Floors that are already cast count too, as if they
+  weren't cast, so one of them can make the step finer for the rest.
 - **Changing the step changes no pour date, settlement, cast height or measurement.**
 - **A cast floor is marked just if it will miss the tolerance,** in its row and in the CSV's Status,
   and its row says how far out it will be. A floor counts as settling into place just if it's out of
-  level now and won't be on the target date. Putting these into words on the page is only tested.
-- **An edit keeps every cast floor's pour date, heights and measurements,** but for the one height
-  that it overtypes, the floors that its lines give on their day, the survey that it deletes or the
-  floors that it drops. Starting from an example replaces them all. Undo and saving are only tested.
+  level now and won't be on the target date.
+- **An edit keeps every cast floor's pour date, heights and measurements,** except those that you ask
+  it to change: by overtyping a height, measuring a floor again on the same day, deleting a survey,
+  lowering the floors cast, or starting from an example.
 - **Cast floors stop no more than they must.** A change to the clips is refused just if it would
-  remove a cast floor or move its pour, and the refusal has the lowest. The supports' figures, the
-  span, the target, the tolerance and the step can always change. Any floor of the plan can be cast,
-  and begins with its suggested corrections.
-- **A comparison has each of the survey's floors once,** with its own measurements, cast heights and
-  corrected reading. A percentage is the nearest whole one, and there's none just if the forecast sum
-  is under 1 mm.
+  remove a cast floor or move its pour, and the refusal names the lowest such floor. Cast floors never
+  block a change to the supports' figures, the span, the target, the tolerance or the step. Any floor
+  of the plan can be cast, and begins with its suggested corrections.
+- **A survey's comparison has each measured floor once,** with its own measurements, cast heights and
+  corrected reading. Each support's percentage is the nearest whole one, and is left out just if its
+  forecast settlement adds up to under 1 mm.
 - **The readings' rows** have each floor's own readings, to the nearest tenth of a millimetre.
-- **An edit loses nothing of another clip.** Each clip that it isn't about keeps its lane, start,
-  length and pace. Only starting from an example replaces them all.
-- **No plan is left out by a crash.** Working out the schedule, the corrections and any day's survey
-  always ends, and never overflows.
+- **An edit loses nothing that you entered for another clip.** That clip keeps its lane, length, pace
+  and the start that it asks for, though its work may move. Only starting from an example replaces
+  them all.
+- **Working out the schedule, the corrections and any day's expected readings never crashes,**
+  overflows or runs for ever.
 
-The proofs stop at the law on one side, and at the rows and the corrections' file on the other. They
-rely on the claims of Stet's own libraries. These are only tested:
+The proofs begin with the plan as it's stored, and end with the numbers in the tables' rows and the
+corrections' CSV. They rely on the claims of Stet's own libraries. These are only tested:
 
-- That the law is good physics and has the right units, against a tower worked out by hand and two
+- That what you type is read as you meant it, and that an edit then does what you asked. The proofs
+  above say mainly what an edit keeps, and when it's refused.
+- That the page shows the right day's numbers, with the right words and the step that's in use.
+- That the model is good physics and has the right units, against a tower worked out by hand and two
   other models on generated towers. One casts and stacks each storey to the crew's millimetres, and
   the other bends the tower as a beam to check the lean.
 - That floors share a correction for as long as they can, and that it's the multiple nearest their
@@ -169,12 +174,14 @@ rely on the claims of Stet's own libraries. These are only tested:
   tolerance.
 - How a survey's lines are read and refused, the list of surveys, and the rounding and differences in
   a survey's rows.
-- The headings and dates in the corrections' file, and the text of the readings' file.
-- The turn that each clip is given, where its bar is drawn, and all else that an edit does to the plan.
+- The headings and dates in the corrections' CSV, and the text of the readings' CSV.
+- The order that a lane's clips take after a move, and where each one's bar is drawn.
 - That the tower stays in its picture, unless it would leave even at life size.
 - That the replay plays as far as the target, the warning of an overload, and all that the page
   draws, lists, saves and downloads, with its dragging, keys and undo. The tests of the drags, the
   tolerance bands and the cladding's place have each been seen to catch planted mistakes.
+
+[REVIEWS.md](REVIEWS.md) has bugs that these tests missed.
 
 The limits on a plan, such as each figure's range, the 60 clips and their distinct ids, and the 100
 surveys, are checked at run time, whenever it's edited or loaded. So is the rule that its clips pour
