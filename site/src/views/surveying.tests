@@ -150,3 +150,18 @@ test "measurements are dots on the corrected chart, on their own day" {
   tab.press_in("Scrub through time", "right")
   expect tab.count(css(".dot")) == 0
 }
+
+test "a decimal comma can't stand in for a missing column" {
+  tab = open_tab("/")
+  enter(tab, "Floors cast", "26")
+  enter(tab, "Survey day", "2027-11-15")
+  add_lines(tab, "20, 30, 15, 40\n1\t2,5\t3")
+  expect listed(tab) == []
+  expect tab.texts(css("form [role=alert]")) == [
+    "Line 2: put tabs or commas between the values, and not both. Write a decimal with a point.",
+  ]
+
+  add_lines(tab, "20, 30, 15, 40\n1\t2.5\t1\t3")
+  expect listed(tab) == ["Nov 15, 2027"]
+  expect tab.texts(css(".survey td:nth-child(3)")) == ["30.0", "15.0", "40.0", "2.5", "1.0", "3.0"]
+}
