@@ -44,6 +44,20 @@ test "any measurement is kept as it's written, and changes no forecast" (measure
   expect Forecast(plan).survey(60, true) == Forecast(small_cast(3)).survey(60, true)
 }
 
+// A spreadsheet's cell, which may be written with a decimal comma.
+data Cell { number: Measurement, has_comma: Bool }
+type Cells = List<Cell> where it.size <= 4
+
+test "a spreadsheet's row is taken cell for cell, or not at all" (cells: Cells) {
+  texts = cells.map(it => "{it.number}".replace(".", if it.has_comma { "," } else { "." }))
+  (_, measured) = read_line("1\t{texts.join("\t")}") catch _ {
+    expect cells.size != 3 or cells.any(it => it.has_comma)
+    return
+  }
+
+  expect [measured.west, measured.core, measured.east] == cells.map(it => it.number)
+}
+
 expect read_line("1,999.9,-999.9,.5").1 == Measured { west: 999.9, core: -999.9, east: 0.5 }
 
 test "new lines replace only their own floors, in their own day's survey" {

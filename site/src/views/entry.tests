@@ -1,4 +1,7 @@
-import test_tabs { BrowserTab, css, open_tab }
+import test_tabs { BrowserTab, css, open_tab, role }
+import ../examples { Example }
+import ../rules/editing { edited }
+import ../samples { open_with }
 
 with test_tabs
 
@@ -6,7 +9,6 @@ with test_tabs
 fn key_in(tab: BrowserTab, field: Str, text: Str) {
   tab.press_in(field, "ctrl+a")
   for char in text.chars { tab.press("{char}") }
-  tab.press("enter")
 }
 
 fn expect_refused(tab: BrowserTab, words: Str) {
@@ -23,7 +25,59 @@ test "a decimal comma in a whole number is refused, as a point is" {
     ("Days a floor", "8", "Days a floor has to be a whole number from 1 to 30."),
   ] {
     key_in(tab, field, "2,5")
+    tab.press("enter")
     expect tab.value(field) == kept
     expect_refused(tab, words)
+  }
+}
+
+// Each part of the page that has numbers to enter, with the button that shows it.
+table Part    | button: Str             | selector: Str {
+  pour        | "Pouring: Floors 27–40" | ".clip-editor"
+  pause       | "Pause: 28 days"        | ".clip-editor"
+  corrections | "Corrections"           | ".topic"
+  figures     | "Figures"               | ".topic"
+}
+
+// A field stands for the same one of the other supports, which `copies` counts.
+table Field     | part: Part   | label: Str               | copies: Int {
+  floors        | :pour        | "Floors"                 | 1
+  pace          | :pour        | "Days a floor"           | 1
+  days          | :pause       | "Days"                   | 1
+  tolerance     | :corrections | "Tolerance, mm"          | 1
+  floors_cast   | :corrections | "Floors cast"            | 1
+  cast_height   | :corrections | "Floor 1: Core height"   | 3
+  stiffness     | :figures     | "West: Stiffness"        | 3
+  area          | :figures     | "Core: Area"             | 3
+  floor_load    | :figures     | "East: Floor load"       | 3
+  cladding_load | :figures     | "West: Cladding load"    | 2
+  creep         | :figures     | "Core: Creep"            | 3
+  half_time     | :figures     | "East: Half time"        | 3
+  shrinkage     | :figures     | "West: Shrinkage"        | 3
+  storey_height | :figures     | "Storey height, 2.5–6 m" | 1
+  span          | :figures     | "West to east, 10–100 m" | 1
+}
+
+fn with_a_cast_floor() -> BrowserTab { open_with(edited(Example.office.plan(), :cast_up_to(1))) }
+
+test "no number's field is left out of these tests" {
+  tab = with_a_cast_floor()
+  for part in Part.all {
+    tab.click(part.button)
+    expect tab.count(css("{part.selector} input:not([type=date])"))
+      == Field.all.filter(field => field.part == part).sum(field => field.copies)
+  }
+}
+
+test "every field holds each key that's typed in it, so the page judges what was written" {
+  set_time_limit(120s)
+  tab = with_a_cast_floor()
+  for field in Field.all {
+    tab.click(field.part.button)
+    key_in(tab, role(:field, field.label), "1,2.'x-3")
+    expect tab.value(role(:field, field.label)) == "1,2.'x-3"
+    tab.press("enter")
+    expect tab.count(css(".toast")) == 1 and tab.is_disabled("Undo")
+    tab.click("Dismiss")
   }
 }
