@@ -78,8 +78,9 @@ the replay. "Still out" and the corrected readings follow from those figures.
 tabs between them. They're millimetres above the design level, within ±999.9.
 
 - Each floor must be cast, poured by that day, and given once. A number is written with one decimal
-  at most, so 2.50 and 1e2 are refused. The first bad line refuses them all. Blank lines are skipped,
-  but count in its number.
+  at most, so 2.50 and 1e2 are refused. So is a line with both tabs and commas, since a comma there
+  could be a decimal mark. The first bad line refuses them all. Blank lines are skipped, but count in
+  its number.
 - A date has one survey, and new lines replace only their own floors. With 100 surveys kept, a new
   date is refused until one is deleted.
 - A survey shows each measurement, the reading expected from the cast heights and the current figures,

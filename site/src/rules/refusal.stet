@@ -14,6 +14,7 @@ pub type Refusal =
 
 // What's wrong with a line of a survey.
 pub type Fault =
+  | tabs_and_commas
   | not_four_values
   | not_a_floor
   | bad_measurement(Support)
@@ -35,6 +36,8 @@ pub fn Refusal.words(self) -> Text {
 
 fn Fault.words(self) -> Text {
   match self {
+    :tabs_and_commas =>
+      "put tabs or commas between the values, and not both. Write a decimal with a point."
     :not_four_values => "give just a floor, west, core and east, with commas or tabs between them."
     :not_a_floor => "begin with a floor's number, counting from 1."
     :bad_measurement(support) =>

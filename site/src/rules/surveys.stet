@@ -36,6 +36,8 @@ pub fn read_lines(text: Str, cast: [CastFloor], day: Day) -> Map<Size, Measured>
 }
 
 fn read_line(line: Str) -> (Size, Measured) {
+  // Among tabs, a comma could be a decimal mark.
+  if line.has('\t') and line.has(',') { fail Fault.tabs_and_commas }
   with_commas = line.replace("\t", ",")
   [first, west, core, east] = with_commas.split_text(",") else fail Fault.not_four_values
   number = first.trim().to_int() else fail Fault.not_a_floor

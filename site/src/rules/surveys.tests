@@ -12,7 +12,7 @@ test "lines can have commas or tabs, spaces, either minus sign, and blank lines 
   text = each(
     "1,2,0,-3\n2,2.5,0,-4",
     "2\t2.5\t0\t-4\r\n\t\t\t\r\n1\t2.0\t0\t-3\r\n",
-    "\n 1, +2, -0, −3 \n\n2\t2.5,0,-4.0\n",
+    "\n 1, +2, -0, −3 \n\n2\t2.5\t0\t-4.0\n",
   )
 
   expect edited(small_cast(3), :add_measurements(39, text)) == small_surveyed()
@@ -22,8 +22,12 @@ test "the first bad line refuses them all, with its reason" {
   expect entered("1,0,0,0\n4,3,0,0\nx") fails :bad_line(1, :not_cast(3))
   expect entered("1,0,0,0\n\n1,0,0,0") fails :bad_line(2, :repeated(0))
   expect entered("2,0,0,0", day: 18) fails :bad_line(0, :not_poured(1))
-  for line in ["1,2,0", "1,2,0,0,", "1 2 0 0", "1\t2,5\t0\t0"] {
+  for line in ["1,2,0", "1,2,0,0,", "1 2 0 0", "1\t2\t0"] {
     expect entered(line) fails :bad_line(0, :not_four_values)
+  }
+
+  for line in ["1\t2,5\t0\t0", "1\t2,5\t3", "2\t2.5,0,-4.0"] {
+    expect entered(line) fails :bad_line(0, :tabs_and_commas)
   }
 
   for floor in ["0", "-1", "1.5", "Floor", "", "{Int.max_value()}"] {

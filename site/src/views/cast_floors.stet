@@ -7,11 +7,12 @@ import ../rules/design { Support }
 import ../state/project
 import ./entry
 import ./sheets { CastRow }
+import ./whole_field { WholeField }
 
 pub view CastCount() {
   <label>
     "Floors cast"
-    <input type="number" value="{project.plan.cast.size}" on.change={set_count(value)}/>
+    <WholeField number={project.plan.cast.size} on.enter={set_count(value)}/>
   </label>
 }
 

@@ -8,6 +8,7 @@ import ../state/project
 import ../state/selection
 import ./date_field { DateField }
 import ./entry
+import ./whole_field { WholeField }
 
 pub view ClipEditor() {
   <div class="clip-editor toolbar" tabindex="-1">
@@ -24,6 +25,15 @@ pub view ClipEditor() {
 view ClipFields(placed: Placed) {
   live clip = placed.clip
   live plan = project.plan
+  live unit = if @clip.lane == :pause { "Days" } else { "Floors" }
+
+  fn set_length(typed: Str) {
+    if entry.whole(typed) is some(length) {
+      project.apply(:resize_clip(@clip.id, length))
+    } else {
+      entry.refuse(@unit, "a whole number from 1 to {@clip.lane.longest}")
+    }
+  }
 
   fn set_pace(typed: Str) {
     if entry.whole(typed) is some(number) and Pace.of(number) is some(pace) {
@@ -41,20 +51,13 @@ view ClipFields(placed: Placed) {
     on.pick={project.apply(:move_clip(@clip.id, @plan.day(value)))}
   />
   <label>
-    if @clip.lane == :pause { "Days" } else { "Floors" }
-    <input
-      class="short"
-      type="number"
-      min="1"
-      max={@clip.lane.longest}
-      value={@clip.length}
-      on.change={project.apply(:resize_clip(@clip.id, value))}
-    />
+    {@unit}
+    <WholeField class="short" number={@clip.length} on.enter={set_length(value)}/>
   </label>
   if @clip.lane != :pause {
     <label>
       "Days a floor"
-      <input class="short" type="number" value="{@clip.pace}" on.change={set_pace(value)}/>
+      <WholeField class="short" number={@clip.pace} on.enter={set_pace(value)}/>
     </label>
   }
   <p class="clip-note muted">{note(placed, @plan)}</p>

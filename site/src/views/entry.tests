@@ -1,7 +1,7 @@
 import test_tabs { BrowserTab, css, open_tab, role }
 import ../examples { Example }
 import ../rules/editing { edited }
-import ../samples { open_with }
+import ../samples { open_with, saved_plan }
 
 with test_tabs
 
@@ -80,4 +80,14 @@ test "every field holds each key that's typed in it, so the page judges what was
     expect tab.count(css(".toast")) == 1 and tab.is_disabled("Undo")
     tab.click("Dismiss")
   }
+}
+
+test "the up and down keys step a whole number from what's typed, and not past its range" {
+  tab = open_tab("/")
+  tab.press_in("Tolerance, mm", "down")
+  expect saved_plan(tab).tolerance == 5
+  key_in(tab, "Tolerance, mm", "24")
+  for _ in 0..2 { tab.press("up") }
+  expect saved_plan(tab).tolerance == 25 and tab.value("Tolerance, mm") == "25"
+  expect tab.is_visible("Tolerance has to be a whole number from 1 to 25.")
 }

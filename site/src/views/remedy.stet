@@ -12,6 +12,7 @@ import ./date_field { DateField }
 import ./entry
 import ./sheets { band_rows, cast_rows, corrections_csv }
 import ./step { FinerStepNotice, StepField }
+import ./whole_field { WholeField }
 
 pub view Remedy() {
   live columns = [
@@ -95,7 +96,7 @@ view Goal() {
     />
     <label>
       "Tolerance, mm"
-      <input type="number" value="{@plan.tolerance}" on.change={set_tolerance(value)}/>
+      <WholeField number={@plan.tolerance} on.enter={set_tolerance(value)}/>
     </label>
     <StepField/>
     <CastCount/>
