@@ -145,3 +145,14 @@ pub fn rows(tab: BrowserTab) -> List<Text> {
     .chunks(width)
     .map(cells => cells.join(" "))
 }
+
+// The figures in the row of Corrections that has this floor.
+pub fn corrections_of(tab: BrowserTab, floor: Int) -> Text {
+  for row in rows(tab) {
+    cells = row.split_text(" ")
+    ends = cells[0].split_text("–").filter_map(number => number.to_int())
+    if ends[0] <= floor <= ends[ends.size - 1] { return cells[1..4].join(" ") }
+  }
+
+  panic("no row has floor {floor}")
+}

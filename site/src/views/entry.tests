@@ -1,7 +1,7 @@
-import test_tabs { BrowserTab, css, open_tab, role }
+import test_tabs { BrowserTab, css, open_blank_tab, open_tab, role }
 import ../examples { Example }
 import ../rules/editing { edited }
-import ../samples { open_with, saved_plan }
+import ../samples { corrections_of, enter, open_with, saved_plan }
 
 with test_tabs
 
@@ -29,6 +29,48 @@ test "a decimal comma in a whole number is refused, as a point is" {
     expect tab.value(field) == kept
     expect_refused(tab, words)
   }
+}
+
+test "a pause's days aren't cut to their limit" {
+  tab = open_tab("/")
+  tab.click("Pause: 28 days")
+  for typed in ["400", "0"] {
+    enter(tab, "Days", typed)
+    expect tab.value("Days") == "28"
+    expect_refused(tab, "Days has to be a whole number from 1 to 365.")
+  }
+}
+
+test "a figure with too many decimals isn't rounded, in German or in English" {
+  set_time_limit(120s)
+  tab = open_blank_tab()
+  tab.set_language(each("de-DE", "en-US"))
+  tab.visit("/")
+  tab.click("Figures")
+  load = "Floor load has to be a whole number from 0 to 50000, with no thousands separator."
+  for (field, typed, kept, words) in [
+    ("West: Floor load", "3.000", "3000", load),
+    ("West: Floor load", "3,000", "3000", load),
+    (
+      "West: Shrinkage",
+      "0.0003",
+      "0.3",
+      "Shrinkage has to be from 0 to 1, with two decimals at most.",
+    ),
+    ("West: Area", "0.64", "10", "Area has to be from 0.5 to 200, with one decimal at most."),
+  ] {
+    enter(tab, field, typed)
+    expect tab.value(field) == kept
+    expect_refused(tab, words)
+  }
+
+  tab.click("Corrections")
+  expect corrections_of(tab, 25) == "+60 +30 +84"
+  tab.click("Figures")
+  enter(tab, "West: Shrinkage", "0,25")
+  expect saved_plan(tab).design.supports.west.shrinkage == 0.25
+  tab.click("Corrections")
+  expect corrections_of(tab, 25) == "+58 +30 +84"
 }
 
 // Each part of the page that has numbers to enter, with the button that shows it.
