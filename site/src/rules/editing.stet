@@ -38,6 +38,9 @@ pub fn edited(take plan: Plan, change: Edit) -> Plan {
     }
   }
 
+  // An edit that's made saves the very number or date that it was given.
+  claim if succeeds { has_what_was_given(result, change) }
+
   // A cast floor keeps its pour date, its heights and its measurements, unless the edit is to that
   // very record.
   claim if succeeds {
@@ -99,6 +102,23 @@ spec fn is_about(change: Edit, clip: Clip) -> Bool {
     :set_pace(id, _) | :remove_clip(id) => id == clip.id
     :start_over(_) => true
     else => false
+  }
+}
+
+// A drag can ask for a start that's out of range, which no field passes on.
+spec fn has_what_was_given(plan: Plan, change: Edit) -> Bool {
+  match change {
+    :move_clip(id, start) if 0 <= start <= latest_start =>
+      every clip in plan.clips { clip.id != id or clip.start == start }
+    :resize_clip(id, length) => every clip in plan.clips { clip.id != id or clip.length == length }
+    :set_pace(id, pace) => every clip in plan.clips { clip.id != id or clip.pace == pace }
+    :set_target(target) => plan.target == target
+    :set_tolerance(tolerance) => plan.tolerance == tolerance
+    :set_design(design) => identical(plan.design, design)
+    :set_first_date(first_date) => plan.first_date == first_date
+    :set_cast_height(floor, support, height) =>
+      floor >= plan.cast.size or plan.cast[floor].heights.at(support) == height
+    else => true
   }
 }
 

@@ -1,6 +1,7 @@
 import test_tabs { BrowserTab, css, open_blank_tab, open_tab, role }
 import ../examples { Example }
 import ../rules/editing { edited }
+import ../rules/plan { Plan }
 import ../samples { corrections_of, enter, open_with, saved_plan }
 
 with test_tabs
@@ -82,22 +83,22 @@ table Part    | button: Str             | selector: Str {
 }
 
 // A field stands for the same one of the other supports, which `copies` counts.
-table Field     | part: Part   | label: Str               | copies: Int {
-  floors        | :pour        | "Floors"                 | 1
-  pace          | :pour        | "Days a floor"           | 1
-  days          | :pause       | "Days"                   | 1
-  tolerance     | :corrections | "Tolerance, mm"          | 1
-  floors_cast   | :corrections | "Floors cast"            | 1
-  cast_height   | :corrections | "Floor 1: Core height"   | 3
-  stiffness     | :figures     | "West: Stiffness"        | 3
-  area          | :figures     | "Core: Area"             | 3
-  floor_load    | :figures     | "East: Floor load"       | 3
-  cladding_load | :figures     | "West: Cladding load"    | 2
-  creep         | :figures     | "Core: Creep"            | 3
-  half_time     | :figures     | "East: Half time"        | 3
-  shrinkage     | :figures     | "West: Shrinkage"        | 3
-  storey_height | :figures     | "Storey height, 2.5–6 m" | 1
-  span          | :figures     | "West to east, 10–100 m" | 1
+table Field     | part: Part   | label: Str               | copies: Int | low: F64 | high: F64 | decimals: Size {
+  floors        | :pour        | "Floors"                 | 1           | 1.0      | 100.0     | 0
+  pace          | :pour        | "Days a floor"           | 1           | 1.0      | 30.0      | 0
+  days          | :pause       | "Days"                   | 1           | 1.0      | 365.0     | 0
+  tolerance     | :corrections | "Tolerance, mm"          | 1           | 1.0      | 25.0      | 0
+  floors_cast   | :corrections | "Floors cast"            | 1           | 0.0      | 40.0      | 0
+  cast_height   | :corrections | "Floor 1: Core height"   | 3           | -999.0   | 999.0     | 0
+  stiffness     | :figures     | "West: Stiffness"        | 3           | 10.0     | 250.0     | 0
+  area          | :figures     | "Core: Area"             | 3           | 0.5      | 200.0     | 1
+  floor_load    | :figures     | "East: Floor load"       | 3           | 0.0      | 50000.0   | 0
+  cladding_load | :figures     | "West: Cladding load"    | 2           | 0.0      | 50000.0   | 0
+  creep         | :figures     | "Core: Creep"            | 3           | 0.0      | 5.0       | 2
+  half_time     | :figures     | "East: Half time"        | 3           | 1.0      | 2000.0    | 0
+  shrinkage     | :figures     | "West: Shrinkage"        | 3           | 0.0      | 1.0       | 2
+  storey_height | :figures     | "Storey height, 2.5–6 m" | 1           | 2.5      | 6.0       | 2
+  span          | :figures     | "West to east, 10–100 m" | 1           | 10.0     | 100.0     | 0
 }
 
 fn with_a_cast_floor() -> BrowserTab { open_with(edited(Example.office.plan(), :cast_up_to(1))) }
@@ -132,4 +133,61 @@ test "the up and down keys step a whole number from what's typed, and not past i
   for _ in 0..2 { tab.press("up") }
   expect saved_plan(tab).tolerance == 25 and tab.value("Tolerance, mm") == "25"
   expect tab.is_visible("Tolerance has to be a whole number from 1 to 25.")
+}
+
+// Casting a floor would fix the storey height, so only the cast height's own test has one.
+fn open_at(field: Field) -> BrowserTab {
+  tab = if field == :cast_height { with_a_cast_floor() } else { open_with(Example.office.plan()) }
+  tab.click(field.part.button)
+  tab
+}
+
+fn saved_number(plan: Plan, field: Field) -> F64? {
+  supports = plan.design.supports
+  text = match field {
+    :floors => "{plan.clips[2].length}"
+    :pace => "{plan.clips[2].pace}"
+    :days => "{plan.clips[5].length}"
+    :tolerance => "{plan.tolerance}"
+    :floors_cast => "{plan.cast.size}"
+    :cast_height => "{plan.cast[0].heights.core}"
+    :stiffness => "{supports.west.stiffness}"
+    :area => "{supports.core.area}"
+    :floor_load => "{supports.east.floor_load}"
+    :cladding_load => "{supports.west.cladding_load}"
+    :creep => "{supports.core.creep}"
+    :half_time => "{supports.east.half_time}"
+    :shrinkage => "{supports.west.shrinkage}"
+    :storey_height => "{plan.design.storey_height}"
+    :span => "{plan.design.span}"
+  }
+
+  text.to_float()
+}
+
+test "every field saves a number as it's written, or refuses it with its range and decimals" {
+  set_time_limit(120s)
+  field = each(Field.all)
+  (tab, target, decimals) = (open_at(field), role(:field, field.label), field.decimals)
+  (before, shown) = (saved_plan(tab), tab.value(target))
+  least = [1.0, 0.1, 0.01][decimals]
+  for typed in [
+    (field.low - least).to_fixed(decimals),
+    (field.high + least).to_fixed(decimals),
+    (field.low + least * 0.6).to_fixed(decimals + 1),
+    field.high.to_fixed(decimals + 1).replace(".", ","),
+  ] {
+    enter(tab, target, typed)
+    expect saved_plan(tab) == before and tab.value(target) == shown
+    words = tab.texts(css(".toast")).join("").replace("−", "-")
+    expect words.contains("from {field.low} to {field.high}")
+    expect words.contains(["whole number", "one decimal", "two decimals"][decimals])
+    tab.click("Dismiss")
+  }
+
+  expect tab.is_disabled("Undo")
+  for number in [field.low, field.high - least, field.high] {
+    enter(tab, target, number.to_fixed(decimals).replace(".", ","))
+    expect saved_number(saved_plan(tab), field) == number.to_fixed(decimals).to_float()
+  }
 }
