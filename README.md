@@ -27,12 +27,25 @@ says so, as "Round steps" describes. It could instead keep the step and name the
   label has none.
 - **Watch.** Scrub the ruler, or press Play. A red floor is out of level, and a green one is within
   the tolerance. Click a floor to follow it over time.
-- **Figures** has each support's stiffness, area, loads, creep and shrinkage. A comma can be a
-  figure's decimal mark, but 20,000 is refused, since it could be two numbers.
+- **Figures** has each support's stiffness, area, loads, creep and shrinkage.
 - **Readings** has every floor's settlement, level and lean on the survey day.
 - **Corrections** has how much higher to cast each support, and replays the works with that done.
   Both tables download as CSV.
 - **Surveys** compares what's been measured with the forecast.
+
+## Entering numbers and dates
+
+**A number is saved just as it's written, or it's refused.** In every language and every field, an
+entry is refused if it's written with more decimals than the field keeps, or is outside its range.
+The message gives the range and the decimals allowed. Nothing is rounded or cut to a limit, and the
+old value stays.
+
+- The area and a survey's measurements keep one decimal. Creep, shrinkage and the storey height keep
+  two. All the rest are whole numbers.
+- The decimal mark is a point or a comma, except in a survey's lines, where it's a point.
+- Zeros count as decimals, so a load of 3.000 or 3,000 is refused. No number can have a thousands
+  separator or an exponent.
+- The up and down keys step the tolerance, Floors cast, and a clip's length and pace.
 
 ## Round steps
 

@@ -21,6 +21,10 @@ pub table Lane  | label: Str      | unit: Str | longest: Int {
   pause         | "Pause"         | "day"     | max_pause_days
 }
 
+pub fn Lane.length_label(self) -> Str {
+  if self == :pause { "Days" } else { "Floors" }
+}
+
 // `length` is in the lane's unit. `pace` is the working days that each floor takes, which a pause
 // doesn't use. A clip doesn't name its floors: it takes the lowest that are left when its turn
 // comes. A lane's clips go in the order of their `turn`, and then of their `start`.

@@ -1,6 +1,6 @@
 // The ways to change a plan. An edit is a value, so a drag can show one before it's made.
 import ./casting { CastFloor, TypedHeight, is_poured_on, lowest_disturbed }
-import ./clips { Clip, Day, Lane, Pace, Start, latest_start, max_floors }
+import ./clips { Clip, Day, Lane, Pace, Start, latest_start, max_floors, max_pause_days }
 import ./corrections { Step, Tolerance }
 import ./design { BySupport, Design, Support }
 import ./forecast { Forecast }
@@ -28,8 +28,8 @@ pub type Edit =
   | remove_survey(Day)
   | start_over(Plan)
 
-// A start or a length that's out of range stops at its limit, and an edit to a clip or a record
-// that has gone does nothing. One that would disturb a cast floor is refused.
+// A move or a stretch stops at its limit, and an edit to a clip or a record that has gone does
+// nothing. A length that's out of range is refused, and so is an edit that disturbs a cast floor.
 pub fn edited(take plan: Plan, change: Edit) -> Plan {
   // An edit loses nothing that was entered for another clip.
   claim if succeeds {
@@ -69,7 +69,7 @@ pub fn edited(take plan: Plan, change: Edit) -> Plan {
     :add_clip(clip) if clips.size < max_clips => with_clips(plan, clips + [clip])
     :add_clip(_) => plan
     :move_clip(id, start) => with_clips(plan, moved(clips, id, start))
-    :resize_clip(id, length) => with_clips(plan, resized(clips, id, length))
+    :resize_clip(id, length) => with_length(plan, id, length)
     :stretch_clip(id, until) => with_clips(plan, stretched(clips, id, until))
     :set_pace(id, pace) => with_clips(plan, with_clip(clips, id, clip => Clip { ..clip, pace }))
     :remove_clip(id) => with_clips(plan, clips.filter(clip => clip.id != id))
@@ -108,8 +108,9 @@ spec fn is_about(change: Edit, clip: Clip) -> Bool {
 // A drag can ask for a start that's out of range, which no field passes on.
 spec fn has_what_was_given(plan: Plan, change: Edit) -> Bool {
   match change {
-    :move_clip(id, start) if 0 <= start <= latest_start =>
-      every clip in plan.clips { clip.id != id or clip.start == start }
+    :move_clip(id, start) if 0 <= start <= latest_start => every clip in plan.clips {
+      clip.id != id or clip.start == start
+    }
     :resize_clip(id, length) => every clip in plan.clips { clip.id != id or clip.length == length }
     :set_pace(id, pace) => every clip in plan.clips { clip.id != id or clip.pace == pace }
     :set_target(target) => plan.target == target
@@ -238,12 +239,22 @@ fn with_clips(take plan: Plan, take clips: List<Clip>) -> Plan {
   fail Refusal.removes_floor(floor)
 }
 
+fn with_length(take plan: Plan, id: Int, length: Int) -> Plan {
+  for clip in plan.clips {
+    if clip.id == id and not (1 <= length <= clip.lane.longest) {
+      fail Refusal.length_outside(clip.lane)
+    }
+  }
+
+  with_clips(plan, resized(plan.clips, id, length))
+}
+
 fn with_clip(clips: [Clip], id: Int, change: fn(Clip) -> Clip) -> List<Clip> {
   clips.map(clip => if clip.id == id { change(clip) } else { clip })
 }
 
 fn resized(clips: [Clip], id: Int, length: Int) -> List<Clip> {
-  with_clip(clips, id, clip => Clip { ..clip, length: length.clamp(1, clip.lane.longest) })
+  with_clip(clips, id, clip => Clip { ..clip, length })
 }
 
 // A clip's floors may wait for pours and pauses, so its pace doesn't say where it would end. This
@@ -255,7 +266,7 @@ fn stretched(clips: [Clip], id: Int, until: Int) -> List<Clip> {
     :pour => longest.pours
     :west_cladding => longest.west_cladding
     :east_cladding => longest.east_cladding
-    :pause => return resized(clips, id, until - placed.from)
+    :pause => return resized(clips, id, (until - placed.from).clamp(1, max_pause_days))
   }
 
   misses = days[placed.first_floor..].map(day => (day + 1 - until).abs())

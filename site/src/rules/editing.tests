@@ -48,6 +48,13 @@ test "an edit to a clip that has gone does nothing" {
   expect edited(small_plan(), change) == small_plan()
 }
 
+test "a length that's out of range is refused, but a stretch stops at the limit" {
+  plan = edited(small_plan(), pause_from(20))
+  expect edited(plan, :resize_clip(1, each(0, 101))) fails :length_outside(:pour)
+  expect edited(plan, :resize_clip(3, 366)) fails :length_outside(:pause)
+  expect [0, 900].map(until => edited(plan, :stretch_clip(3, until)).clips[2].length) == [1, 365]
+}
+
 test "a move never adds or loses a clip or a floor" (id: u8, start: Int) {
   plan = edited(queued_pours(), :move_clip(id % 4, start))
   expect order(plan).sorted() == [1, 2, 3] and Schedule(plan.clips).pours.size == 7

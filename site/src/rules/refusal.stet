@@ -1,4 +1,5 @@
 // Why an edit wasn't made.
+import ./clips { Lane }
 import ./design { Support }
 import ./surveys { max_surveys }
 
@@ -8,6 +9,7 @@ pub type Refusal =
   | moves_floor(Size)
   | changes_storey_height
   | changes_first_date
+  | length_outside(Lane)
   | count_outside(floors: Size)
   | bad_line(line: Size, fault: Fault)
   | too_many_surveys
@@ -28,6 +30,8 @@ pub fn Refusal.words(self) -> Text {
     :moves_floor(floor) => "Floor {floor + 1} is cast, so its pour date can't change."
     :changes_storey_height => "The storey height can't change while a floor is cast."
     :changes_first_date => "The day that work begins can't change while a floor is cast."
+    :length_outside(lane) =>
+      "{lane.length_label()} has to be a whole number from 1 to {lane.longest}."
     :count_outside(floors) => "Floors cast has to be a whole number from 0 to {floors}."
     :bad_line(line, fault) => "Line {line + 1}: {fault.words()}"
     :too_many_surveys => "There are already {max_surveys} surveys. Delete one to make room."

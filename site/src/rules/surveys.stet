@@ -1,7 +1,7 @@
 // What a surveyor has measured, and the lines that it's entered as.
 import ./casting { CastFloor, Measured, Measurement }
 import ./clips { Day }
-import ./design { Support, Tenths }
+import ./numbers
 import ./refusal { Fault, Refusal }
 
 pub const max_surveys = 100
@@ -52,10 +52,4 @@ fn read_line(line: Str) -> (Size, Measured) {
   (floor, measured)
 }
 
-// Tenths alone would also read 1e2, and 1.000, which some people write for a thousand.
-fn read_measurement(typed: Str) -> Measurement? {
-  text = typed.trim().replace("−", "-")
-  if text.lower_ascii().has('e') { return none }
-  if text.cut('.').1 is some(decimals) and decimals.size > 1 { return none }
-  Measurement.of(try Tenths.read(text))
-}
+fn read_measurement(typed: Str) -> Measurement? { Measurement.of(try numbers.tenths(typed)) }

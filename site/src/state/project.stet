@@ -54,6 +54,8 @@ pub fn apply_or_fail(change: Edit) {
 
 pub fn refuse(refusal: Refusal) { toasts.show(refusal.words()) }
 
+pub fn refuse_entry(name: Str, allowed: Str) { toasts.show("{name} has to be {allowed}.") }
+
 pub fn go_back() {
   var next = copy @store.value
   if @history.undo(edit next) { @store.set(next) }

@@ -4,8 +4,8 @@ import extra/data_table { column }
 import widgets/dialog
 import ../rules/casting { TypedHeight }
 import ../rules/design { Support }
+import ../rules/numbers
 import ../state/project
-import ./entry
 import ./sheets { CastRow }
 import ./whole_field { WholeField }
 
@@ -19,7 +19,7 @@ pub view CastCount() {
 action set_count(typed: Text) {
   skip if running
 
-  count = Size.of(entry.whole(typed) else -1) else {
+  count = Size.of(numbers.whole(typed) else -1) else {
     project.refuse(:count_outside(project.forecast.schedule.pours.size))
     return
   }
@@ -86,10 +86,10 @@ pub view CastFloors(rows: List<CastRow>) {
 
 view HeightField(floor: Size, support: Support, height: Int) {
   fn set(typed: Str) {
-    if entry.whole(typed) is some(number) and TypedHeight.of(number) is some(mm) {
+    if numbers.whole(typed) is some(number) and TypedHeight.of(number) is some(mm) {
       project.apply(:set_cast_height(floor, support, mm))
     } else {
-      entry.refuse("A cast height", "a whole number from −999 to 999")
+      project.refuse_entry("A cast height", "a whole number from −999 to 999")
     }
   }
 

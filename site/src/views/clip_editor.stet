@@ -2,12 +2,12 @@
 import icons { Icon }
 import locale
 import ../rules/clips { Pace, latest_start, max_floors }
+import ../rules/numbers
 import ../rules/plan { Plan }
 import ../rules/schedule { Placed }
 import ../state/project
 import ../state/selection
 import ./date_field { DateField }
-import ./entry
 import ./whole_field { WholeField }
 
 pub view ClipEditor() {
@@ -25,21 +25,20 @@ pub view ClipEditor() {
 view ClipFields(placed: Placed) {
   live clip = placed.clip
   live plan = project.plan
-  live unit = if @clip.lane == :pause { "Days" } else { "Floors" }
 
   fn set_length(typed: Str) {
-    if entry.whole(typed) is some(length) {
+    if numbers.whole(typed) is some(length) {
       project.apply(:resize_clip(@clip.id, length))
     } else {
-      entry.refuse(@unit, "a whole number from 1 to {@clip.lane.longest}")
+      project.refuse(:length_outside(@clip.lane))
     }
   }
 
   fn set_pace(typed: Str) {
-    if entry.whole(typed) is some(number) and Pace.of(number) is some(pace) {
+    if numbers.whole(typed) is some(number) and Pace.of(number) is some(pace) {
       project.apply(:set_pace(@clip.id, pace))
     } else {
-      entry.refuse("Days a floor", "a whole number from 1 to 30")
+      project.refuse_entry("Days a floor", "a whole number from 1 to 30")
     }
   }
 
@@ -51,7 +50,7 @@ view ClipFields(placed: Placed) {
     on.pick={project.apply(:move_clip(@clip.id, @plan.day(value)))}
   />
   <label>
-    {@unit}
+    {@clip.lane.length_label()}
     <WholeField class="short" number={@clip.length} on.enter={set_length(value)}/>
   </label>
   if @clip.lane != :pause {

@@ -2,10 +2,10 @@
 import time { Date }
 import ../rules/design { Design, Span, StoreyHeight, Support }
 import ../rules/figure { Figure }
+import ../rules/numbers
 import ../rules/plan { FirstDate }
 import ../state/project
 import ./date_field { DateField }
-import ./entry
 
 pub view FiguresForm() {
   <p class="hint">
@@ -34,14 +34,11 @@ view FigureField(figure: Figure, support: Support) {
 
   fn set(typed: Str) {
     var design = project.plan.design
-    entered = entry.number(typed)
-    if entered is some(number)
-        and figure.set(design.supports.at(support), number) is some(figures) {
+    if figure.set(design.supports.at(support), typed) is some(figures) {
       design.supports.at(support) = figures
       project.apply(:set_design(design))
     } else {
-      advice = if entered is none and typed.has(',') { ", with no thousands separator" } else { "" }
-      entry.refuse(figure.label, "from {figure.range}{advice}")
+      project.refuse_entry(figure.label, figure.allowed())
     }
   }
 
@@ -61,18 +58,19 @@ view Layout() {
   live design = project.plan.design
 
   fn set_storey_height(typed: Str) {
-    if entry.hundredths(typed) is some(number) and StoreyHeight.of(number) is some(storey_height) {
+    if numbers.hundredths(typed) is some(number)
+        and StoreyHeight.of(number) is some(storey_height) {
       project.apply(:set_design(Design { ..@design, storey_height }))
     } else {
-      entry.refuse("Storey height", "from 2.5 to 6, with two decimals at most")
+      project.refuse_entry("Storey height", "from 2.5 to 6, with two decimals at most")
     }
   }
 
   fn set_span(typed: Str) {
-    if entry.whole(typed) is some(number) and Span.of(number) is some(span) {
+    if numbers.whole(typed) is some(number) and Span.of(number) is some(span) {
       project.apply(:set_design(Design { ..@design, span }))
     } else {
-      entry.refuse("West to east", "a whole number from 10 to 100")
+      project.refuse_entry("West to east", "a whole number from 10 to 100")
     }
   }
 

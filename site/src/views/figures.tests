@@ -58,7 +58,8 @@ test "a figure that's turned down says what its range is" {
   tab = open_with(small_plan())
   tab.click("Figures")
   enter(tab, "Core: Creep", "7")
-  expect tab.is_visible("Creep has to be from 0 to 5.") and tab.value("Core: Creep") == "0"
+  expect tab.is_visible("Creep has to be from 0 to 5, with two decimals at most.")
+    and tab.value("Core: Creep") == "0"
 }
 
 test "a support that's overloaded is named until it's made larger" {
@@ -122,10 +123,8 @@ test "a storey height can have the reader's own decimal mark" {
 test "letters in a figure are refused with its range, and leave nothing to undo" {
   tab = open_with(small_plan())
   tab.click("Figures")
-  for (typed, words) in [
-    ("abc", "Floor load has to be from 0 to 50000."),
-    ("20,000", "Floor load has to be from 0 to 50000, with no thousands separator."),
-  ] {
+  words = "Floor load has to be a whole number from 0 to 50000, with no thousands separator."
+  for typed in ["abc", "20,000"] {
     enter(tab, "West: Floor load", typed)
     expect tab.is_visible(words) and tab.count(css(".toast")) == 1
     expect tab.value("West: Floor load") == "20000" and tab.is_disabled("Undo")

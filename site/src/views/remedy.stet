@@ -5,11 +5,11 @@ import locale
 import extra/data_table { column }
 import ../rules/clips { last_day }
 import ../rules/corrections { Tolerance }
+import ../rules/numbers
 import ../state/project
 import ../state/viewer
 import ./cast_floors { CastCount, CastFloors, Misses }
 import ./date_field { DateField }
-import ./entry
 import ./sheets { band_rows, cast_rows, corrections_csv }
 import ./step { FinerStepNotice, StepField }
 import ./whole_field { WholeField }
@@ -79,10 +79,10 @@ view Goal() {
   live plan = project.plan
 
   fn set_tolerance(typed: Str) {
-    if entry.whole(typed) is some(number) and Tolerance.of(number) is some(tolerance) {
+    if numbers.whole(typed) is some(number) and Tolerance.of(number) is some(tolerance) {
       project.apply(:set_tolerance(tolerance))
     } else {
-      entry.refuse("Tolerance", "a whole number from 1 to 25")
+      project.refuse_entry("Tolerance", "a whole number from 1 to 25")
     }
   }
 
