@@ -1,5 +1,6 @@
 import test_tabs { BrowserTab, css, open_tab, wait }
-import ../samples { corrections_of, enter, saved_plan }
+import ../examples { Example }
+import ../samples { corrections_of, enter, open_with, saved_plan }
 
 with test_tabs
 
@@ -41,4 +42,82 @@ test "a wait doesn't let the day and month of a refused date through" {
   tab.click(css("h1"))
   plan = saved_plan(tab)
   expect "{plan.date(plan.target)}" == "2031-06-15"
+}
+
+table Field  | label: Str {
+  survey_day | "Survey day"
+  start      | "Start"
+  level_by   | "Level by"
+  first_date | "Work begins"
+}
+
+fn open_at(field: Field) -> BrowserTab {
+  tab = open_with(Example.office.plan())
+  tab.click("Pouring: Floors 27–40")
+  if field == :first_date { tab.click("Figures") }
+  expect tab.count(css("input[type=date]")) == 3
+  tab.focus(field.label)
+  tab
+}
+
+// All that a date can change: the plan, and the survey day.
+fn state(tab: BrowserTab) -> (Text?, Text?) {
+  (tab.stored(:local, "tower-plan"), tab.attribute("Scrub through time", "aria-valuenow"))
+}
+
+fn type_slowly(tab: BrowserTab, digits: Str) {
+  before = state(tab)
+  for digit in digits.chars {
+    tab.press("{digit}")
+    wait(1m)
+    expect state(tab) == before
+  }
+}
+
+test "every date field waits for the whole date, and makes one change of it" {
+  set_time_limit(120s)
+  field = each(Field.all)
+  tab = open_at(field)
+  type_slowly(tab, "04022029")
+  if each(true, false) { tab.press("enter") } else { tab.focus("Play") }
+  plan = saved_plan(tab)
+  day = match field {
+    :survey_day => state(tab).1?.to_int() else panic("there's a day")
+    :start => plan.clips[2].start
+    :level_by => plan.target
+    :first_date => 0
+  }
+
+  expect "{plan.date(day)}" == "2029-04-02" and tab.count(css(".toast")) == 0
+  if field != :survey_day { tab.click("Undo") }
+  expect saved_plan(tab) == Example.office.plan() and tab.is_disabled("Undo")
+}
+
+test "a date that's too late, or doesn't exist, changes nothing and is told its range" {
+  set_time_limit(120s)
+  field = each(Field.all)
+  tab = open_at(field)
+  (before, shown) = (state(tab), tab.value(field.label))
+  for digits in ["04022300", "040220299", "02302029"] {
+    tab.focus(field.label)
+    type_slowly(tab, digits)
+    tab.focus("Play")
+    expect state(tab) == before and tab.value(field.label) == shown and tab.is_disabled("Undo")
+    expect tab.has_text(css(".toast"), "{field.label} has to be a date from ")
+    tab.click("Dismiss")
+  }
+}
+
+test "a survey day can be typed slowly while the works are playing" {
+  tab = open_tab("/")
+  tab.set_frame_rate(5)
+  tab.click("Play")
+  tab.focus("Survey day")
+  for digit in "11152027".chars {
+    tab.press("{digit}")
+    wait(400ms)
+  }
+
+  tab.press("enter")
+  expect tab.value("Survey day") == "2027-11-15" and state(tab).1 == "259"
 }
