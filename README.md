@@ -47,6 +47,11 @@ old value stays.
   separator or an exponent.
 - The up and down keys step the tolerance, Floors cast, and a clip's length and pace.
 
+**A date is one change, however slowly it's typed.** It takes effect at Enter or when you leave its
+field, and not while you look at another window. One from the calendar takes effect as it's chosen,
+and leafing through the months changes nothing. A date that's out of range, unfinished or impossible
+is refused with its range. A click or a key in Survey day stops any playing.
+
 ## Round steps
 
 Crews raise their formwork with packers of one thickness, so "Step, mm" in Corrections can be 1, 2, 5

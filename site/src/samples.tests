@@ -138,6 +138,12 @@ pub fn enter(tab: BrowserTab, field: Str, text: Str) {
   tab.press("enter")
 }
 
+// What the page hears when its calendar closes on a date: a change, with no key.
+pub fn choose_date(tab: BrowserTab, field: Str, date: Str) {
+  tab.type(field, date)
+  tab.fire_event(field, "change")
+}
+
 // Each row of the table that's showing, with a space between its cells. Cast floors are left out.
 pub fn rows(tab: BrowserTab) -> List<Text> {
   width = tab.count(css(".sheet:not(.cast) th"))

@@ -1,5 +1,5 @@
-import test_tabs { BrowserTab, css, role, wait }
-import ../samples { enter, open_with, point_at_day, saved_plan, small_cast }
+import test_tabs { BrowserTab, css, role }
+import ../samples { choose_date, enter, open_with, point_at_day, saved_plan, small_cast }
 
 with test_tabs
 
@@ -37,12 +37,11 @@ test "the storey height and the first day are fixed while a floor is cast, and t
   expect saved_plan(tab).design.span == 30
 }
 
-test "a date that's refused as the typing rests isn't refused again on leaving its field" {
+test "a date that's refused as it's chosen isn't refused again on leaving its field" {
   tab = open_with(small_cast(2))
   tab.click("Pouring: Floors 1–4")
   for _ in 0..2 {
-    tab.type("Start", "2030-01-02")
-    wait(1s)
+    choose_date(tab, "Start", "2030-01-02")
     tab.focus("Play")
     expect tab.value("Start") == "2030-01-01"
     expect_refused(tab, "Floor 1 is cast, so its pour date can't change.")

@@ -1,6 +1,6 @@
 import test_tabs { BrowserTab, css, open_tab, wait }
 import ../examples { Example }
-import ../samples { corrections_of, enter, open_with, saved_plan }
+import ../samples { choose_date, corrections_of, enter, open_with, saved_plan }
 
 with test_tabs
 
@@ -120,4 +120,36 @@ test "a survey day can be typed slowly while the works are playing" {
 
   tab.press("enter")
   expect tab.value("Survey day") == "2027-11-15" and state(tab).1 == "259"
+}
+
+test "a date from the calendar takes effect without Enter, even after some typing" {
+  set_time_limit(120s)
+  field = each(Field.all)
+  tab = open_at(field)
+  before = state(tab)
+  press_each(tab, "04")
+  choose_date(tab, field.label, "2029-04-02")
+  expect state(tab) != before and tab.is_focused(field.label)
+  expect tab.value(field.label) == "2029-04-02"
+}
+
+test "a click on another part of a date, or a look at another window, doesn't end the entry" {
+  tab = open_at(:level_by)
+  before = state(tab)
+  press_each(tab, "0")
+  tab.point_at("Level by", 42.0, 14.0)
+  tab.pointer_down()
+  tab.pointer_up()
+  expect tab.value("Level by") == "2030-01-01"
+  tab.fire_event("Level by", "blur")
+  expect state(tab) == before
+}
+
+test "Enter on a date that doesn't exist says why, once" {
+  tab = open_at(:level_by)
+  press_each(tab, "0230")
+  tab.press("enter")
+  tab.focus("Play")
+  expect tab.count(css(".toast")) == 1 and tab.value("Level by") == "2030-03-01"
+  expect tab.is_visible("Level by has to be a date from Mar 1, 2027 to Feb 28, 2057.")
 }

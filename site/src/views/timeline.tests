@@ -37,8 +37,7 @@ test "cladding appears on its own face, on the day that it's hung" {
   tab.press("enter")
   expect tab.attribute("Scrub through time", "aria-valuenow") == "53"
   expect tab.count(css(".cladding")) == 0
-  tab.type("Survey day", "2030-02-24")
-  wait(1s)
+  enter(tab, "Survey day", "2030-02-24")
   expect tab.count(css(".cladding.west")) == 1 and tab.count(css(".cladding.east")) == 0
 }
 
