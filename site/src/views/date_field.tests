@@ -153,3 +153,29 @@ test "Enter on a date that doesn't exist says why, once" {
   expect tab.count(css(".toast")) == 1 and tab.value("Level by") == "2030-03-01"
   expect tab.is_visible("Level by has to be a date from Mar 1, 2027 to Feb 28, 2057.")
 }
+
+test "a month over 12 or a day over 31 is refused, unless it's typed again" {
+  set_time_limit(120s)
+  tab = open_at(:level_by)
+  for digits in ["15062031", "07322031"] {
+    tab.focus("Level by")
+    press_each(tab, digits)
+    tab.focus("Play")
+    expect tab.value("Level by") == "2030-03-01" and tab.is_disabled("Undo")
+    tab.click("Dismiss")
+  }
+
+  for (month, date) in [("06", "2030-06-01"), ("12", "2030-12-01")] {
+    tab.focus("Level by")
+    press_each(tab, "13")
+    tab.press("left")
+    press_each(tab, month)
+    tab.focus("Play")
+    expect tab.value("Level by") == date and tab.count(css(".toast")) == 0
+  }
+
+  tab.focus("Level by")
+  press_each(tab, "12312031")
+  tab.focus("Play")
+  expect tab.value("Level by") == "2031-12-31"
+}
