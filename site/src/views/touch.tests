@@ -1,0 +1,67 @@
+import test_tabs { BrowserTab, css, open_blank_tab }
+import ../samples { enter, rows, saved_plan }
+
+with test_tabs
+
+const east_cladding = "East cladding: Floors 1–40"
+
+// The office tower on a phone, ready for its survey of 15 November 2027.
+fn open_phone() -> BrowserTab {
+  tab = open_blank_tab()
+  tab.add_touch_screen()
+  tab.resize(390, 844)
+  tab.visit("/")
+  enter(tab, "Floors cast", "26")
+  tab.click("Surveys")
+  enter(tab, "Survey day", "2027-11-15")
+  tab
+}
+
+// Puts a finger on the middle of the target, moves it to each of these places from there, and lifts
+// it. Returns how far up the page has scrolled.
+fn swipe(tab: BrowserTab, target: Str, path: [(F64, F64)]) -> F64 {
+  size = tab.bounding_box(target)
+  (x, y) = (size.width / 2.0, size.height / 2.0)
+  tab.finger_down(target, x, y)
+  (from, top) = (tab.bounding_box(target), tab.bounding_box(css("main")).y)
+  for (right, down) in path {
+    tab.finger_move(
+      css("main"),
+      from.x + x + right,
+      from.y + y + down - tab.bounding_box(css("main")).y,
+    )
+  }
+
+  tab.finger_up()
+  top - tab.bounding_box(css("main")).y
+}
+
+test "a swipe to the survey's box scrolls the page, and keeps the survey's day" {
+  set_time_limit(120s)
+  tab = open_phone()
+  plan = saved_plan(tab)
+  for target in [css(".history"), css(".ruler"), east_cladding] {
+    tab.focus("Start from")
+    expect swipe(tab, target, [(12.0, -250.0)]) > 100.0
+    expect tab.value("Survey day") == "2027-11-15" and saved_plan(tab) == plan
+  }
+
+  tab.type(css("textarea"), "20, 30, 15, 40")
+  tab.click("Add to this survey")
+  expect tab.is_visible("Survey of Nov 15, 2027") and rows(tab)[2] == "20 East 40.0 65.3 -25.3"
+  expect tab.texts(css(".shares .east")) == ["East 285%"]
+}
+
+test "a tap or a sideways drag on the ruler sets the survey day" {
+  tab = open_phone()
+  tab.tap(css(".ruler"))
+  tapped = tab.value("Survey day")
+  _ = swipe(tab, css(".ruler"), [(-60.0, 10.0)])
+  expect (tapped, tab.value("Survey day")) == ("2028-02-10", "2027-09-15")
+}
+
+test "a sideways drag moves a clip" {
+  tab = open_phone()
+  _ = swipe(tab, east_cladding, [(40.0, 10.0)])
+  expect saved_plan(tab).clips[3].start == 219
+}
