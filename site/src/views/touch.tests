@@ -65,3 +65,56 @@ test "a sideways drag moves a clip" {
   _ = swipe(tab, east_cladding, [(40.0, 10.0)])
   expect saved_plan(tab).clips[3].start == 219
 }
+
+// All that a swipe could disturb.
+fn state(tab: BrowserTab) -> (Text?, Text, List<Text>) {
+  (tab.stored(:local, "tower-plan"), tab.value("Survey day"), tab.texts(css(".clip-editor")))
+}
+
+test "a swipe that's mainly up or down changes nothing, wherever on the timeline it begins" {
+  set_time_limit(120s)
+  target = each(
+    css(".ruler"),
+    css(".history"),
+    css(".lane[data-lane=pause]"),
+    "Pouring: Floors 27–40",
+    css(".clip[data-lane=east_cladding] .edge"),
+    "Move the target date",
+    "Add to Pause",
+  )
+
+  tab = open_phone()
+  before = state(tab)
+  tab.focus("Start from")
+  expect swipe(tab, target, [(-70.0, -150.0)]) > 50.0 and state(tab) == before
+  expect swipe(tab, target, [(12.0, 100.0)]) < -50.0 and state(tab) == before
+
+  // A thumb may set off to one side.
+  for aside in [-10.0, -30.0] {
+    tab.focus("Start from")
+    _ = swipe(tab, target, [(aside, 0.0), (aside, -150.0)])
+    expect state(tab).0 == before.0 and state(tab).1 == before.1
+  }
+}
+
+test "scrolling doesn't enter a half-typed figure, or stop the playing" {
+  tab = open_phone()
+  plan = saved_plan(tab)
+  tab.tap("Pouring: Floors 27–40")
+  tab.type("Days a floor", "2")
+  _ = swipe(tab, east_cladding, [(12.0, -100.0)])
+  expect saved_plan(tab) == plan and tab.is_focused("Days a floor")
+  tab.set_frame_rate(2)
+  tab.tap("Play")
+  _ = swipe(tab, css(".history"), [(12.0, -100.0)])
+  expect tab.is_visible("Stop")
+}
+
+test "a scrub that the browser takes over puts the day back" {
+  tab = open_phone()
+  tab.finger_down(css(".ruler"), 50.0, 10.0)
+  tab.finger_move(css(".ruler"), 200.0, 10.0)
+  expect tab.value("Survey day") != "2027-11-15"
+  tab.cancel_touch()
+  expect tab.value("Survey day") == "2027-11-15"
+}
