@@ -27,6 +27,9 @@ says so, as "Round steps" describes. It could instead keep the step and name the
   label has none.
 - **Watch.** Scrub the ruler, or press Play. A red floor is out of level, and a green one is within
   the tolerance. Click a floor to follow it over time.
+- **On a touch screen,** tap or drag sideways. A swipe that's mainly up or down scrolls the page, and
+  changes neither the day nor the plan, wherever on the timeline it begins. If it sets off well to one
+  side, the browser may not scroll, but it still changes neither.
 - **Figures** has each support's stiffness, area, loads, creep and shrinkage.
 - **Readings** has every floor's settlement, level and lean on the survey day.
 - **Corrections** has how much higher to cast each support, and replays the works with that done.

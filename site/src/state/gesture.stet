@@ -6,11 +6,12 @@ import ../rules/editing { Edit }
 import ../rules/schedule { Placed }
 import ./project
 import ./selection
+import ./stroke { Stroke }
 
 // What was taken hold of, as it was at that moment.
 pub type Grip = body(Placed) | right_edge(Placed) | target(day: Int)
 
-data Hold { grip: Grip, x: F64 }
+data Hold { grip: Grip, stroke: Stroke }
 
 var hold: Hold? = none
 
@@ -24,7 +25,7 @@ live drag = dragging.drag<Hold>(
 pub live is_dragging = @hold is not none
 
 pub fn begin(grip: Grip, event: PointerEvent) {
-  @drag.begin(Hold { grip, x: event.client_x }, event.handle, on_handle: true)
+  @drag.begin(Hold { grip, stroke: Stroke(event) }, event.handle, on_handle: true)
 }
 
 pub fn call_off() {
@@ -34,14 +35,27 @@ pub fn call_off() {
 
 fn lift(held: Hold) {
   @hold = held
-  if held.grip is :body(placed) | :right_edge(placed) { selection.choose(placed.clip.id) }
   follow()
 }
 
 fn follow() {
-  held = @hold else return
+  pointer = @drag.pointer
+  if edit @hold is some(held) { held.stroke.reach(pointer.x, pointer.y) }
+  Hold { grip, stroke } = @hold else return
+  if not stroke.is_drag() { return project.show_preview(none) }
+  if grip is :body(placed) | :right_edge(placed) { take_up(placed.clip.id) }
   tracks = page.rect("#tracks") else return
-  project.show_preview(edit_for(held.grip, (@drag.pointer.x - held.x) / tracks.width))
+  project.show_preview(edit_for(grip, (pointer.x - stroke.x) / tracks.width))
+}
+
+// A finger's drag doesn't move the focus, and choosing its clip would remove another clip's field
+// with the entry still in it.
+action take_up(id: Int) {
+  skip if running
+
+  Window.focus("clip-{id}")
+  await next_draw()
+  selection.choose(id)
 }
 
 // `share` is how far the pointer has gone, out of the timeline's width. A thing that's brought back

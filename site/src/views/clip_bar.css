@@ -37,7 +37,7 @@
 }
 
 .clip[aria-pressed="true"] { z-index: 1; outline: 2px solid white; outline-offset: 1px; }
-.clip, .flag { touch-action: none; }
+.clip, .flag { touch-action: pan-y; }
 .clip.idle { opacity: 0.5; }
 .edge { position: relative; flex: none; align-self: stretch; width: min(0.7rem, 40%); cursor: ew-resize; }
 .edge::after { content: ""; position: absolute; inset: 5px 3px 5px auto; width: 4px; border-inline: 1px solid; opacity: 0.55; }

@@ -15,13 +15,6 @@ pub fn percent_at(day: Int) -> F64 { (project.axis.position(day) * 100.0).round_
 pub view ClipBar(placed: Placed) {
   live id = placed.clip.id
 
-  // A finger's drag doesn't move the focus, and would remove another clip's field with its entry
-  // still in it.
-  fn take_hold(grip: gesture.Grip, event: PointerEvent) {
-    Window.focus("clip-{@id}")
-    gesture.begin(grip, event)
-  }
-
   <button
     id="clip-{@id}"
     class="clip plain"
@@ -32,7 +25,9 @@ pub view ClipBar(placed: Placed) {
     style.left="{percent_at(placed.from)}%"
     style.width="{(percent_at(placed.until) - percent_at(placed.from)).round_to(3)}%"
     on.click={selection.choose(@id)}
-    on.pointerdown={take_hold(:body(placed), event)}
+    on.pointerdown={gesture.begin(:body(placed), event)}
+    // In some browsers a tap doesn't move the focus, which has to leave another clip's field first.
+    on.pointerup={Window.focus("clip-{@id}")}
     on.keydown={
       if gesture.is_dragging { return }
       if event.key is "Delete" | "Backspace" { project.apply(:remove_clip(@id)) }
@@ -53,7 +48,7 @@ pub view ClipBar(placed: Placed) {
       class="edge"
       on.pointerdown={
         event.stop_propagation()
-        take_hold(:right_edge(placed), event)
+        gesture.begin(:right_edge(placed), event)
       }
     ></span>
   </button>

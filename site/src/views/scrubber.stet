@@ -1,28 +1,57 @@
 import locale
 import ../drawing/axis { Tick }
-import ../rules/clips { last_day }
+import ../rules/clips { Day, last_day }
 import ../state/project
+import ../state/stroke { Stroke }
 import ../state/viewer
 
-// A strip that's as wide as the timeline, where a press or a drag sets the survey day.
+data Press { id: Int, stroke: Stroke, day_before: Day, has_scrubbed: Bool = false }
+
+// A strip that's as wide as the timeline, where a click, a tap or a drag sets the survey day.
 pub view Scrubber(children: view(), ...div) {
-  var held_by: Int? = none
+  var press: Press? = none
+
+  // A tap waits for its click, which doesn't come if the finger scrolls, or stops a scroll.
+  var tapped: Day? = none
+
+  fn day_under(event: PointerEvent) -> Day { project.axis.day_at(event.x / event.width) }
 
   fn follow(event: PointerEvent) {
-    if @held_by == event.id { viewer.go_to(project.axis.day_at(event.x / event.width)) }
+    var held = @press else return
+    if held.id != event.id { return }
+    held.stroke.reach(event.client_x, event.client_y)
+    if held.stroke.is_drag() {
+      (held.has_scrubbed, @tapped) = (true, none)
+      viewer.go_to(day_under(event))
+    } else {
+      take_back()
+    }
+
+    @press = held
+  }
+
+  // A finger that set off sideways may turn out to be scrolling.
+  fn take_back() {
+    if @press is some(held) and held.has_scrubbed { viewer.go_to(held.day_before) }
   }
 
   <div
+    role="presentation"
     style.touch-action="pan-y"
     style.cursor="col-resize"
     on.pointerdown={
       if event.button != 0 { return }
-      @held_by = event.id
+      @press = Press { id: event.id, stroke: Stroke(event), day_before: viewer.day }
+      @tapped = day_under(event)
       follow(event)
     }
     on.pointermove={follow(event)}
-    on.pointerup={@held_by = none}
-    on.pointercancel={@held_by = none}
+    on.pointerup={@press = none}
+    on.pointercancel={
+      take_back()
+      (@press, @tapped) = (none, none)
+    }
+    on.click={if @tapped.take() is some(day) { viewer.go_to(day) }}
     ...
   >
     children()

@@ -41,7 +41,7 @@ test "a swipe to the survey's box scrolls the page, and keeps the survey's day" 
   tab = open_phone()
   plan = saved_plan(tab)
   for target in [css(".history"), css(".ruler"), east_cladding] {
-    tab.focus("Start from")
+    tab.scroll_by(css(".ruler"), 0.0, -1000.0)
     expect swipe(tab, target, [(12.0, -250.0)]) > 100.0
     expect tab.value("Survey day") == "2027-11-15" and saved_plan(tab) == plan
   }
@@ -85,13 +85,13 @@ test "a swipe that's mainly up or down changes nothing, wherever on the timeline
 
   tab = open_phone()
   before = state(tab)
-  tab.focus("Start from")
+  tab.scroll_by(css(".ruler"), 0.0, -1000.0)
   expect swipe(tab, target, [(-70.0, -150.0)]) > 50.0 and state(tab) == before
   expect swipe(tab, target, [(12.0, 100.0)]) < -50.0 and state(tab) == before
 
   // A thumb may set off to one side.
   for aside in [-10.0, -30.0] {
-    tab.focus("Start from")
+    tab.scroll_by(css(".ruler"), 0.0, -1000.0)
     _ = swipe(tab, target, [(aside, 0.0), (aside, -150.0)])
     expect state(tab).0 == before.0 and state(tab).1 == before.1
   }
