@@ -2,10 +2,9 @@ import test_tabs { css, open_tab }
 import ./examples { Example }
 import ./rules/casting { Measured }
 import ./rules/clips { Clip }
-import ./rules/design { BySupport, Design, Figures }
 import ./rules/editing { edited }
 import ./rules/plan { Plan }
-import ./samples { open_with, points, saved_plan, small_plan, small_surveyed }
+import ./samples { open_with, points, saved_plan, small_plan, small_surveyed, softest_plan }
 
 with test_tabs
 
@@ -75,32 +74,7 @@ test "the page survives someone who presses things at random" {
 
 test "the tallest, softest, slowest tower that can be entered still ends level" {
   set_time_limit(120s)
-  soft = Figures {
-    stiffness: 10,
-    area: 0.5,
-    floor_load: 50_000,
-    cladding_load: 50_000,
-    creep: 5,
-    half_time: 1,
-    shrinkage: 1,
-  }
-
-  stiff = Figures { ..soft, stiffness: 250, area: 200, floor_load: 0, creep: 0, shrinkage: 0 }
-  tab = open_with(Plan {
-    ..small_plan(),
-    design: Design {
-      storey_height: 6,
-      span: 10,
-      supports: BySupport { west: soft, core: soft, east: stiff },
-    },
-    clips: [
-      Clip { id: 1, lane: :pour, start: 3650, length: 100, pace: 30 },
-      Clip { id: 2, lane: :west_cladding, start: 3650, length: 100, pace: 30 },
-    ],
-    target: 10_957,
-    step: each(1, 10),
-  })
-
+  tab = open_with(Plan { ..softest_plan(), step: each(1, 10) })
   tab.click("30 years")
   expect tab.count(css(".slab.out")) == 100
   tab.click("Corrected")

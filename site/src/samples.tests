@@ -87,6 +87,34 @@ pub fn small_surveyed() -> Plan {
   plan
 }
 
+// The tallest, softest, slowest tower that can be entered.
+pub fn softest_plan() -> Plan {
+  soft = Figures {
+    stiffness: 10,
+    area: 0.5,
+    floor_load: 50_000,
+    cladding_load: 50_000,
+    creep: 5,
+    half_time: 1,
+    shrinkage: 1,
+  }
+
+  stiff = Figures { ..soft, stiffness: 250, area: 200, floor_load: 0, creep: 0, shrinkage: 0 }
+  Plan {
+    ..small_plan(),
+    design: Design {
+      storey_height: 6,
+      span: 10,
+      supports: BySupport { west: soft, core: soft, east: stiff },
+    },
+    clips: [
+      Clip { id: 1, lane: :pour, start: 3650, length: 100, pace: 30 },
+      Clip { id: 2, lane: :west_cladding, start: 3650, length: 100, pace: 30 },
+    ],
+    target: 10_957,
+  }
+}
+
 // A plan to generate, whose lowest floors are cast at any heights that could be typed.
 pub data Site { sketch: Sketch, heights: [[TypedHeight; 3]; 2] }
 

@@ -1,6 +1,7 @@
 import test_tabs { BrowserTab, css, open_tab }
 import ../examples { Example }
-import ../samples { open_with, rows }
+import ../rules/editing { edited }
+import ../samples { open_with, rows, softest_plan }
 
 with test_tabs
 
@@ -31,5 +32,26 @@ test "none of the supertall's levels is cut short" {
     tab.resize(width, 800)
     expect rows(tab)[0].starts_with("84 335.")
     expect not tab.overflows_horizontally(css(".sheet td"))
+  }
+}
+
+// A figure may be a cell's text, or be in a field. Figures is a form that's laid out as a table.
+const figures = ".sheet :is(td, input), .figures :is(input, .stress)"
+
+test "every table shows the longest figures whole, and the page never scrolls sideways" {
+  set_time_limit(120s)
+  plan = edited(each(softest_plan(), Example.supertall.plan()), :cast_up_to(50))
+  lines = "50,-999.9,999.9,-999.9"
+  tab = open_with(
+    edited(edited(plan, :add_measurements(10_957, lines)), :set_cast_height(49, :east, -999))
+  )
+  tab.click("30 years")
+
+  // A scrollbar leaves 305 px of 320.
+  tab.resize(each(305, 375, 700, 1366), 800)
+  for button in ["Corrections", "Surveys", "Figures", "Readings", "Off design", "Level"] {
+    tab.click(button)
+    expect tab.count(css(figures)) >= 15 and not tab.overflows_horizontally(css(figures))
+    expect not tab.overflows_horizontally(css("html"))
   }
 }
