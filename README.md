@@ -36,6 +36,8 @@ says so, as "Round steps" describes. It could instead keep the step and name the
   Both tables download as CSV.
 - **Surveys** compares what's been measured with the forecast.
 
+No figure in a table is cut short, at any width from 320 px. A table that can't fit scrolls sideways.
+
 ## Entering numbers and dates
 
 **A number is saved just as it's written, or it's refused.** In every language and every field, an

@@ -70,11 +70,14 @@ main {
 .pair { display: grid; grid-auto-flow: column; grid-auto-columns: minmax(0, 1fr); gap: 0.75rem; }
 .topic .sheet { flex: 0 1 auto; min-height: 6rem; max-height: 100%; margin-inline: 0; padding-inline: 0; }
 
-/* The columns share the width evenly. Left alone, the table gives all that's spare to the last. */
-.sheet table { table-layout: fixed; min-width: 0 !important; }
-.sheet :is(col, th) { width: auto !important; }
-.sheet th, .sheet td { padding: 0.3rem 0.35rem 0.3rem 0; height: auto; font-size: 0.9rem; }
+/* The columns share the width evenly, but none is narrower than its figures. If they don't all fit,
+   the table scrolls sideways. */
+.sheet table { table-layout: auto !important; min-width: 0 !important; }
+.sheet th { width: calc(100% / 5) !important; }
+.sheet:has(th:nth-child(6)) th { width: calc(100% / 6) !important; }
+.sheet th, .sheet td { padding: 0.3rem 0.375rem 0.3rem 0; height: auto; font-size: 0.9rem; }
 .sheet th { font-size: 0.8rem; }
+.sheet th button { max-width: none !important; }
 .sheet :is(.west, .core, .east) { color: var(--support); }
 .sheet .out { color: var(--out); font-weight: 600; }
 .goal { grid-auto-flow: row; grid-template-columns: minmax(0, 2.2fr) minmax(0, 1.5fr) minmax(0, 1fr) minmax(0, 1.15fr); gap: 0.5rem; white-space: nowrap; }
@@ -82,9 +85,8 @@ main {
 
 /* Two tables would squeeze each other, so the panel scrolls instead. */
 .topic:has(.cast) .sheet { flex: none; max-height: 30rem; }
-.sheet.cast :is(col, th):nth-child(2) { width: 6.2rem !important; }
 .topic .sheet.survey { min-height: 12rem; }
-.sheet input { width: calc(100% - 0.2rem); height: 1.5rem; min-height: 0; padding: 0 0.3rem; text-align: right; }
+.sheet input { width: calc(100% - 0.2rem); min-width: calc(var(--characters) * 1ch + 0.9rem); height: 1.5rem; min-height: 0; padding: 0 0.3rem; text-align: right; }
 .misses { padding-left: 0.7rem; border-left: 3px solid var(--out); font-size: 0.85rem; }
 .misses p { margin: 0; color: var(--out); font-weight: 600; }
 
@@ -119,5 +121,9 @@ dialog.help { width: min(40rem, 94vw); max-width: none; }
   .goal { grid-template-columns: repeat(2, minmax(0, 1fr)); }
   .sheet td { font-size: 0.78rem; }
   .sheet th { font-size: 0.72rem; }
-  .sheet.cast :is(col, th):nth-child(2) { width: 5.4rem !important; }
+}
+
+/* Only the sorted column keeps its arrow, which leaves the room to the figures. */
+@media (max-width: 24rem) {
+  .sheet th:not([aria-sort]) svg { display: none; }
 }

@@ -96,6 +96,7 @@ view HeightField(floor: Size, support: Support, height: Int) {
   <input
     class="{support.name}"
     aria-label="Floor {floor + 1}: {support.label} height"
+    style.--characters={"{height}".size}
     value="{height}"
     on.change={set(value)}
   />
