@@ -11,13 +11,6 @@ how much higher to cast each support so that the floors are level on a date that
 It has no server, and keeps one plan in the browser, so it asks before an example replaces yours.
 Stet's pages are experimental, and this one has only been tried in Chromium.
 
-## An open question
-
-**What should happen when a step is too coarse for the tolerance?** Rounding the office tower to
-10 mm would leave floors more than its 6 mm out of level, and the spec says that the corrections must
-bring every floor within the tolerance. So the tolerance wins, and the page uses a finer step and
-says so, as "Round steps" describes. It could instead keep the step and name the floors that miss.
-
 ## Using it
 
 - **Plan.** Drag the clips for pouring, cladding and pauses. A clip's right edge stretches it, and +
@@ -103,7 +96,7 @@ tabs between them. They're millimetres above the design level, within ±999.9.
 - Each floor must be cast, poured by that day, and given once. A number is written with one decimal
   at most, so 2.50 and 1e2 are refused. So is a line with both tabs and commas, since a comma there
   could be a decimal mark. The first bad line refuses them all. Blank lines are skipped, but count in
-  its number.
+  its number. In a line with no tabs, every comma is between two values.
 - A date has one survey, and new lines replace only their own floors. With 100 surveys kept, a new
   date is refused until one is deleted.
 - A survey shows each measurement, the reading expected from the cast heights and the current figures,
@@ -135,6 +128,12 @@ at most 100 floors and 60 clips, which start in its first ten years, and is foll
 - **A storey shortens by its design height,** though it's cast a little longer. This is a limit of the
   model. Counting the extra would move the examples' floors by up to 0.2 mm, which takes the supertall
   to 1.06 mm out at a tolerance of 1.
+
+## Known limits
+
+- A correction that falls on an exact half can round down. Its floor is still within the tolerance.
+- The labels of pauses that are close together can overlap.
+- A short window can hide the exaggeration slider.
 
 ## The rules, and how they're checked
 
@@ -170,10 +169,14 @@ These are proved for every plan, in [site/src/rules](site/src/rules) and
 - **An edit keeps every cast floor's pour date, heights and measurements,** except those that you ask
   it to change: by overtyping a height, measuring a floor again on the same day, deleting a survey,
   lowering the floors cast, or starting from an example.
-- **Cast floors stop no more than they must.** A change to the clips is refused just if it would
-  remove a cast floor or move its pour, and the refusal names the lowest such floor. Cast floors never
-  block a change to the supports' figures, the span, the target, the tolerance or the step. Any floor
-  of the plan can be cast, and begins with its suggested corrections.
+- **An edit that's made saves the very number or date that it's given:** a clip's length, pace or start,
+  the target, the tolerance, the step, the figures, the first day or a cast height. Only a start that's
+  outside the ten years, which a drag or an arrow key can ask for, is left out. Reading what you typed
+  is only tested.
+- **Cast floors stop no more than they must.** Unless its length is out of range, a change to a clip is
+  refused just if it would remove a cast floor or move its pour, and the refusal names the lowest such
+  floor. Cast floors never block a change to the supports' figures, the span, the target, the tolerance
+  or the step. Any floor of the plan can be cast, and begins with its suggested corrections.
 - **A survey's comparison has each measured floor once,** with its own measurements, cast heights and
   corrected reading. Each support's percentage is the nearest whole one, and is left out just if its
   forecast settlement adds up to under 1 mm.
@@ -187,8 +190,10 @@ These are proved for every plan, in [site/src/rules](site/src/rules) and
 The proofs begin with the plan as it's stored, and end with the numbers in the tables' rows and the
 corrections' CSV. They rely on the claims of Stet's own libraries. These are only tested:
 
-- That what you type is read as you meant it, and that an edit then does what you asked. The proofs
-  above say mainly what an edit keeps, and when it's refused.
+- That what you type is read as it's written, or refused. Every number's field is tried at its limits,
+  and every date's with a minute's wait after each key. The tests stand in for the browser's calendar.
+- That scrolling changes nothing, with Chromium's emulated touch and not a real phone.
+- That no figure in a table is cut short, at widths from 305 to 1920 px.
 - That the page shows the right day's numbers, with the right words and the step that's in use.
 - That the model is good physics and has the right units, against a tower worked out by hand and two
   other models on generated towers. One casts and stacks each storey to the crew's millimetres, and
@@ -205,7 +210,7 @@ corrections' CSV. They rely on the claims of Stet's own libraries. These are onl
   draws, lists, saves and downloads, with its dragging, keys and undo. The tests of the drags, the
   tolerance bands and the cladding's place have each been seen to catch planted mistakes.
 
-[REVIEWS.md](REVIEWS.md) has bugs that these tests missed.
+[REVIEWS.md](REVIEWS.md) has bugs that earlier tests missed. Those that remain are the known limits.
 
 The limits on a plan, such as each figure's range, the 60 clips and their distinct ids, and the 100
 surveys, are checked at run time, whenever it's edited or loaded. So is the rule that its clips pour

@@ -240,6 +240,10 @@ fn with_clips(take plan: Plan, take clips: List<Clip>) -> Plan {
 }
 
 fn with_length(take plan: Plan, id: Int, length: Int) -> Plan {
+  // A length is refused as out of range just if it is.
+  claim (fails :length_outside(_))
+    == any clip in plan.clips { clip.id == id and (length < 1 or length > clip.lane.longest) }
+
   for clip in plan.clips {
     if clip.id == id and not (1 <= length <= clip.lane.longest) {
       fail Refusal.length_outside(clip.lane)
