@@ -1,10 +1,11 @@
 import test_tabs { css, open_tab }
 import ./examples { Example }
+import ./page_helpers { open_with, points, saved_plan }
 import ./rules/casting { Measured }
 import ./rules/clips { Clip }
 import ./rules/editing { edited }
 import ./rules/plan { Plan }
-import ./samples { open_with, points, saved_plan, small_plan, small_surveyed, softest_plan }
+import ./samples { small_plan, small_surveyed, softest_plan }
 
 with test_tabs
 

@@ -1,6 +1,4 @@
 // A tower that's small enough to work out by hand, for tests of the rules and of the page.
-import json
-import test_tabs { BrowserTab, css, open_tab }
 import time { Date }
 import ./rules/casting { CastFloor, Measured, TypedHeight }
 import ./rules/clips { Clip, Day, Lane, Pace }
@@ -127,66 +125,4 @@ pub fn Site.plan(self) -> Plan {
   }
 
   Plan { ..plan, cast }
-}
-
-// Opens the page with this plan already saved.
-pub fn open_with(plan: Plan) -> BrowserTab {
-  tab = open_tab("/")
-  tab.store(:local, "tower-plan", json.encode(plan))
-  tab.reload()
-  tab
-}
-
-pub fn saved_plan(tab: BrowserTab) -> Plan {
-  json.try_decode<Plan>(tab.stored(:local, "tower-plan") else "") else panic("a plan is saved")
-}
-
-// The points of an SVG shape, as they're written.
-pub fn points(tab: BrowserTab, selector: Str) -> Text {
-  tab.attribute(css(selector), "points") else ""
-}
-
-// Some attributes of an SVG shape, to the hundredth.
-pub fn numbers(tab: BrowserTab, selector: Str, names: [Str]) -> List<F64> {
-  names.map(name => {
-    number = tab.attribute(css(selector), name)?.to_float() else panic("{selector} has no {name}")
-    number.round_to(2)
-  })
-}
-
-// Puts the pointer on a day of the small plan's timeline, whose first 120 days take 78% of the
-// width.
-pub fn point_at_day(tab: BrowserTab, selector: Str, day: F64) {
-  box = tab.bounding_box(css(selector))
-  tab.point_at(css(selector), box.width * 0.78 * day / 120.0, box.height / 2.0)
-}
-
-pub fn enter(tab: BrowserTab, field: Str, text: Str) {
-  tab.type(field, text)
-  tab.press("enter")
-}
-
-// What the page hears when its calendar closes on a date: a change, with no key.
-pub fn choose_date(tab: BrowserTab, field: Str, date: Str) {
-  tab.type(field, date)
-  tab.fire_event(field, "change")
-}
-
-// Each row of the table that's showing, with a space between its cells. Cast floors are left out.
-pub fn rows(tab: BrowserTab) -> List<Text> {
-  width = tab.count(css(".sheet:not(.cast) th"))
-  tab.texts(css(".sheet:not(.cast) td:has(*), .sheet:not(.cast) td:not(:empty)"))
-    .chunks(width)
-    .map(cells => cells.join(" "))
-}
-
-// The figures in the row of Corrections that has this floor.
-pub fn corrections_of(tab: BrowserTab, floor: Int) -> Text {
-  for row in rows(tab) {
-    cells = row.split_text(" ")
-    ends = cells[0].split_text("–").filter_map(number => number.to_int())
-    if ends[0] <= floor <= ends[ends.size - 1] { return cells[1..4].join(" ") }
-  }
-
-  panic("no row has floor {floor}")
 }

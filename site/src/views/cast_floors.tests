@@ -1,13 +1,10 @@
 import test_tabs { BrowserTab, css, open_tab }
 import ../examples { Example }
+import ../page_helpers { enter, heights, open_with, rows, saved_plan }
 import ../rules/editing { edited }
-import ../samples { enter, heavier_east, open_with, rows, saved_plan, small_cast, small_plan }
+import ../samples { heavier_east, small_cast, small_plan }
 
 with test_tabs
-
-fn heights(tab: BrowserTab, floor: Int) -> Text {
-  Support.all.map(support => tab.value("Floor {floor}: {support.label} height")).join("/")
-}
 
 fn named(tab: BrowserTab) -> List<Text> { tab.texts(css(".misses li")) }
 

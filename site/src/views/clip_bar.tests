@@ -1,7 +1,8 @@
 import test_tabs { BrowserTab, css, open_tab, role }
+import ../page_helpers { enter, open_with, point_at_day }
 import ../rules/clips { Clip }
 import ../rules/plan { Plan }
-import ../samples { enter, open_with, point_at_day, small_plan }
+import ../samples { small_plan }
 
 with test_tabs
 

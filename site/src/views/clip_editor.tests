@@ -1,9 +1,9 @@
-import json
 import test_tabs { BrowserTab, css, open_tab, role }
 import ../examples { Example }
+import ../page_helpers { enter, open_with, saved_plan }
 import ../rules/clips { Clip, latest_start }
 import ../rules/plan { Plan }
-import ../samples { enter, open_with, small_plan }
+import ../samples { small_plan }
 
 with test_tabs
 
@@ -121,7 +121,7 @@ test "an entry in any of a clip's fields is kept, however another clip is chosen
   }
 
   expect tab.attribute(css(".clip[data-lane=pour]"), "aria-pressed") == "false"
-  pour = json.decode<Plan>(tab.stored(:local, "tower-plan") else "").clips[0]
+  pour = saved_plan(tab).clips[0]
   expect (pour.start, pour.length, pour.pace) == expected
 }
 
@@ -149,7 +149,7 @@ test "whatever a person has changed, no example replaces it unasked" {
     tab.click("Start from")
     tab.click(example.label)
     tab.press("escape")
-    expect json.try_decode<Plan>(tab.stored(:local, "tower-plan") else "") == own
+    expect saved_plan(tab) == own
   }
 }
 

@@ -1,13 +1,8 @@
 import test_tabs { BrowserTab, css, open_tab, wait }
 import ../examples { Example }
-import ../samples { choose_date, corrections_of, enter, open_with, saved_plan }
+import ../page_helpers { choose_date, corrections_of, enter, open_with, press_each, saved_plan }
 
 with test_tabs
-
-// The digits go where the focus is, which starts on the month.
-fn press_each(tab: BrowserTab, digits: Str) {
-  for digit in digits.chars { tab.press("{digit}") }
-}
 
 test "a wait in the middle of a clip's start doesn't reorder the clips" {
   tab = open_tab("/")

@@ -1,10 +1,10 @@
 import json
 import test_tabs { css, open_blank_tab, open_tab }
 import ../examples { Example }
+import ../page_helpers { enter, open_with, rows, saved_plan }
 import ../rules/design { Figures }
 import ../rules/forecast { Forecast }
-import ../rules/plan { Plan }
-import ../samples { enter, open_with, rows, saved_plan, small_plan }
+import ../samples { small_plan }
 
 with test_tabs
 
@@ -35,7 +35,7 @@ test "each field sets its own figure, of its own support" {
 
   (expected.design.storey_height, expected.design.span) = (3.25, 44)
   expected.first_date = Date { year: 2031, month: 5, day: 6 }
-  expect json.try_decode<Plan>(tab.stored(:local, "tower-plan") else "") == expected
+  expect saved_plan(tab) == expected
 }
 
 test "a core that's half as stiff needs twice the correction" {
@@ -117,7 +117,7 @@ test "a storey height can have the reader's own decimal mark" {
   tab.visit("/")
   tab.click("Figures")
   enter(tab, "Storey height, 2.5–6 m", "3,5")
-  expect json.decode<Plan>(tab.stored(:local, "tower-plan") else "").design.storey_height == 3.5
+  expect saved_plan(tab).design.storey_height == 3.5
 }
 
 test "letters in a figure are refused with its range, and leave nothing to undo" {

@@ -1,6 +1,7 @@
 import test_tabs { BrowserTab, css }
+import ../page_helpers { numbers, open_with, points }
 import ../rules/plan { Plan }
-import ../samples { numbers, open_with, points, small_plan }
+import ../samples { small_plan }
 
 with test_tabs
 

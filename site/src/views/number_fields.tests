@@ -1,44 +1,36 @@
-import test_tabs { BrowserTab, css, open_blank_tab, open_tab, role }
+import test_tabs { BrowserTab, css, open_blank_tab, role }
 import ../examples { Example }
+import ../page_helpers {
+  corrections_of, enter, expect_refused, open_with, press_each, reload_with, saved_plan,
+}
 import ../rules/editing { edited }
 import ../rules/plan { Plan }
-import ../samples { corrections_of, enter, open_with, saved_plan }
 
 with test_tabs
 
-// Presses each key in turn, so that the browser can drop one as it would a person's.
-fn key_in(tab: BrowserTab, field: Str, text: Str) {
-  tab.press_in(field, "ctrl+a")
-  for char in text.chars { tab.press("{char}") }
-}
-
-fn expect_refused(tab: BrowserTab, words: Str) {
-  expect tab.is_visible(words) and tab.count(css(".toast")) == 1 and tab.is_disabled("Undo")
-  tab.click("Dismiss")
-}
-
 test "a decimal comma in a whole number is refused, as a point is" {
-  tab = open_tab("/")
+  tab = open_with(Example.office.plan())
   tab.click("Pouring: Floors 27–40")
   for (field, kept, words) in [
     ("Tolerance, mm", "6", "Tolerance has to be a whole number from 1 to 25."),
     ("Floors cast", "0", "Floors cast has to be a whole number from 0 to 40."),
     ("Days a floor", "8", "Days a floor has to be a whole number from 1 to 30."),
   ] {
-    key_in(tab, field, "2,5")
+    tab.press_in(field, "ctrl+a")
+    press_each(tab, "2,5")
     tab.press("enter")
     expect tab.value(field) == kept
-    expect_refused(tab, words)
+    expect_refused(tab, words, Example.office.plan())
   }
 }
 
 test "a pause's days aren't cut to their limit" {
-  tab = open_tab("/")
+  tab = open_with(Example.office.plan())
   tab.click("Pause: 28 days")
   for typed in ["400", "0"] {
     enter(tab, "Days", typed)
     expect tab.value("Days") == "28"
-    expect_refused(tab, "Days has to be a whole number from 1 to 365.")
+    expect_refused(tab, "Days has to be a whole number from 1 to 365.", Example.office.plan())
   }
 }
 
@@ -47,6 +39,7 @@ test "a figure with too many decimals isn't rounded, in German or in English" {
   tab = open_blank_tab()
   tab.set_language(each("de-DE", "en-US"))
   tab.visit("/")
+  reload_with(tab, Example.office.plan())
   tab.click("Figures")
   load = "Floor load has to be a whole number from 0 to 50000, with no thousands separator."
   for (field, typed, kept, words) in [
@@ -62,7 +55,7 @@ test "a figure with too many decimals isn't rounded, in German or in English" {
   ] {
     enter(tab, field, typed)
     expect tab.value(field) == kept
-    expect_refused(tab, words)
+    expect_refused(tab, words, Example.office.plan())
   }
 
   tab.click("Corrections")
@@ -117,7 +110,8 @@ test "every field holds each key that's typed in it, so the page judges what was
   tab = with_a_cast_floor()
   for field in Field.all {
     tab.click(field.part.button)
-    key_in(tab, role(:field, field.label), "1,2.'x-3")
+    tab.press_in(role(:field, field.label), "ctrl+a")
+    press_each(tab, "1,2.'x-3")
     expect tab.value(role(:field, field.label)) == "1,2.'x-3"
     tab.press("enter")
     expect tab.count(css(".toast")) == 1 and tab.is_disabled("Undo")
@@ -126,10 +120,11 @@ test "every field holds each key that's typed in it, so the page judges what was
 }
 
 test "the up and down keys step a whole number from what's typed, and not past its range" {
-  tab = open_tab("/")
+  tab = open_with(Example.office.plan())
   tab.press_in("Tolerance, mm", "down")
   expect saved_plan(tab).tolerance == 5
-  key_in(tab, "Tolerance, mm", "24")
+  tab.press_in("Tolerance, mm", "ctrl+a")
+  press_each(tab, "24")
   for _ in 0..2 { tab.press("up") }
   expect saved_plan(tab).tolerance == 25 and tab.value("Tolerance, mm") == "25"
   expect tab.is_visible("Tolerance has to be a whole number from 1 to 25.")

@@ -1,9 +1,10 @@
 import csv
-import test_tabs { css, role, wait }
+import test_tabs { css, wait }
 import ../examples { Example }
+import ../page_helpers { enter, open_with, rows }
 import ../rules/clips { Clip, Day, last_day }
 import ../rules/plan { Plan }
-import ../samples { enter, open_with, rows, small_plan }
+import ../samples { small_plan }
 
 with test_tabs
 

@@ -1,6 +1,7 @@
 import test_tabs { css, wait }
+import ../page_helpers { enter, numbers, open_with, points }
 import ../rules/plan { Plan }
-import ../samples { enter, heavier_east, numbers, open_with, points, small_cast, small_plan }
+import ../samples { heavier_east, small_cast, small_plan }
 
 with test_tabs
 

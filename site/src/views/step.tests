@@ -1,6 +1,7 @@
 import test_tabs { BrowserTab, css, open_tab, wait }
+import ../page_helpers { enter, heights, open_with, rows, saved_plan }
 import ../rules/plan { Plan }
-import ../samples { enter, open_with, rows, saved_plan, small_plan, small_surveyed }
+import ../samples { small_plan, small_surveyed }
 
 with test_tabs
 
@@ -10,10 +11,6 @@ fn open_at(tolerance: Str) -> BrowserTab {
   tab = open_with(small_plan())
   enter(tab, "Tolerance, mm", tolerance)
   tab
-}
-
-fn heights(tab: BrowserTab, floor: Int) -> Text {
-  ["West", "Core", "East"].map(support => tab.value("Floor {floor}: {support} height")).join("/")
 }
 
 fn notices(tab: BrowserTab) -> List<Text> { tab.texts(css(".finer-step p")) }

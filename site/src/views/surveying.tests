@@ -1,8 +1,7 @@
 import test_tabs { BrowserTab, css, open_tab }
 import ../examples { Example }
-import ../samples {
-  enter, numbers, open_with, rows, saved_plan, small_cast, small_plan, small_surveyed,
-}
+import ../page_helpers { enter, numbers, open_with, rows, saved_plan }
+import ../samples { small_cast, small_plan, small_surveyed }
 
 with test_tabs
 

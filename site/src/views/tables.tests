@@ -1,7 +1,8 @@
 import test_tabs { BrowserTab, css, open_tab }
 import ../examples { Example }
+import ../page_helpers { open_with, rows }
 import ../rules/editing { edited }
-import ../samples { open_with, rows, softest_plan }
+import ../samples { softest_plan }
 
 with test_tabs
 

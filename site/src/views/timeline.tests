@@ -1,5 +1,6 @@
 import test_tabs { css, wait }
-import ../samples { enter, open_with, point_at_day, small_plan }
+import ../page_helpers { enter, open_with, point_at_day }
+import ../samples { small_plan }
 
 with test_tabs
 

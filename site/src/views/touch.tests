@@ -1,5 +1,5 @@
 import test_tabs { BrowserTab, css, open_blank_tab }
-import ../samples { enter, rows, saved_plan }
+import ../page_helpers { enter, rows, saved_plan }
 
 with test_tabs
 

@@ -1,7 +1,8 @@
 // At ×200 the small plan's storeys are 40 units, its faces are at 100 and 300, and a millimetre
 // is 2.
 import test_tabs { css }
-import ../samples { enter, numbers, open_with, points, small_cast, small_plan }
+import ../page_helpers { enter, numbers, open_with, points }
+import ../samples { small_cast, small_plan }
 
 with test_tabs
 
