@@ -1,9 +1,9 @@
 import widgets/tabs
 import ../rules/design { Support }
 import ../state/project
+import ./corrections { Corrections }
 import ./figures { FiguresForm }
 import ./readings { Readings }
-import ./remedy { Remedy }
 import ./surveying { Surveying }
 
 table Topic   | label: Str {
@@ -33,7 +33,7 @@ pub view Panel() {
     </tabs.Tabs>
     <tabs.Panel id="topics" class="topic">
       match @topic {
-        :corrections => <Remedy/>
+        :corrections => <Corrections/>
         :readings => <Readings/>
         :surveys => <Surveying/>
         :figures => <FiguresForm/>

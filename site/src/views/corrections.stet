@@ -14,7 +14,7 @@ import ./sheets { band_rows, cast_rows, corrections_csv }
 import ./step { FinerStepNotice, StepField }
 import ./whole_field { WholeField }
 
-pub view Remedy() {
+pub view Corrections() {
   live columns = [
     column("floor", "Floors"),
     column("west", "West"),
