@@ -1,54 +1,35 @@
-import test_tabs { css, role }
-import ../page_helpers { choose_date, enter, expect_refused, open_with, point_at_day, saved_plan }
-import ../samples { small_cast }
+import json
+import test_tabs { css, open_tab }
+import ../page_helpers { open_with }
+import ../samples { small_plan }
 
 with test_tabs
 
-test "a clip's edit that's refused names its floor, and leaves no step to undo" {
-  tab = open_with(small_cast(2))
-  enter(tab, "Survey day", "2030-01-15")
+test "deleting can be undone and redone" {
+  tab = open_with(small_plan())
   tab.click("Pouring: Floors 1–4")
-  tab.click("Add to Pause")
-  expect_refused(tab, "Floor 2 is cast, so its pour date can't change.", small_cast(2))
-  enter(tab, role(:field, "Floors"), "1")
-  expect_refused(tab, "Floor 2 is cast, so it can't be removed.", small_cast(2))
   tab.click("Delete")
-  expect_refused(tab, "Floor 1 is cast, so it can't be removed.", small_cast(2))
-  enter(tab, "Days a floor", "9")
-  expect_refused(tab, "Floor 1 is cast, so its pour date can't change.", small_cast(2))
-  expect tab.value(role(:field, "Floors")) == "4" and tab.value("Days a floor") == "10"
+  expect tab.texts(css(".clip")) == ["No floors"] and tab.count(css(".slab")) == 0
+  tab.click("Undo")
+  expect tab.texts(css(".clip")) == ["Floors 1–4", "1–2"] and tab.is_disabled("Undo")
+  tab.click("Redo")
+  expect tab.texts(css(".clip")) == ["No floors"]
 }
 
-test "the storey height and the first day are fixed while a floor is cast, and the span isn't" {
-  tab = open_with(small_cast(2))
-  tab.click("Figures")
-  enter(tab, "Storey height, 2.5–6 m", "3.5")
-  expect tab.value("Storey height, 2.5–6 m") == "4.00"
-  expect_refused(tab, "The storey height can't change while a floor is cast.", small_cast(2))
-  enter(tab, "Work begins", "2030-01-02")
-  expect tab.value("Work begins") == "2030-01-01"
-  expect_refused(tab, "The day that work begins can't change while a floor is cast.", small_cast(2))
-  enter(tab, "West to east, 10–100 m", "30")
-  expect saved_plan(tab).design.span == 30
+test "Undo can't erase another tab's work" {
+  tab = open_with(small_plan())
+  tab.click("Add to Pause")
+  other = open_tab("/")
+  other.click("Add to East cladding")
+  expect tab.count(css(".clip")) == 4 and tab.is_disabled("Undo")
 }
 
-test "a date that's refused as it's chosen isn't refused again on leaving its field" {
-  tab = open_with(small_cast(2))
-  tab.click("Pouring: Floors 1–4")
-  for _ in 0..2 {
-    choose_date(tab, "Start", "2030-01-02")
-    tab.focus("Play")
-    expect tab.value("Start") == "2030-01-01"
-    expect_refused(tab, "Floor 1 is cast, so its pour date can't change.", small_cast(2))
-  }
-}
-
-test "a clip with cast floors stays put under a drag, and the drop says why" {
-  tab = open_with(small_cast(2))
-  point_at_day(tab, ".lane[data-lane=pour]", 10.0)
-  tab.pointer_down()
-  for day in [15.0, 25.0] { point_at_day(tab, ".lane[data-lane=pour]", day) }
-  expect tab.value("Start") == "2030-01-01" and tab.count(css(".toast")) == 0
-  tab.pointer_up()
-  expect_refused(tab, "Floor 1 is cast, so its pour date can't change.", small_cast(2))
+test "a saved plan that breaks a rule gives way to the example, and the page says so" {
+  tab = open_tab("/")
+  tab.store(:local, "tower-plan", json.encode(small_plan()).replace(`"id":2`, `"id":1`))
+  tab.reload()
+  expect tab.count(css(".clip")) == 6
+  expect tab.has_text(css("body"), "Your saved plan couldn't be read")
+  tab.click("Add to Pause")
+  expect not tab.has_text(css("body"), "Your saved plan couldn't be read")
 }

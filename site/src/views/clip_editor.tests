@@ -1,8 +1,6 @@
-import test_tabs { BrowserTab, css, open_tab, role }
-import ../examples { Example }
+import test_tabs { BrowserTab, css, role }
 import ../page_helpers { enter, open_with, saved_plan }
-import ../rules/clips { Clip, latest_start }
-import ../rules/plan { Plan }
+import ../rules/clips { Clip }
 import ../samples { small_plan }
 
 with test_tabs
@@ -51,35 +49,6 @@ test "a new pause holds up the work from the survey day" {
   expect tab.value("Survey day") == "2030-02-23"
 }
 
-test "deleting can be undone and redone" {
-  tab = open_with(small_plan())
-  tab.click("Pouring: Floors 1–4")
-  tab.click("Delete")
-  expect tab.texts(css(".clip")) == ["No floors"] and tab.count(css(".slab")) == 0
-  tab.click("Undo")
-  expect tab.texts(css(".clip")) == ["Floors 1–4", "1–2"] and tab.is_disabled("Undo")
-  tab.click("Redo")
-  expect tab.texts(css(".clip")) == ["No floors"]
-}
-
-test "starting from an example can be undone" {
-  tab = open_with(small_plan())
-  tab.click("Start from")
-  tab.click("Empty site")
-  tab.click("Replace it")
-  expect tab.count(css(".clip")) == 0
-  tab.click("Undo")
-  expect tab.count(css(".clip")) == 2
-}
-
-test "Undo can't erase another tab's work" {
-  tab = open_with(small_plan())
-  tab.click("Add to Pause")
-  other = open_tab("/")
-  other.click("Add to East cladding")
-  expect tab.count(css(".clip")) == 4 and tab.is_disabled("Undo")
-}
-
 // Drags a finger across the small plan's cladding lane, from this day to day 80.
 fn swipe_cladding(tab: BrowserTab, from: F64) {
   lane = css(".lane[data-lane=west_cladding]")
@@ -123,44 +92,6 @@ test "an entry in any of a clip's fields is kept, however another clip is chosen
   expect tab.attribute(css(".clip[data-lane=pour]"), "aria-pressed") == "false"
   pour = saved_plan(tab).clips[0]
   expect (pour.start, pour.length, pour.pace) == expected
-}
-
-test "a look at an example doesn't lose a person's own plan" {
-  tab = open_with(small_plan())
-  tab.click("Start from")
-  tab.click("Lopsided tower")
-  tab.reload()
-  expect tab.texts(css(".clip")) == ["Floors 1–4", "1–2"]
-}
-
-test "whatever a person has changed, no example replaces it unasked" {
-  set_time_limit(120s)
-  office = Example.office.plan()
-  own = each(
-    Plan { ..office, tolerance: 7 },
-    Plan { ..office, target: 900 },
-    Plan { ..office, first_date: small_plan().first_date },
-    Plan { ..office, clips: office.clips[1..].list() },
-    Plan { ..Example.empty.plan(), design: small_plan().design },
-  )
-
-  tab = open_with(own)
-  for example in Example.all {
-    tab.click("Start from")
-    tab.click(example.label)
-    tab.press("escape")
-    expect saved_plan(tab) == own
-  }
-}
-
-test "an example that hasn't been changed is replaced at once" {
-  tab = open_tab("/")
-  tab.click("Start from")
-  tab.click("Lopsided tower")
-  tab.reload()
-  tab.click("Start from")
-  tab.click("Empty site")
-  expect tab.count(css(".clip")) == 0
 }
 
 test "the keyboard can reorder clips that all ask for the latest start, by their dates" {

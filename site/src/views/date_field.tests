@@ -1,6 +1,9 @@
 import test_tabs { BrowserTab, css, open_tab, wait }
 import ../examples { Example }
-import ../page_helpers { choose_date, corrections_of, enter, open_with, press_each, saved_plan }
+import ../page_helpers {
+  choose_date, corrections_of, enter, expect_refused, open_with, press_each, saved_plan,
+}
+import ../samples { small_cast }
 
 with test_tabs
 
@@ -173,4 +176,15 @@ test "a month over 12 or a day over 31 is refused, unless it's typed again" {
   press_each(tab, "12312031")
   tab.focus("Play")
   expect tab.value("Level by") == "2031-12-31"
+}
+
+test "a date that's refused as it's chosen isn't refused again on leaving its field" {
+  tab = open_with(small_cast(2))
+  tab.click("Pouring: Floors 1–4")
+  for _ in 0..2 {
+    choose_date(tab, "Start", "2030-01-02")
+    tab.focus("Play")
+    expect tab.value("Start") == "2030-01-01"
+    expect_refused(tab, "Floor 1 is cast, so its pour date can't change.", small_cast(2))
+  }
 }

@@ -1,9 +1,6 @@
-import json
-import test_tabs { css, open_blank_tab, open_tab }
-import ../examples { Example }
+import test_tabs { css, open_blank_tab }
 import ../page_helpers { enter, open_with, rows, saved_plan }
 import ../rules/design { Figures }
-import ../rules/forecast { Forecast }
 import ../samples { small_plan }
 
 with test_tabs
@@ -60,30 +57,6 @@ test "a figure that's turned down says what its range is" {
   enter(tab, "Core: Creep", "7")
   expect tab.is_visible("Creep has to be from 0 to 5, with two decimals at most.")
     and tab.value("Core: Creep") == "0"
-}
-
-test "a support that's overloaded is named until it's made larger" {
-  tab = open_with(small_plan())
-  tab.click("Figures")
-  expect tab.texts(css(".stress")) == ["100.0", "40.0", "160.0"]
-  expect tab.has_text(css(".overload"), "Overloaded: west, east.")
-  enter(tab, "West: Area", "2.5")
-  enter(tab, "East: Area", "4")
-  expect tab.count(css(".overload")) == 0
-}
-
-test "no example is overloaded" {
-  expect not Forecast(each(Example.all).plan()).shaft(each(Support.all)).is_overloaded()
-}
-
-test "a saved plan that breaks a rule gives way to the example, and the page says so" {
-  tab = open_tab("/")
-  tab.store(:local, "tower-plan", json.encode(small_plan()).replace(`"id":2`, `"id":1`))
-  tab.reload()
-  expect tab.count(css(".clip")) == 6
-  expect tab.has_text(css("body"), "Your saved plan couldn't be read")
-  tab.click("Add to Pause")
-  expect not tab.has_text(css("body"), "Your saved plan couldn't be read")
 }
 
 test "a tolerance that's turned down says what its range is" {

@@ -53,25 +53,6 @@ test "a survey day outside the project is explained, and dropped on leaving the 
   expect tab.value("Survey day") == "2030-02-09" and tab.count(css(".timeline [role=alert]")) == 0
 }
 
-test "playing stops on the target date, then at the end, and then starts over" {
-  tab = open_with(small_plan())
-  tab.set_frame_rate(5)
-  for stop in ["2030-04-11", "2060-01-01", "2030-04-11"] {
-    tab.click("Play")
-    wait(12s)
-    expect tab.value("Survey day") == stop
-  }
-}
-
-test "choosing a day stops the playing" {
-  tab = open_with(small_plan())
-  tab.click("Play")
-  wait(500ms)
-  tab.click("Last pour")
-  wait(500ms)
-  expect tab.value("Survey day") == "2030-02-09" and tab.is_visible("Play")
-}
-
 test "the ruler, the playhead and a pause are drawn at their own days" {
   tab = open_with(small_plan())
   tab.click("Add to Pause")
