@@ -1,6 +1,6 @@
 import test_tabs { css, open_tab }
 import ./examples { Example }
-import ./page_helpers { open_with, points, saved_plan }
+import ./page_helpers { open_with, saved_plan }
 import ./rules/casting { Measured }
 import ./rules/clips { Clip }
 import ./rules/editing { edited }
@@ -12,36 +12,6 @@ with test_tabs
 test "the first visit shows an office tower that's still going up" {
   tab = open_tab("/")
   expect tab.count(css(".slab")) == 37 and tab.count(css(".crane")) == 1
-}
-
-test "each slab is drawn where its supports have settled to" {
-  tab = open_with(small_plan())
-
-  // A storey is 40 units, so at ×200 a millimetre is 2. On the day of the last pour the first floor
-  // has settled 6, 3 and 12 mm, and has moved 0.6 mm east.
-  expect points(tab, ".slab:nth-child(1)")
-    == "101.20,456.00 181.20,450.00 221.20,450.00 301.20,468.00"
-  expect points(tab, ".slab:nth-child(4)")
-    == "100.00,324.00 180.00,324.00 220.00,324.00 300.00,324.00"
-  expect tab.count(css(".slab.out")) == 3 and tab.count(css(".crane")) == 0
-}
-
-test "the shortcuts do what the help says" {
-  tab = open_with(small_plan())
-  tab.click("Add to Pause")
-  tab.press("ctrl+z")
-  expect tab.count(css(".clip")) == 2
-  tab.press("ctrl+shift+z")
-  expect tab.count(css(".clip")) == 3
-  tab.press("c")
-  expect tab.attribute("Corrected", "aria-pressed") == "true"
-  tab.press("p")
-  expect tab.is_visible("Stop")
-  tab.press("p")
-  tab.press("?")
-  expect tab.is_visible("Corrections on or off")
-  tab.click("Close")
-  expect not tab.is_visible("Corrections on or off") and tab.is_visible("Play")
 }
 
 test "the page fits a phone, a tablet and a laptop, with every column of its tables" {

@@ -1,9 +1,10 @@
 import test_tabs { BrowserTab, css, open_tab, wait }
 import ../examples { Example }
 import ../page_helpers {
-  choose_date, corrections_of, enter, expect_refused, open_with, press_each, saved_plan,
+  choose_date, corrections_of, enter, expect_refused, open_with, point_at_day, press_each,
+  saved_plan,
 }
-import ../samples { small_cast }
+import ../samples { small_cast, small_plan }
 
 with test_tabs
 
@@ -187,4 +188,25 @@ test "a date that's refused as it's chosen isn't refused again on leaving its fi
     expect tab.value("Start") == "2030-01-01"
     expect_refused(tab, "Floor 1 is cast, so its pour date can't change.", small_cast(2))
   }
+}
+
+test "a survey day outside the project is explained, and dropped on leaving the field" {
+  tab = open_with(small_plan())
+  tab.type("Survey day", "2029-12-31")
+  expect tab.count(css(".timeline [role=alert]")) == 1
+  tab.press("enter")
+  expect tab.texts(css(".timeline [role=alert]"))
+    == ["Choose a date from Jan 1, 2030 to Jan 1, 2060."]
+  tab.focus("Play")
+  expect tab.value("Survey day") == "2030-02-09" and tab.count(css(".timeline [role=alert]")) == 0
+}
+
+test "a date field that has the focus doesn't take back a scrub" {
+  tab = open_with(small_plan())
+  tab.focus("Survey day")
+  point_at_day(tab, ".history", 19.0)
+  tab.pointer_down()
+  tab.pointer_up()
+  wait(1s)
+  expect tab.value("Survey day") == "2030-01-20"
 }

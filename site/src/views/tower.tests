@@ -57,3 +57,37 @@ test "the cast floors are shaded, as far as they stand on the survey day" {
   tab.click("First day")
   expect tab.count(css(".cast-part")) == 0
 }
+
+test "each slab is drawn where its supports have settled to" {
+  tab = open_with(small_plan())
+
+  // A storey is 40 units, so at ×200 a millimetre is 2. On the day of the last pour the first floor
+  // has settled 6, 3 and 12 mm, and has moved 0.6 mm east.
+  expect points(tab, ".slab:nth-child(1)")
+    == "101.20,456.00 181.20,450.00 221.20,450.00 301.20,468.00"
+  expect points(tab, ".slab:nth-child(4)")
+    == "100.00,324.00 180.00,324.00 220.00,324.00 300.00,324.00"
+  expect tab.count(css(".slab.out")) == 3 and tab.count(css(".crane")) == 0
+}
+
+test "each face's cladding is drawn on its own side of the core" {
+  tab = open_with(small_plan())
+  tab.click("Add to East cladding")
+  tab.click("Target")
+  core = tab.bounding_box(css(".shaft"))
+  middle = core.x + core.width / 2.0
+  expect tab.bounding_boxes(css(".cladding.west")).map(box => box.x + box.width < middle)
+    == [true, true]
+  expect tab.bounding_boxes(css(".cladding.east")).map(box => box.x > middle)
+    == [true, true, true, true]
+}
+
+test "cladding appears on its own face, on the day that it's hung" {
+  tab = open_with(small_plan())
+  tab.type("Survey day", "2030-02-23")
+  tab.press("enter")
+  expect tab.attribute("Scrub through time", "aria-valuenow") == "53"
+  expect tab.count(css(".cladding")) == 0
+  enter(tab, "Survey day", "2030-02-24")
+  expect tab.count(css(".cladding.west")) == 1 and tab.count(css(".cladding.east")) == 0
+}
