@@ -55,23 +55,6 @@ test "each height's field sets its own support, up to the limits" {
   expect heights(tab, 1) == "8/3/12" and heights(tab, 2) == "11/999/-999"
 }
 
-test "a height or a count that makes no sense is refused, with its range" {
-  tab = open_with(small_cast(2))
-  for typed in ["7.5", "1000", "-1000", ""] {
-    enter(tab, "Floor 1: West height", typed)
-    expect tab.is_visible("A cast height has to be a whole number from −999 to 999.")
-    tab.click("Dismiss")
-  }
-
-  for typed in ["5", "-1", "1.5", ""] {
-    enter(tab, "Floors cast", typed)
-    expect tab.is_visible("Floors cast has to be a whole number from 0 to 4.")
-    tab.click("Dismiss")
-  }
-
-  expect heights(tab, 1) == "8/3/12" and tab.value("Floors cast") == "2" and tab.is_disabled("Undo")
-}
-
 test "lowering the count asks first" {
   tab = open_with(heavier_east())
   enter(tab, "Floors cast", "1")

@@ -17,14 +17,6 @@ test "a clip's figures change its floors and its dates, and are kept after a rel
   expect tab.texts(css(".clip-note")) == ["Ends on Jan 22, 2030."]
 }
 
-test "figures that make no sense are turned down" {
-  tab = open_with(small_plan())
-  tab.click("Pouring: Floors 1–4")
-  enter(tab, "Days a floor", each("0", "31", "", "2.5"))
-  tab.focus("Play")
-  expect tab.value("Days a floor") == "10" and tab.is_disabled("Undo")
-}
-
 test "a pour that's asked to start too soon says that it waits" {
   tab = open_with(small_plan())
   tab.click("Add to Pouring")

@@ -1,3 +1,4 @@
+// How every number's field reads what's typed in it, and what it refuses.
 import test_tabs { BrowserTab, css, open_blank_tab, role }
 import ../examples { Example }
 import ../page_helpers {
@@ -5,8 +6,114 @@ import ../page_helpers {
 }
 import ../rules/editing { edited }
 import ../rules/plan { Plan }
+import ../samples { small_cast, small_plan }
 
 with test_tabs
+
+// Presses `button` to show a field, and tries each entry in it.
+fn expect_each_refused(plan: Plan, button: Str, field: Str, kept: Str, entries: [Str], words: Str) {
+  tab = open_with(plan)
+  tab.click(button)
+  for typed in entries {
+    enter(tab, field, typed)
+    expect tab.value(field) == kept and tab.is_visible(words)
+    tab.focus("Play")
+    expect tab.value(field) == kept and not tab.has_text(css("body"), "This isn't valid")
+    expect_refused(tab, words, plan)
+  }
+}
+
+test "a bad entry in Figures is told its range, and changes nothing" {
+  set_time_limit(120s)
+  for (field, kept, entries, words) in [
+    (
+      "West: Area",
+      "1",
+      ["0", "-3", "wide", "", "200.1"].list(),
+      "Area has to be from 0.5 to 200, with one decimal at most.",
+    ),
+    ("Core: Creep", "0", ["7"], "Creep has to be from 0 to 5, with two decimals at most."),
+    (
+      "West: Floor load",
+      "20000",
+      ["abc", "20,000"],
+      "Floor load has to be a whole number from 0 to 50000, with no thousands separator.",
+    ),
+    (
+      "Storey height, 2.5–6 m",
+      "4.00",
+      ["2.49", "6.01", "3.555", "tall"],
+      "Storey height has to be from 2.5 to 6, with two decimals at most.",
+    ),
+    (
+      "West to east, 10–100 m",
+      "20",
+      ["9"],
+      "West to east has to be a whole number from 10 to 100.",
+    ),
+  ] {
+    expect_each_refused(small_plan(), "Figures", field, kept, entries, words)
+  }
+}
+
+test "a bad entry in Corrections is told its range, and changes nothing" {
+  set_time_limit(120s)
+  expect_each_refused(
+    small_plan(),
+    "Corrections",
+    "Tolerance, mm",
+    "1",
+    ["0", "26", "2.5"],
+    "Tolerance has to be a whole number from 1 to 25.",
+  )
+  expect_each_refused(
+    small_cast(2),
+    "Corrections",
+    "Floor 1: West height",
+    "8",
+    ["7.5", "1000", "-1000", ""],
+    "A cast height has to be a whole number from −999 to 999.",
+  )
+  expect_each_refused(
+    small_cast(2),
+    "Corrections",
+    "Floors cast",
+    "2",
+    ["5", "-1", "1.5", ""],
+    "Floors cast has to be a whole number from 0 to 4.",
+  )
+}
+
+test "a bad entry for a clip is told its range, and changes nothing" {
+  set_time_limit(120s)
+  expect_each_refused(
+    small_plan(),
+    "Pouring: Floors 1–4",
+    "Days a floor",
+    "10",
+    ["0", "31", "", "2.5"],
+    "Days a floor has to be a whole number from 1 to 30.",
+  )
+  expect_each_refused(
+    Example.office.plan(),
+    "Pause: 28 days",
+    "Days",
+    "28",
+    ["400", "0"],
+    "Days has to be a whole number from 1 to 365.",
+  )
+}
+
+test "a storey height or a figure can have the reader's own decimal mark" {
+  tab = open_blank_tab()
+  tab.set_language("fr")
+  tab.visit("/")
+  tab.click("Figures")
+  enter(tab, "Storey height, 2.5–6 m", "3,5")
+  enter(tab, "West: Creep", "2,34")
+  design = saved_plan(tab).design
+  expect design.storey_height == 3.5 and design.supports.west.creep == 2.34
+}
 
 test "a decimal comma in a whole number is refused, as a point is" {
   tab = open_with(Example.office.plan())
@@ -21,16 +128,6 @@ test "a decimal comma in a whole number is refused, as a point is" {
     tab.press("enter")
     expect tab.value(field) == kept
     expect_refused(tab, words, Example.office.plan())
-  }
-}
-
-test "a pause's days aren't cut to their limit" {
-  tab = open_with(Example.office.plan())
-  tab.click("Pause: 28 days")
-  for typed in ["400", "0"] {
-    enter(tab, "Days", typed)
-    expect tab.value("Days") == "28"
-    expect_refused(tab, "Days has to be a whole number from 1 to 365.", Example.office.plan())
   }
 }
 
