@@ -16,6 +16,17 @@ test "deleting can be undone and redone" {
   expect tab.texts(css(".clip")) == ["No floors"]
 }
 
+test "the last 200 changes can be undone" {
+  set_time_limit(5m)
+  tab = open_with(small_plan())
+  tab.focus("Move the target date")
+  for _ in 0..201 { tab.press("right") }
+  expect tab.value("Level by") == "2030-10-29"
+  for _ in 0..199 { tab.press("ctrl+z") }
+  tab.click("Undo")
+  expect tab.value("Level by") == "2030-04-12" and tab.is_disabled("Undo")
+}
+
 test "Undo can't erase another tab's work" {
   tab = open_with(small_plan())
   tab.click("Add to Pause")

@@ -1,7 +1,7 @@
 import test_tabs { BrowserTab, css, open_tab, wait }
 import ../examples { Example }
 import ../page_helpers {
-  choose_date, corrections_of, enter, expect_refused, open_with, point_at_day, press_each,
+  choose_date, corrections_of, enter, expect_refused, open_with, point_at_day, press_each, rows,
   saved_plan,
 }
 import ../samples { small_cast, small_plan }
@@ -209,4 +209,34 @@ test "a date field that has the focus doesn't take back a scrub" {
   tab.pointer_up()
   wait(1s)
   expect tab.value("Survey day") == "2030-01-20"
+}
+
+test "work can begin from 1900 to 2200, which moves the target and changes no correction" {
+  tab = open_with(small_plan())
+  corrections = rows(tab)
+  tab.click("Figures")
+  for date in ["1899-12-31", "2201-01-01"] {
+    enter(tab, "Work begins", date)
+    tab.focus("Play")
+    expect_refused(
+      tab,
+      "Work begins has to be a date from Jan 1, 1900 to Dec 31, 2200.",
+      small_plan(),
+    )
+  }
+
+  enter(tab, "Work begins", "2200-12-31")
+  tab.click("Corrections")
+  expect tab.value("Level by") == "2201-04-10" and rows(tab) == corrections
+}
+
+test "a key in Survey day stops the playing, but Tab doesn't, and nor does a key in Level by" {
+  tab = open_with(small_plan())
+  tab.set_frame_rate(2)
+  tab.click("Play")
+  tab.press_in("Level by", "left")
+  tab.press_in("Survey day", "tab")
+  expect tab.is_visible("Stop")
+  tab.press_in("Survey day", "left")
+  expect tab.is_visible("Play")
 }

@@ -2,7 +2,7 @@
 import test_tabs { BrowserTab, css, open_blank_tab, role }
 import ../examples { Example }
 import ../page_helpers {
-  corrections_of, enter, expect_refused, open_with, press_each, reload_with, saved_plan,
+  corrections_of, enter, expect_refused, heights, open_with, press_each, reload_with, saved_plan,
 }
 import ../rules/editing { edited }
 import ../rules/plan { Plan }
@@ -225,6 +225,59 @@ test "the up and down keys step a whole number from what's typed, and not past i
   for _ in 0..2 { tab.press("up") }
   expect saved_plan(tab).tolerance == 25 and tab.value("Tolerance, mm") == "25"
   expect tab.is_visible("Tolerance has to be a whole number from 1 to 25.")
+}
+
+test "the up and down keys step a clip's length and pace, and each press is a step to undo" {
+  tab = open_with(small_plan())
+  tab.click("Pouring: Floors 1–4")
+  tab.press_in(role(:field, "Floors"), "up")
+  tab.press_in("Days a floor", "down")
+  expect tab.is_visible("Pouring: Floors 1–5")
+  expect tab.texts(css(".clip-note")) == ["Ends on Feb 14, 2030."]
+  tab.click("Undo")
+  expect tab.texts(css(".clip-note")) == ["Ends on Feb 19, 2030."]
+  tab.click("Undo")
+  expect saved_plan(tab) == small_plan() and tab.is_disabled("Undo")
+}
+
+test "the up and down keys step Floors cast, but not a height or a figure" {
+  tab = open_with(small_cast(2))
+  tab.press_in("Floors cast", "up")
+  expect heights(tab, 3) == "9/3/12"
+  tab.press_in("Floors cast", "down")
+  expect tab.is_visible("Lower the floors cast to 2?")
+  tab.click("Keep them")
+  expect tab.value("Floors cast") == "3"
+  for (topic, field, kept) in [
+    ("Corrections", "Floor 1: West height", "8"),
+    ("Figures", "West: Stiffness", "40"),
+    ("Figures", "West to east, 10–100 m", "20"),
+  ] {
+    tab.click(topic)
+    tab.press_in(field, "up")
+    expect tab.value(field) == kept and saved_plan(tab) == small_cast(3)
+  }
+}
+
+test "a number that's out of range is told its range, and not that a floor is cast" {
+  tab = open_with(small_cast(2))
+  for button in ["Pouring: Floors 1–4", "Figures"] { tab.click(button) }
+  for (field, typed, words) in [
+    ("Floors", "0", "Floors has to be a whole number from 1 to 100."),
+    ("Days a floor", "31", "Days a floor has to be a whole number from 1 to 30."),
+    (
+      "Storey height, 2.5–6 m",
+      "7",
+      "Storey height has to be from 2.5 to 6, with two decimals at most.",
+    ),
+  ] {
+    enter(tab, role(:field, field), typed)
+    expect_refused(tab, words, small_cast(2))
+  }
+
+  // This is the height that it has.
+  enter(tab, "Storey height, 2.5–6 m", "4,0")
+  expect tab.count(css(".toast")) == 0 and tab.is_disabled("Undo")
 }
 
 // Casting a floor would fix the storey height, so only the cast height's own test has one.

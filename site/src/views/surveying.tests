@@ -164,3 +164,13 @@ test "a decimal comma can't stand in for a missing column" {
   expect listed(tab) == ["Nov 15, 2027"]
   expect tab.texts(css(".survey td:nth-child(3)")) == ["30.0", "15.0", "40.0", "2.5", "1.0", "3.0"]
 }
+
+test "a measurement can end in a point, but a floor's number can't" {
+  tab = open_with(small_cast(3))
+  expect tab.value("Survey day") == "2030-02-09"
+  add_lines(tab, "1., 2, 0, -3")
+  expect tab.texts(css("form [role=alert]"))
+    == ["Line 1: begin with a floor's number, counting from 1."]
+  add_lines(tab, "1, 2., 0, -3")
+  expect tab.texts(css(".survey td:nth-child(3)")) == ["2.0", "0.0", "-3.0"]
+}

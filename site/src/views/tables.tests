@@ -1,6 +1,6 @@
 import test_tabs { BrowserTab, css, open_tab }
 import ../examples { Example }
-import ../page_helpers { open_with, rows }
+import ../page_helpers { enter, open_with, rows }
 import ../rules/editing { edited }
 import ../rules/plan { Plan }
 import ../samples { small_plan, softest_plan }
@@ -93,4 +93,33 @@ test "each table downloads, with a line for every floor" {
   expect readings.name == "readings 2030-02-09 as designed.csv"
   expect readings.text().lines().size == 5
   expect readings.text().lines()[1] == "1,6.0,3.0,12.0,3.9940,3.9970,3.9880,12.0,0.6"
+}
+
+fn floors(tab: BrowserTab) -> Text { rows(tab).map(row => "{row.cut(' ').0}").join(" ") }
+
+fn sort_by_west(tab: BrowserTab) { tab.click(css(".sheet:not(.cast) th button", text: "West")) }
+
+test "a click on a heading sorts that table alone, and not its download" {
+  tab = open_with(small_plan())
+  for button in ["Readings", "Target"] { tab.click(button) }
+  sort_by_west(tab)
+  expect floors(tab) == "4 1 3 2"
+  sort_by_west(tab)
+  expect floors(tab) == "2 3 1 4"
+  tab.click("Download readings")
+  expect tab.downloads()[0].text().lines()[1..].map(line => "{line.cut(',').0}")
+    == ["1", "2", "3", "4"]
+  tab.click("Corrections")
+  expect floors(tab) == "4 3 2 1"
+  sort_by_west(tab)
+  expect floors(tab) == "4 1 3 2"
+}
+
+test "Corrections keeps its order while it's hidden because every floor is cast" {
+  tab = open_with(small_plan())
+  sort_by_west(tab)
+  enter(tab, "Floors cast", "4")
+  expect tab.count(css(".sheet:not(.cast)")) == 0
+  tab.click("Undo")
+  expect floors(tab) == "4 1 3 2"
 }
