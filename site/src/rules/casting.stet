@@ -2,16 +2,19 @@
 import json { Json }
 import ./clips { Clip, Day }
 import ./design { BySupport, Tenths }
+import ./limits { Limits }
 import ./schedule { Schedule }
 import ./shaft { deepest_drop, nanometres_per_mm }
 
 // These are millimetres above the design level. A cast height begins as the suggested correction,
 // which in a very soft tower is more than can be typed.
-pub type TypedHeight = Int where -999 <= it <= 999
-pub type CastHeight = Int where -999 <= it <= deepest_drop / nanometres_per_mm
+pub const height_limits = Limits<Int> { low: -999, high: 999 }
+pub type TypedHeight = Int where height_limits.low <= it <= height_limits.high
+pub type CastHeight = Int where height_limits.low <= it <= deepest_drop / nanometres_per_mm
 
 // This is in millimetres above the design level too.
-pub type Measurement = Tenths where -999.9 <= it <= 999.9
+pub const measurement_limits = Limits<Tenths> { low: -999.9, high: 999.9 }
+pub type Measurement = Tenths where measurement_limits.low <= it <= measurement_limits.high
 pub type Measured = BySupport<Measurement>
 
 // A floor keeps its own measurements, by their day, so none can outlast its record. A survey is all

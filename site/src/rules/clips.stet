@@ -1,6 +1,7 @@
 // The clips that a surveyor lays on the timeline. They say what's wanted, and schedule.stet works
 // out when it can really happen.
 import json { Json }
+import ./limits { Limits }
 
 pub const max_floors = 100
 pub const max_pause_days = 365
@@ -11,7 +12,9 @@ pub const last_day = 10_957
 pub type Day = Int where 0 <= it <= last_day
 
 pub type Start = Int where 0 <= it <= latest_start
-pub type Pace = Int where 1 <= it <= 30, "Enter a whole number from 1 to 30."
+
+pub const pace_limits = Limits<Int> { low: 1, high: 30 }
+pub type Pace = Int where pace_limits.low <= it <= pace_limits.high
 
 // Each kind of clip has a lane of its own.
 pub table Lane  | label: Str      | unit: Str | longest: Int {
@@ -20,6 +23,8 @@ pub table Lane  | label: Str      | unit: Str | longest: Int {
   east_cladding | "East cladding" | "floor"   | max_floors
   pause         | "Pause"         | "day"     | max_pause_days
 }
+
+pub fn Lane.length_limits(self) -> Limits<Int> { Limits { low: 1, high: @longest } }
 
 pub fn Lane.length_label(self) -> Str {
   if self == :pause { "Days" } else { "Floors" }

@@ -2,10 +2,12 @@
 // few different figures as possible, so neighbouring floors share a correction for as long as the
 // tolerance allows.
 import ./design { BySupport, Support }
+import ./limits { Limits }
 import ./shaft { deepest_drop, nanometres_per_mm }
 
 // In millimetres.
-pub type Tolerance = Int where 1 <= it <= 25, "Enter a whole number from 1 to 25."
+pub const tolerance_limits = Limits<Int> { low: 1, high: 25 }
+pub type Tolerance = Int where tolerance_limits.low <= it <= tolerance_limits.high
 
 // The millimetres that corrections come in multiples of.
 pub type Step = Int where it is 1 | 2 | 5 | 10

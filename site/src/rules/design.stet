@@ -1,17 +1,33 @@
 // The figures that a surveyor enters for the building.
 import json { Json }
+import ./limits { Limits }
 
 pub type Tenths = Decimal(1)
 pub type Hundredths = Decimal(2)
 
-pub type Gigapascals = Int where 10 <= it <= 250
-pub type SquareMetres = Tenths where 0.5 <= it <= 200
-pub type Kilonewtons = Int where 0 <= it <= 50_000
-pub type CreepFactor = Hundredths where 0 <= it <= 5
-pub type HalfTime = Int where 1 <= it <= 2000
-pub type Shrinkage = Hundredths where 0 <= it <= 1
-pub type StoreyHeight = Hundredths where 2.5 <= it <= 6
-pub type Span = Int where 10 <= it <= 100, "Enter a whole number from 10 to 100."
+pub const stiffness_limits = Limits<Int> { low: 10, high: 250 }
+pub type Gigapascals = Int where stiffness_limits.low <= it <= stiffness_limits.high
+
+pub const area_limits = Limits<Tenths> { low: 0.5, high: 200 }
+pub type SquareMetres = Tenths where area_limits.low <= it <= area_limits.high
+
+pub const load_limits = Limits<Int> { low: 0, high: 50_000 }
+pub type Kilonewtons = Int where load_limits.low <= it <= load_limits.high
+
+pub const creep_limits = Limits<Hundredths> { low: 0, high: 5 }
+pub type CreepFactor = Hundredths where creep_limits.low <= it <= creep_limits.high
+
+pub const half_time_limits = Limits<Int> { low: 1, high: 2000 }
+pub type HalfTime = Int where half_time_limits.low <= it <= half_time_limits.high
+
+pub const shrinkage_limits = Limits<Hundredths> { low: 0, high: 1 }
+pub type Shrinkage = Hundredths where shrinkage_limits.low <= it <= shrinkage_limits.high
+
+pub const storey_height_limits = Limits<Hundredths> { low: 2.5, high: 6 }
+pub type StoreyHeight = Hundredths where storey_height_limits.low <= it <= storey_height_limits.high
+
+pub const span_limits = Limits<Int> { low: 10, high: 100 }
+pub type Span = Int where span_limits.low <= it <= span_limits.high
 
 // Every floor rests on the core, and on a line of columns along each of two opposite faces.
 pub table Support | label: Str {

@@ -5,11 +5,13 @@ import ./casting { CastFloor, lowest_disturbed }
 import ./clips { Clip, Day }
 import ./corrections { Step, Tolerance }
 import ./design { Design }
+import ./limits { Limits }
 import ./surveys { max_surveys, survey_days }
 
 pub const max_clips = 60
 
-pub type FirstDate = Date where 1900 <= it.year <= 2200, "Choose a date from 1900 to 2200."
+pub const first_year_limits = Limits<Int> { low: 1900, high: 2200 }
+pub type FirstDate = Date where first_year_limits.low <= it.year <= first_year_limits.high
 
 // `target` is the day on which the floors should be level. `step` is the one that was chosen, which
 // the forecast may have to make finer. `cast` has the floors that are cast, from the ground up.

@@ -2,13 +2,14 @@
 // refused. Work that can't begin yet just waits.
 import ./clips {
   Clip, Lane, Pace, is_paused, is_working_day, last_day, latest_start, max_floors, max_pause_days,
+  pace_limits,
 }
 
 part proofs/schedule
 
 // By this day every clip has started, and every pause is over.
 const all_clear = latest_start + max_pause_days
-const slowest_pace: Pace = 30
+const slowest_pace: Pace = pace_limits.high
 
 // Where a clip ends up. It runs from the day `from` until just before the day `until`, and works on
 // `floors` floors from `first_floor` up. The lowest floor is 0.
