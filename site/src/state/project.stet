@@ -5,6 +5,7 @@ import widgets/toasts
 import ../drawing/axis { Axis }
 import ../examples { Example }
 import ../rules/editing { Edit, edited }
+import ../rules/entries { Field }
 import ../rules/forecast { Forecast }
 import ../rules/plan { Plan }
 import ../rules/refusal { Refusal }
@@ -52,9 +53,20 @@ pub fn apply_or_fail(change: Edit) {
   @store.set(next)
 }
 
-pub fn refuse(refusal: Refusal) { toasts.show(refusal.words()) }
+// Makes the edit that an entry in a number's field asks for, or says why not.
+pub fn enter(field: Field, typed: Str) {
+  if read_entry(field, typed) is some(change) { apply(change) }
+}
 
-pub fn refuse_entry(name: Str, allowed: Str) { toasts.show("{name} has to be {allowed}.") }
+// Returns none if the entry is refused, and says why.
+pub fn read_entry(field: Field, typed: Str) -> Edit? {
+  field.edit_for(typed, @plan) catch refusal {
+    refuse(refusal)
+    none
+  }
+}
+
+pub fn refuse(refusal: Refusal) { toasts.show(refusal.words()) }
 
 pub fn go_back() {
   var next = copy @store.value

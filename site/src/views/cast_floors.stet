@@ -2,9 +2,7 @@
 import locale
 import extra/data_table { column }
 import widgets/dialog
-import ../rules/casting { TypedHeight }
 import ../rules/design { Support }
-import ../rules/numbers
 import ../state/project
 import ./sheets { CastRow }
 import ./whole_field { WholeField }
@@ -19,13 +17,9 @@ pub view CastCount() {
 action set_count(typed: Text) {
   skip if running
 
-  count = Size.of(numbers.whole(typed) else -1) else {
-    project.refuse(:count_outside(project.forecast.schedule.pours.size))
-    return
-  }
-
-  if count >= project.plan.cast.size {
-    project.apply(:cast_up_to(count))
+  change = project.read_entry(:floors_cast, typed) else return
+  :uncast_down_to(count) = change else {
+    project.apply(change)
     return
   }
 
@@ -37,7 +31,7 @@ action set_count(typed: Text) {
     is_destructive: true,
   )
 
-  if is_sure { project.apply(:uncast_down_to(count)) }
+  if is_sure { project.apply(change) }
 }
 
 pub view Misses(rows: List<CastRow>) {
@@ -85,19 +79,11 @@ pub view CastFloors(rows: List<CastRow>) {
 }
 
 view HeightField(floor: Size, support: Support, height: Int) {
-  fn set(typed: Str) {
-    if numbers.whole(typed) is some(number) and TypedHeight.of(number) is some(mm) {
-      project.apply(:set_cast_height(floor, support, mm))
-    } else {
-      project.refuse_entry("A cast height", "a whole number from −999 to 999")
-    }
-  }
-
   <input
     class="{support.name}"
     aria-label="Floor {floor + 1}: {support.label} height"
     style.--characters={"{height}".size}
     value="{height}"
-    on.change={set(value)}
+    on.change={project.enter(:cast_height(floor, support), value)}
   />
 }

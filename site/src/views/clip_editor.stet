@@ -1,8 +1,7 @@
 // The chosen clip's figures, for when dragging isn't exact enough.
 import icons { Icon }
 import locale
-import ../rules/clips { Pace, latest_start, max_floors }
-import ../rules/numbers
+import ../rules/clips { latest_start, max_floors }
 import ../rules/plan { Plan }
 import ../rules/schedule { Placed }
 import ../state/project
@@ -26,22 +25,6 @@ view ClipFields(placed: Placed) {
   live clip = placed.clip
   live plan = project.plan
 
-  fn set_length(typed: Str) {
-    if numbers.whole(typed) is some(length) {
-      project.apply(:resize_clip(@clip.id, length))
-    } else {
-      project.refuse(:length_outside(@clip.lane))
-    }
-  }
-
-  fn set_pace(typed: Str) {
-    if numbers.whole(typed) is some(number) and Pace.of(number) is some(pace) {
-      project.apply(:set_pace(@clip.id, pace))
-    } else {
-      project.refuse_entry("Days a floor", "a whole number from 1 to 30")
-    }
-  }
-
   <DateField
     label="Start"
     date={@plan.date(@clip.start)}
@@ -51,12 +34,16 @@ view ClipFields(placed: Placed) {
   />
   <label>
     {@clip.lane.length_label()}
-    <WholeField class="short" number={@clip.length} on.enter={set_length(value)}/>
+    <WholeField
+      class="short"
+      number={@clip.length}
+      on.enter={project.enter(:length(@clip), value)}
+    />
   </label>
   if @clip.lane != :pause {
     <label>
       "Days a floor"
-      <WholeField class="short" number={@clip.pace} on.enter={set_pace(value)}/>
+      <WholeField class="short" number={@clip.pace} on.enter={project.enter(:pace(@clip), value)}/>
     </label>
   }
   <p class="clip-note muted">{note(placed, @plan)}</p>

@@ -4,8 +4,6 @@ import icons { Icon }
 import locale
 import extra/data_table { column }
 import ../rules/clips { last_day }
-import ../rules/corrections { Tolerance }
-import ../rules/numbers
 import ../state/project
 import ../state/viewer
 import ./cast_floors { CastCount, CastFloors, Misses }
@@ -78,14 +76,6 @@ pub view Corrections() {
 view Goal() {
   live plan = project.plan
 
-  fn set_tolerance(typed: Str) {
-    if numbers.whole(typed) is some(number) and Tolerance.of(number) is some(tolerance) {
-      project.apply(:set_tolerance(tolerance))
-    } else {
-      project.refuse_entry("Tolerance", "a whole number from 1 to 25")
-    }
-  }
-
   <div class="pair goal">
     <DateField
       label="Level by"
@@ -96,7 +86,7 @@ view Goal() {
     />
     <label>
       "Tolerance, mm"
-      <WholeField number={@plan.tolerance} on.enter={set_tolerance(value)}/>
+      <WholeField number={@plan.tolerance} on.enter={project.enter(:tolerance, value)}/>
     </label>
     <StepField/>
     <CastCount/>

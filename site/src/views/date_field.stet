@@ -42,7 +42,7 @@ pub view DateField(label: Str, date: Date, first: Date, last: Date, on.pick: Dat
     if @typed is some(entry) and not @is_refused {
       if entry != date { on.pick(entry) }
     } else {
-      project.refuse_entry(label, "a date {@range}")
+      project.refuse(:bad_entry(label, "a date {@range}"))
     }
 
     @entries += 1

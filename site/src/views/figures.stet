@@ -1,9 +1,9 @@
 // The building's figures. Each takes effect as soon as it's entered.
 import time { Date }
-import ../rules/design { Design, Span, StoreyHeight, Support }
+import ../rules/design { Support, span_limits, storey_height_limits }
 import ../rules/figure { Figure }
 import ../rules/numbers
-import ../rules/plan { FirstDate }
+import ../rules/plan { first_year_limits }
 import ../state/project
 import ./date_field { DateField }
 
@@ -32,16 +32,6 @@ pub view FiguresForm() {
 view FigureField(figure: Figure, support: Support) {
   live name = "{support.label}: {figure.label}"
 
-  fn set(typed: Str) {
-    var design = project.plan.design
-    if figure.set(design.supports.at(support), typed) is some(figures) {
-      design.supports.at(support) = figures
-      project.apply(:set_design(design))
-    } else {
-      project.refuse_entry(figure.label, figure.allowed())
-    }
-  }
-
   if figure == :cladding_load and support == :core {
     <span class="none">"none"</span>
   } else {
@@ -49,7 +39,7 @@ view FigureField(figure: Figure, support: Support) {
       aria-label={@name}
       inputmode="decimal"
       value="{figure.among(project.plan.design.supports.at(support))}"
-      on.change={set(value)}
+      on.change={project.enter(:figure(figure, support), value)}
     />
   }
 }
@@ -57,43 +47,26 @@ view FigureField(figure: Figure, support: Support) {
 view Layout() {
   live design = project.plan.design
 
-  fn set_storey_height(typed: Str) {
-    if numbers.hundredths(typed) is some(number)
-        and StoreyHeight.of(number) is some(storey_height) {
-      project.apply(:set_design(Design { ..@design, storey_height }))
-    } else {
-      project.refuse_entry("Storey height", "from 2.5 to 6, with two decimals at most")
-    }
-  }
-
-  fn set_span(typed: Str) {
-    if numbers.whole(typed) is some(number) and Span.of(number) is some(span) {
-      project.apply(:set_design(Design { ..@design, span }))
-    } else {
-      project.refuse_entry("West to east", "a whole number from 10 to 100")
-    }
-  }
-
   <div class="pair">
     <label>
-      "Storey height, 2.5–6 m"
+      "Storey height, {numbers.brief(storey_height_limits)} m"
       <input
         inputmode="decimal"
         value="{@design.storey_height}"
-        on.change={set_storey_height(value)}
+        on.change={project.enter(:storey_height, value)}
       />
     </label>
     <label>
-      "West to east, 10–100 m"
-      <input inputmode="numeric" value="{@design.span}" on.change={set_span(value)}/>
+      "West to east, {numbers.brief(span_limits)} m"
+      <input inputmode="numeric" value="{@design.span}" on.change={project.enter(:span, value)}/>
     </label>
   </div>
   <DateField
     label="Work begins"
     date={project.plan.first_date}
-    first={Date { year: 1900, month: 1, day: 1 }}
-    last={Date { year: 2200, month: 12, day: 31 }}
-    on.pick={if FirstDate.of(value) is some(date) { project.apply(:set_first_date(date)) }}
+    first={Date { year: first_year_limits.low, month: 1, day: 1 }}
+    last={Date { year: first_year_limits.high, month: 12, day: 31 }}
+    on.pick={project.apply(:set_first_date(value))}
   />
   <p class="hint">
     if project.plan.cast.is_empty() {
