@@ -30,8 +30,10 @@ pub fn opening_day() -> Day {
   if pours.is_empty() { 0 } else { pours[pours.size * 9 / 10].clamp(0, last_day) }
 }
 
+pub fn stop_playing() { @is_playing = false }
+
 pub fn go_to(wanted: Int) {
-  @is_playing = false
+  stop_playing()
   @day = wanted.clamp(0, last_day)
 }
 

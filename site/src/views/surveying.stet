@@ -57,8 +57,7 @@ view LinesForm() {
         placeholder="1, 2.5, 0, -3"
         aria-invalid={@refused is not none}
         value={edit @lines}
-        // This stops any playing, so that the day holds still while the lines are typed.
-        on.focus={viewer.go_to(viewer.day)}
+        on.focus={viewer.stop_playing()}
       ></textarea>
     </label>
     if @refused is some(refusal) { <p class="danger" role="alert">{refusal.words()}</p> }

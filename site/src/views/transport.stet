@@ -22,8 +22,7 @@ pub view Transport() {
       first={@plan.date(0)}
       last={@plan.date(last_day)}
       on.pick={viewer.go_to(@plan.day(value))}
-      // This stops any playing, which would overwrite the entry.
-      on.begin={viewer.go_to(viewer.day)}
+      on.begin={viewer.stop_playing()}
     />
     <div class="jumps" role="group" aria-label="Jump to">
       <button class="ghost small" on.click={viewer.go_to(0)}>"First day"</button>
