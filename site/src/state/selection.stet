@@ -1,6 +1,6 @@
 // The clip that's being worked on.
 import ../rules/clips { Lane }
-import ../rules/editing { new_clip }
+import ../rules/placing { new_clip }
 import ./project
 import ./viewer
 

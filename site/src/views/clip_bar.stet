@@ -1,7 +1,7 @@
 // The things on the timeline that can be dragged.
 import icons { Icon }
 import ../rules/clips { last_day }
-import ../rules/editing { nudge }
+import ../rules/placing { nudge }
 import ../rules/schedule { Placed }
 import ../state/gesture
 import ../state/project
