@@ -1,8 +1,11 @@
 // The record of the floors that are already concrete.
 import json { Json }
 import ./clips { Clip, Day }
-import ./design { BySupport, Tenths }
+import ./design { BySupport, Support, Tenths }
+import ./forecast { Forecast }
 import ./limits { Limits }
+import ./plan { Plan }
+import ./refusal { Refusal }
 import ./schedule { Schedule }
 import ./shaft { deepest_drop, nanometres_per_mm }
 
@@ -48,4 +51,51 @@ pub fn lowest_disturbed(cast: [CastFloor], clips: [Clip]) -> Size? {
   }
 
   none
+}
+
+pub fn with_cast(take plan: Plan, count: Size) -> Plan {
+  // Each newly cast floor has its suggested corrections, and no measurements.
+  claim succeeds == (count <= Schedule(plan.clips).pours.size)
+  claim if succeeds { result.cast.size == max(count, plan.cast.size) }
+  claim if succeeds {
+    every floor in plan.cast.size..count {
+      is_as_suggested(result.cast[floor], Forecast(plan), floor)
+    }
+  }
+
+  // Nothing else changes.
+  claim if succeeds {
+    identical(result.clips, plan.clips)
+      and identical(result.design, plan.design)
+      and result.first_date == plan.first_date
+      and every floor, record in plan.cast { identical(result.cast[floor], record) }
+  }
+
+  forecast = Forecast(plan)
+  pours = forecast.schedule.pours
+  if count > pours.size { fail Refusal.count_outside(pours.size) }
+
+  var cast = copy plan.cast
+  for floor in plan.cast.size..count {
+    mm = forecast.correction_mm(floor)
+    cast.push(CastFloor {
+      poured: pours[floor],
+      heights: BySupport { west: mm.west, core: mm.core, east: mm.east },
+    })
+  }
+
+  Plan { ..plan, cast }
+}
+
+spec fn is_as_suggested(record: CastFloor, forecast: Forecast, floor: Int) -> Bool {
+  0 <= floor < forecast.corrections.size and record.measured.size == 0 and every support: Support {
+    record.heights.at(support) * 1_000_000 == forecast.corrections[floor].at(support)
+  }
+}
+
+pub fn with_height(take plan: Plan, floor: Size, support: Support, height: TypedHeight) -> Plan {
+  if floor >= plan.cast.size { return plan }
+  var cast = copy plan.cast
+  cast[floor].heights.at(support) = height
+  Plan { ..plan, cast }
 }

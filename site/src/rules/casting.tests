@@ -1,8 +1,6 @@
 import ../examples { Example }
 import ../samples { heavier_east, small_cast, small_plan }
 import ./editing { edited }
-import ./forecast { Forecast }
-import ./plan { Plan }
 
 fn heights(plan: Plan) -> List<Text> {
   forecast = Forecast(plan)

@@ -1,14 +1,14 @@
-// The ways to change a plan. An edit is a value, so a drag can show one before it's made.
-import ./casting { CastFloor, TypedHeight, is_poured_on, lowest_disturbed }
+// The ways to change a plan, and what every one of them has to keep. An edit is a value, so a drag
+// can show one before it's made.
+import ./casting { CastFloor, TypedHeight, is_poured_on, lowest_disturbed, with_cast, with_height }
 import ./clips { Clip, Day, Pace, latest_start }
 import ./corrections { Step, Tolerance }
-import ./design { BySupport, Design, Support }
-import ./forecast { Forecast }
+import ./design { Design, Support }
 import ./placing { moved, paced, resized, stretched }
 import ./plan { FirstDate, Plan, max_clips }
 import ./refusal { Refusal }
 import ./schedule { Schedule }
-import ./surveys { max_surveys, read_lines, survey_days }
+import ./surveys { with_measurements, without_survey }
 
 pub type Edit =
   | add_clip(Clip)
@@ -147,85 +147,6 @@ spec fn is_kept(was: CastFloor, now: CastFloor, change: Edit, floor: Int) -> Boo
 
 spec fn asks_the_same(a: Clip, b: Clip) -> Bool {
   (a.id, a.lane, a.start, a.length, a.pace) == (b.id, b.lane, b.start, b.length, b.pace)
-}
-
-fn with_cast(take plan: Plan, count: Size) -> Plan {
-  // Each newly cast floor has its suggested corrections, and no measurements.
-  claim succeeds == (count <= Schedule(plan.clips).pours.size)
-  claim if succeeds { result.cast.size == max(count, plan.cast.size) }
-  claim if succeeds {
-    every floor in plan.cast.size..count {
-      is_as_suggested(result.cast[floor], Forecast(plan), floor)
-    }
-  }
-
-  // Nothing else changes.
-  claim if succeeds {
-    identical(result.clips, plan.clips)
-      and identical(result.design, plan.design)
-      and result.first_date == plan.first_date
-      and every floor, record in plan.cast { identical(result.cast[floor], record) }
-  }
-
-  forecast = Forecast(plan)
-  pours = forecast.schedule.pours
-  if count > pours.size { fail Refusal.count_outside(pours.size) }
-
-  var cast = copy plan.cast
-  for floor in plan.cast.size..count {
-    mm = forecast.correction_mm(floor)
-    cast.push(CastFloor {
-      poured: pours[floor],
-      heights: BySupport { west: mm.west, core: mm.core, east: mm.east },
-    })
-  }
-
-  Plan { ..plan, cast }
-}
-
-spec fn is_as_suggested(record: CastFloor, forecast: Forecast, floor: Int) -> Bool {
-  0 <= floor < forecast.corrections.size and record.measured.size == 0 and every support: Support {
-    record.heights.at(support) * 1_000_000 == forecast.corrections[floor].at(support)
-  }
-}
-
-fn with_height(take plan: Plan, floor: Size, support: Support, height: TypedHeight) -> Plan {
-  if floor >= plan.cast.size { return plan }
-  var cast = copy plan.cast
-  cast[floor].heights.at(support) = height
-  Plan { ..plan, cast }
-}
-
-fn with_measurements(take plan: Plan, day: Day, text: Str) -> Plan {
-  // New lines replace their own floors, and no others.
-  claim if succeeds {
-    read_lines(text, plan.cast, day) returns given
-      and result.cast.size == plan.cast.size
-      and every floor, was in plan.cast {
-        result.cast[floor].measured.get(day)
-          == if given.has(floor) { given.get(floor) } else { was.measured.get(day) }
-      }
-  }
-
-  lines = read_lines(text, plan.cast, day)
-  cast = List.filled_by(plan.cast.size, floor => {
-    var record = plan.cast[floor]
-    if lines.get(floor) is some(measured) { record.measured[day] = measured }
-    record
-  })
-
-  if survey_days(cast).size > max_surveys { fail Refusal.too_many_surveys }
-  Plan { ..plan, cast }
-}
-
-fn without_survey(take plan: Plan, day: Day) -> Plan {
-  cast = plan.cast.map(it => {
-    var record = it
-    _ = record.measured.swap_remove(day)
-    record
-  })
-
-  Plan { ..plan, cast }
 }
 
 fn with_clips(take plan: Plan, take clips: List<Clip>) -> Plan {

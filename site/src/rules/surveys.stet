@@ -2,6 +2,7 @@
 import ./casting { CastFloor, Measured, Measurement }
 import ./clips { Day }
 import ./numbers
+import ./plan { Plan }
 import ./refusal { Fault, Refusal }
 
 pub const max_surveys = 100
@@ -17,7 +18,7 @@ pub fn survey_days(cast: [CastFloor]) -> List<Day> {
 }
 
 // The measurements in some lines for a day's survey, by floor. The first bad line refuses them all.
-pub fn read_lines(text: Str, cast: [CastFloor], day: Day) -> Map<Size, Measured> {
+fn read_lines(text: Str, cast: [CastFloor], day: Day) -> Map<Size, Measured> {
   claim if succeeds {
     every floor, _ in result { floor < cast.size and cast[floor].poured <= day }
   }
@@ -53,3 +54,35 @@ fn read_line(line: Str) -> (Size, Measured) {
 }
 
 fn read_measurement(typed: Str) -> Measurement? { Measurement.of(try numbers.tenths(typed)) }
+
+pub fn with_measurements(take plan: Plan, day: Day, text: Str) -> Plan {
+  // New lines replace their own floors, and no others.
+  claim if succeeds {
+    read_lines(text, plan.cast, day) returns given
+      and result.cast.size == plan.cast.size
+      and every floor, was in plan.cast {
+        result.cast[floor].measured.get(day)
+          == if given.has(floor) { given.get(floor) } else { was.measured.get(day) }
+      }
+  }
+
+  lines = read_lines(text, plan.cast, day)
+  cast = List.filled_by(plan.cast.size, floor => {
+    var record = plan.cast[floor]
+    if lines.get(floor) is some(measured) { record.measured[day] = measured }
+    record
+  })
+
+  if survey_days(cast).size > max_surveys { fail Refusal.too_many_surveys }
+  Plan { ..plan, cast }
+}
+
+pub fn without_survey(take plan: Plan, day: Day) -> Plan {
+  cast = plan.cast.map(it => {
+    var record = it
+    _ = record.measured.swap_remove(day)
+    record
+  })
+
+  Plan { ..plan, cast }
+}

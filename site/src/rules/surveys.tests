@@ -2,7 +2,6 @@ import json
 import ../samples { small_cast, small_surveyed }
 import ./editing { edited }
 import ./forecast { Forecast }
-import ./plan { Plan }
 
 fn entered(text: Str, day: Day = 39) -> Plan {
   edited(small_surveyed(), :add_measurements(day, text))
