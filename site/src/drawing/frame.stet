@@ -52,7 +52,7 @@ pub fn Frame.new(forecast: Forecast, wanted: Int, is_corrected: Bool) -> Frame {
 // The most that two floors ever close up, and the furthest that one gets from its place. Storeys
 // only get shorter, so the last day is the worst for all but the lean.
 fn extremes(forecast: Forecast, is_corrected: Bool) -> (Int, Int) {
-  readings = forecast.survey(last_day, false)
+  readings = forecast.readings_on(last_day, false)
   var towers: List<List<Lengths>> = [List.filled(readings.size, no_lengths), forecast.corrections]
   if is_corrected {
     towers.push(List.filled_by(readings.size, floor => forecast.built_high(floor)))
@@ -80,7 +80,7 @@ fn extremes(forecast: Forecast, is_corrected: Bool) -> (Int, Int) {
   }
 
   for day in days_to_try(forecast.schedule) {
-    for reading in forecast.survey(day, false) { movement = max(movement, reading.lean.abs()) }
+    for reading in forecast.readings_on(day, false) { movement = max(movement, reading.lean.abs()) }
   }
 
   (squeeze, movement)

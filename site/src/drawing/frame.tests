@@ -9,7 +9,7 @@ test "no floor is ever drawn through the one beneath it" {
   forecast =
     Forecast(Plan { ..each(Example.all).plan(), tolerance: each(1, 25), step: each(1, 10) })
   is_corrected = each(false, true)
-  readings = forecast.survey(each(100, 400, last_day), is_corrected)
+  readings = forecast.readings_on(each(100, 400, last_day), is_corrected)
   slabs = Frame(forecast, 1000, is_corrected).slabs(readings)
   for floor in 1..slabs.size {
     for at, point in slabs[floor].points() { expect point.y < slabs[floor - 1].points()[at].y }
@@ -31,7 +31,7 @@ test "a tower that leans far over while one face is bare stays in the picture" {
     ],
   })
 
-  expect is_in_view(Frame(forecast, 200, false), forecast.survey(1160, false))
+  expect is_in_view(Frame(forecast, 200, false), forecast.readings_on(1160, false))
 }
 
 type Floors = Int where 1 <= it <= 100
@@ -78,8 +78,8 @@ test "an exaggerated tower is in the picture throughout its life" (
   var days = schedule.pours + schedule.west_cladding + schedule.east_cladding
   for day in 0..=last_day by 97 { days.push(day) }
   for day in days {
-    expect is_in_view(frame, forecast.survey(day, false))
-    expect is_in_view(frame, forecast.survey(day, true))
+    expect is_in_view(frame, forecast.readings_on(day, false))
+    expect is_in_view(frame, forecast.readings_on(day, true))
   }
 }
 
@@ -91,7 +91,7 @@ test "cast heights don't tangle the corrected tower, or change the one as design
 
   frame = Frame(forecast, 400, true)
   for day in forecast.schedule.pours + [last_day] {
-    readings = forecast.survey(day, true)
+    readings = forecast.readings_on(day, true)
     slabs = frame.slabs(readings)
     expect is_in_view(frame, readings)
     for floor in 1..slabs.size {
@@ -103,7 +103,10 @@ test "cast heights don't tangle the corrected tower, or change the one as design
 test "a roof that's cast far too high stays in the picture" {
   all_cast = edited(Example.office.plan(), :cast_up_to(40))
   forecast = Forecast(edited(all_cast, :set_cast_height(39, :east, 999)))
-  expect is_in_view(Frame(forecast, 400, true), forecast.survey(forecast.schedule.pours[39], true))
+  expect is_in_view(
+    Frame(forecast, 400, true),
+    forecast.readings_on(forecast.schedule.pours[39], true),
+  )
 }
 
 test "a roof whose correction is rounded up stays in the picture" {
@@ -126,6 +129,6 @@ test "a roof whose correction is rounded up stays in the picture" {
   })
 
   expect forecast.correction_mm(9).west == 20
-  expect is_in_view(Frame(forecast, 400, true), forecast.survey(9, true))
+  expect is_in_view(Frame(forecast, 400, true), forecast.readings_on(9, true))
   expect Frame(forecast, 400, true) == Frame(forecast, 400, false)
 }

@@ -14,7 +14,7 @@ fn heights(plan: Plan) -> List<Text> {
 fn named(plan: Plan) -> List<(Int, F64)> {
   var found = List<(Int, F64)>()
   for floor, outcome in Forecast(plan).outcomes() {
-    if outcome.status == :cast_out {
+    if outcome.status == :will_miss {
       found.push((floor + 1, (F64(outcome.out) / 1e6).round_to(1)))
     }
   }

@@ -15,7 +15,7 @@ pub fn compare(forecast: Forecast, day: Day) -> List<Compared> {
   claim every each in result { is_true_of(each, forecast, day) }
 
   var compared = List<Compared>()
-  readings = forecast.survey(day, true)
+  readings = forecast.readings_on(day, true)
   for floor, record in forecast.plan.cast {
     measured = record.measured.get(day) else continue
     compared.push(Compared {
@@ -32,7 +32,7 @@ pub fn compare(forecast: Forecast, day: Day) -> List<Compared> {
 spec fn is_true_of(compared: Compared, forecast: Forecast, day: Day) -> Bool {
   record = forecast.plan.cast.get(compared.floor) else return false
   measured = record.measured.get(day) else return false
-  reading = forecast.survey(day, true).get(compared.floor) else return false
+  reading = forecast.readings_on(day, true).get(compared.floor) else return false
   every support: Support {
     compared.cast.at(support) == record.heights.at(support) * 1_000_000
       and compared.measured.at(support) == measured.at(support).units * 100_000

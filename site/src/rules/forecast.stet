@@ -105,8 +105,8 @@ pub proof fn the_step_changes_no_settlement(plan: Plan, step: Step, day: Day, is
   spec was = Forecast(plan)
   spec now = Forecast(Plan { ..plan, step })
   claim now.schedule.pours == was.schedule.pours and now.target == was.target
-  claim every floor, reading in was.survey(day, is_corrected) {
-    now.survey(day, is_corrected)[floor].settled == reading.settled
+  claim every floor, reading in was.readings_on(day, is_corrected) {
+    now.readings_on(day, is_corrected)[floor].settled == reading.settled
   }
 }
 
@@ -129,7 +129,7 @@ pub fn Forecast.built_high(self, floor: Size) -> Lengths {
 
 // The readings at the end of a day, for each floor that's been poured. The tower is replayed either
 // with the cast heights and the corrections, or with each floor cast at its design level.
-pub fn Forecast.survey(self, day: Day, is_corrected: Bool) -> List<Reading> {
+pub fn Forecast.readings_on(self, day: Day, is_corrected: Bool) -> List<Reading> {
   claim never panics
   claim terminates
   claim result.size == @schedule.floors_on(day)
@@ -223,7 +223,7 @@ pub spec fn Forecast.will_miss(self, floor: Int) -> Bool {
 pub table Status | label: Str {
   to_cast        | "to cast"
   cast           | "cast"
-  cast_out       | "cast out of tolerance"
+  will_miss      | "cast out of tolerance"
 }
 
 // How a floor of the corrected tower ends up. `out` is how far out of level it is on the target
@@ -235,18 +235,18 @@ pub fn Forecast.outcomes(self) -> List<Outcome> {
   claim result.size == @schedule.pours.size
   claim every floor, outcome in result {
     (outcome.status == :to_cast) == (floor >= @plan.cast.size)
-      and (outcome.status == :cast_out) == @will_miss(floor)
-      and outcome.out == out_of_level(@survey(@target, true)[floor].offsets)
+      and (outcome.status == :will_miss) == @will_miss(floor)
+      and outcome.out == out_of_level(@readings_on(@target, true)[floor].offsets)
   }
 
-  readings = @survey(@target, true)
+  readings = @readings_on(@target, true)
   List.filled_by(readings.size, floor => {
     status = if floor >= @plan.cast.size {
       Status.to_cast
     } else if @is_level(readings[floor]) {
       Status.cast
     } else {
-      Status.cast_out
+      Status.will_miss
     }
 
     Outcome { status, out: out_of_level(readings[floor].offsets) }
@@ -254,25 +254,25 @@ pub fn Forecast.outcomes(self) -> List<Outcome> {
 }
 
 // How the floors that stand on a day before the target will fare in the corrected tower.
-pub type Prospect = level | settling | missing
+pub type Prospect = level | settling | will_miss
 
 pub fn Forecast.prospects(self, day: Day) -> List<Prospect> {
   claim never panics
   claim result.size == @schedule.floors_on(day)
-  claim every floor, prospect in result { (prospect == :missing) == @will_miss(floor) }
+  claim every floor, prospect in result { (prospect == :will_miss) == @will_miss(floor) }
 
   // A floor is settling into place just if it's out of level now, and won't be on the target date.
   spec limit = @plan.tolerance * 1_000_000
   claim every floor, prospect in result {
     (prospect == :settling)
-      == (not is_within(@survey(day, true)[floor].offsets, limit)
-        and is_within(@survey(@target, true)[floor].offsets, limit))
+      == (not is_within(@readings_on(day, true)[floor].offsets, limit)
+        and is_within(@readings_on(@target, true)[floor].offsets, limit))
   }
 
-  (readings, outcomes) = (@survey(day, true), @outcomes())
+  (readings, outcomes) = (@readings_on(day, true), @outcomes())
   List.filled_by(readings.size, floor => {
-    if outcomes[floor].status == :cast_out {
-      Prospect.missing
+    if outcomes[floor].status == :will_miss {
+      Prospect.will_miss
     } else if @is_level(readings[floor]) {
       Prospect.level
     } else {

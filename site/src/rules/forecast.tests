@@ -6,7 +6,7 @@ fn in_mm(lengths: Lengths) -> List<F64> {
 }
 
 test "the small tower settles as it does on paper" {
-  readings = Forecast(small_plan()).survey(100, false)
+  readings = Forecast(small_plan()).readings_on(100, false)
   expect readings.map(reading => in_mm(reading.settled))
     == [[8.0, 3.0, 12.0], [11.0, 4.0, 16.0], [9.0, 3.0, 12.0], [3.0, 0.0, 0.0]]
 }
@@ -15,20 +15,20 @@ test "the tower leans toward its heavier side, and back when the other is clad" 
   forecast = Forecast(small_plan())
 
   // The second floor tilts the first by 2 mm in 20 m, so its 4 m storey slants by 0.2 mm.
-  expect forecast.survey(19, false).map(reading => reading.lean) == [200_000, 0]
+  expect forecast.readings_on(19, false).map(reading => reading.lean) == [200_000, 0]
 
   // The cladding tilts the four storeys by 1, 2.5, 3 and 3 mm in 20 m.
-  expect forecast.survey(100, false)[3].lean == -1_900_000
+  expect forecast.readings_on(100, false)[3].lean == -1_900_000
 }
 
 test "a target that's before the last pour waits for it" {
   forecast = Forecast(Plan { ..small_plan(), target: 12 })
-  expect forecast.target == 39 and forecast.survey(39, true).size == 4
+  expect forecast.target == 39 and forecast.readings_on(39, true).size == 4
 }
 
 test "an empty site has nothing to read" {
   forecast = Forecast(Plan { ..small_plan(), clips: [] })
-  expect forecast.corrections == [] and forecast.survey(100, true) == []
+  expect forecast.corrections == [] and forecast.readings_on(100, true) == []
 }
 
 // This model builds a support as a crew would. Each storey is cast to whatever length brings its
@@ -87,7 +87,7 @@ fn ripeness(figures: Figures, age: Int) -> F64 {
 test "a tower that's really built to the corrections is level on the target date" (sketch: Sketch) {
   (plan, design, tolerance) = (sketch.plan(), sketch.design, sketch.tolerance)
   forecast = Forecast(plan)
-  readings = forecast.survey(forecast.target, true)
+  readings = forecast.readings_on(forecast.target, true)
 
   // Each floor's supports are compared with the design level as well as with each other.
   var offsets = List.filled(readings.size, List.filled(1, 0.0))
@@ -114,9 +114,9 @@ test "a tower that's really built to its cast heights ends as the page says" (si
   plan = site.plan()
   (forecast, none_cast) = (Forecast(plan), Forecast(site.sketch.plan()))
   expect forecast.corrections == none_cast.corrections
-  expect forecast.survey(plan.target, false) == none_cast.survey(plan.target, false)
+  expect forecast.readings_on(plan.target, false) == none_cast.readings_on(plan.target, false)
 
-  readings = forecast.survey(forecast.target, true)
+  readings = forecast.readings_on(forecast.target, true)
   for support in Support.all {
     built_high = List.filled_by(readings.size, floor => {
       mm: Int = if floor < 2 {
@@ -172,7 +172,7 @@ test "a tower that's really cast plumb leans as the page says" (sketch: Sketch, 
   for day in [Int(early_day), forecast.schedule.end(), forecast.target] {
     places = built_places(west, east, span, day)
     for is_corrected in [false, true] {
-      readings = forecast.survey(day, is_corrected)
+      readings = forecast.readings_on(day, is_corrected)
       expect readings.size == places.size
       for floor, place in places {
         // The rounding of each face's loads is levered by the floor's height over the span.
@@ -185,7 +185,7 @@ test "a tower that's really cast plumb leans as the page says" (sketch: Sketch, 
 
 test "a floor that's poured on a tower that already leans is plumb, until the next load" {
   forecast = Forecast(small_plan())
-  expect forecast.survey(49, false).map(reading => reading.lean)
+  expect forecast.readings_on(49, false).map(reading => reading.lean)
     == [600_000, 1_600_000, 1_800_000, 0]
-  expect forecast.survey(54, false)[3].lean == -700_000
+  expect forecast.readings_on(54, false)[3].lean == -700_000
 }

@@ -44,7 +44,7 @@ test "any measurement is kept as it's written, and changes no forecast" (measure
   plan = entered("2,{measured.west},{measured.core},{measured.east}", day: 19)
   expect plan.cast[1].measured.get(19) == measured
   expect json.try_decode<Plan>(json.encode(plan)) == plan
-  expect Forecast(plan).survey(60, true) == Forecast(small_cast(3)).survey(60, true)
+  expect Forecast(plan).readings_on(60, true) == Forecast(small_cast(3)).readings_on(60, true)
 }
 
 // A spreadsheet's cell, which may be written with a decimal comma.

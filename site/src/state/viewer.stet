@@ -21,7 +21,7 @@ pub live floor: Size? = {
   if floors == 0 { none } else { min(@chosen_floor else floors * 2 / 3, floors - 1) }
 }
 
-pub live readings = project.forecast.survey(@day, @is_corrected)
+pub live readings = project.forecast.readings_on(@day, @is_corrected)
 pub live compared = compare(project.forecast, @day)
 
 // The page opens near the end of the pouring, when there's most to see.

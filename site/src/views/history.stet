@@ -73,7 +73,7 @@ fn sample(forecast: Forecast, axis: Axis, floor: Size, is_corrected: Bool) -> Li
   days.keys().sorted().map(day => {
     Sample {
       position: axis.position(day),
-      offsets: forecast.survey(day, is_corrected)[floor].offsets,
+      offsets: forecast.readings_on(day, is_corrected)[floor].offsets,
     }
   })
 }

@@ -22,7 +22,7 @@ pub view Profile(picture: Frame) {
   // A floor is highest when it's poured and lowest on the last day, so scrubbing needs no new
   // scale, unless it reaches a measurement that's further out.
   live gauge = Gauge(
-    @forecast.survey(last_day, viewer.is_corrected).map(reading => reading.offsets)
+    @forecast.readings_on(last_day, viewer.is_corrected).map(reading => reading.offsets)
       + @surveyed.map(it => it.measured)
       + if viewer.is_corrected {
         List.filled_by(@forecast.corrections.size, floor => @forecast.built_high(floor))

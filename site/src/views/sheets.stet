@@ -111,7 +111,8 @@ pub fn band_rows(forecast: Forecast) -> List<BandRow> {
 
   claim every row in result { 0 <= row.left.units <= 10 * forecast.plan.tolerance }
 
-  replayed = forecast.survey(forecast.target, true).map(reading => out_of_level(reading.offsets))
+  replayed =
+    forecast.readings_on(forecast.target, true).map(reading => out_of_level(reading.offsets))
   cast = forecast.plan.cast.size
   bands(forecast.corrections[cast..]).map(band => {
     first_floor = cast + band.first_floor
@@ -173,7 +174,7 @@ pub fn cast_rows(forecast: Forecast) -> List<CastRow> {
       and row.will_miss == forecast.will_miss(floor)
       and rounds(
         row.left.units,
-        out_of_level(forecast.survey(forecast.target, true)[floor].offsets),
+        out_of_level(forecast.readings_on(forecast.target, true)[floor].offsets),
       )
   }
 
@@ -187,7 +188,7 @@ pub fn cast_rows(forecast: Forecast) -> List<CastRow> {
       core: record.heights.core,
       east: record.heights.east,
       left: in_mm(outcomes[floor].out),
-      will_miss: outcomes[floor].status == :cast_out,
+      will_miss: outcomes[floor].status == :will_miss,
     }
   })
 }

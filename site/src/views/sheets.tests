@@ -2,7 +2,7 @@ import ../samples { Sketch }
 
 test "Still out is the largest gap that a row leaves in any of its floors" (sketch: Sketch) {
   forecast = Forecast(sketch.plan())
-  readings = forecast.survey(forecast.target, false)
+  readings = forecast.readings_on(forecast.target, false)
   rows = band_rows(forecast)
   for at, row in rows {
     var worst = 0.0

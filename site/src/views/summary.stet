@@ -64,13 +64,13 @@ view Verdict() {
   if viewer.is_corrected and viewer.day < forecast.target {
     prospects = forecast.prospects(viewer.day)
     settling = prospects.count(it => it == :settling)
-    missing = prospects.count(it => it == :missing)
+    will_miss = prospects.count(it => it == :will_miss)
     if settling > 0 {
       <p class="verdict settling">"{these_are(settling)} still high, and settling into place."</p>
     }
-    if missing > 0 {
+    if will_miss > 0 {
       <p class="verdict out">
-        "{missing.with_noun("cast floor", "cast floors")} will be out of level on the target date."
+        "{will_miss.with_noun("cast floor", "cast floors")} will be out of level on the target date."
       </p>
     }
   } else if out > 0 {
