@@ -41,10 +41,6 @@ pub spec fn are_within(west: Int, core: Int, east: Int, limit: Int) -> Bool {
   every gap in [west, core, east, west - core, core - east, east - west] { gap.abs() <= limit }
 }
 
-pub spec fn is_whole_mm(lengths: Lengths) -> Bool {
-  lengths.west % 1_000_000 == 0 and lengths.core % 1_000_000 == 0 and lengths.east % 1_000_000 == 0
-}
-
 pub spec fn is_in_steps(lengths: Lengths, step: Step) -> Bool {
   every length in [lengths.west, lengths.core, lengths.east] { length % (step * 1_000_000) == 0 }
 }
@@ -70,12 +66,14 @@ pub fn suggest(settled: [Lengths], tolerance: Tolerance, step: Step) -> List<Len
   claim never panics
   claim terminates
   claim result.size == settled.size
+
+  // Floors that share a correction are within half the tolerance, and one that can't share is
+  // within half a step.
   claim every floor in 0..settled.size {
-    suits(result[floor], settled[floor], max(tolerance, step))
+    is_within_half(result[floor], settled[floor], max(tolerance, step))
   }
 
-  claim every correction in result { is_whole_mm(correction) and is_a_drop(correction) }
-  claim every correction in result { is_in_steps(correction, step) }
+  claim every correction in result { is_in_steps(correction, step) and is_a_drop(correction) }
 
   var corrections = List<Lengths>()
   while corrections.size < settled.size {
@@ -122,13 +120,14 @@ pub fn fits(settled: [Lengths], tolerance: Tolerance, step: Step) -> Bool {
   true
 }
 
-// Each support may miss by half the tolerance, so that no two differ by more than all of it.
-fn suits(correction: Lengths, settled: Lengths, tolerance: Tolerance) -> Bool {
+// Each support's correction is within half of `mm` of its settlement, so no two supports end up
+// more than `mm` apart.
+fn is_within_half(correction: Lengths, settled: Lengths, mm: Size) -> Bool {
   claim result == every support: Support {
-    2 * (correction.at(support) - settled.at(support)).abs() <= tolerance * 1_000_000
+    2 * (correction.at(support) - settled.at(support)).abs() <= mm * 1_000_000
   }
 
-  allowed = tolerance * nanometres_per_mm / 2
+  allowed = mm * nanometres_per_mm / 2
   miss = minus(correction, settled)
   miss.west.abs() <= allowed and miss.core.abs() <= allowed and miss.east.abs() <= allowed
 }
@@ -140,10 +139,13 @@ fn longest_run(settled: [Lengths], tolerance: Tolerance, step: Step) -> (Size, L
   claim never panics
   claim terminates
   claim 1 <= result.0 <= settled.size
-  claim every floor in 0..result.0 { suits(result.1, settled[floor], max(tolerance, step)) }
-  claim is_whole_mm(result.1) and is_a_drop(result.1) and is_in_steps(result.1, step)
+  claim every floor in 0..result.0 {
+    is_within_half(result.1, settled[floor], max(tolerance, step))
+  }
+
+  claim is_in_steps(result.1, step) and is_a_drop(result.1)
   claim if result.0 > 1 {
-    every floor in 0..result.0 { suits(result.1, settled[floor], tolerance) }
+    every floor in 0..result.0 { is_within_half(result.1, settled[floor], tolerance) }
   }
 
   var floors = 1
@@ -156,7 +158,7 @@ fn longest_run(settled: [Lengths], tolerance: Tolerance, step: Step) -> (Size, L
       east: middle(run, :east, step),
     }
 
-    if not run.all(floor => suits(shared, floor, tolerance)) { break }
+    if not run.all(floor => is_within_half(shared, floor, tolerance)) { break }
     (floors, best) = (floors + 1, shared)
   }
 

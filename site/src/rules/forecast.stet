@@ -1,8 +1,8 @@
 // What a plan leads to: its schedule, its corrections, and the readings on any day.
 import ./clips { Day }
 import ./corrections {
-  Lengths, Offsets, Step, are_within, is_a_drop, is_in_steps, is_whole_mm, is_within, minus,
-  no_lengths, out_of_level,
+  Lengths, Offsets, Step, are_within, is_a_drop, is_in_steps, is_within, minus, no_lengths,
+  out_of_level,
 }
 import ./design { BySupport, Support }
 import ./law { Faces }
@@ -38,8 +38,9 @@ pub type Forecast {
   claim @plan.cast.size <= @schedule.pours.size
   claim every floor, record in @plan.cast { @schedule.pours[floor] == record.poured }
   claim @corrections.size == @schedule.pours.size
-  claim every correction in @corrections { is_whole_mm(correction) and is_a_drop(correction) }
-  claim every correction in @corrections { is_in_steps(correction, @step) }
+  claim every correction in @corrections {
+    is_in_steps(correction, @step) and is_a_drop(correction)
+  }
   claim every floor, correction in @corrections {
     every support: Support {
       settled = law.settlement(@supports.at(support).shaft, floor, @target)
