@@ -1,7 +1,6 @@
 // Where the tower goes in its picture. Its movement is drawn larger than life, and its size isn't.
 import ../rules/clips { Day, last_day }
 import ../rules/corrections { Lengths, minus, no_lengths }
-import ../rules/design { Support }
 import ../rules/forecast { Forecast, Reading }
 import ../rules/schedule { Schedule }
 
@@ -49,34 +48,23 @@ pub fn Frame.new(forecast: Forecast, wanted: Int, is_corrected: Bool) -> Frame {
   }
 }
 
-// The most that two floors ever close up, and the furthest that one gets from its place. Storeys
-// only get shorter, so the last day is the worst for all but the lean.
+// The most that two floors ever close up, and the furthest that one gets from its place.
 fn extremes(forecast: Forecast, is_corrected: Bool) -> (Int, Int) {
+  // Storeys only get shorter, so the last day is the worst for sinking and closing up.
   readings = forecast.readings_on(last_day, false)
-  var towers: List<List<Lengths>> = [List.filled(readings.size, no_lengths), forecast.corrections]
-  if is_corrected {
-    towers.push(List.filled_by(readings.size, floor => forecast.built_high(floor)))
-  }
-
   var squeeze = 1, movement = 1
-  for built_high in towers {
+  for built_high in towers_to_fit(forecast, is_corrected) {
     var beneath = no_lengths
     for floor, reading in readings {
       offsets = minus(built_high[floor], reading.settled)
-      is_as_suggested = built_high[floor] == forecast.corrections[floor]
-      for support in Support.all {
-        squeeze = max(squeeze, minus(beneath, offsets).at(support))
-        movement = max(movement, -offsets.at(support))
-
-        // A suggested height only makes up for settlement, which has been counted, unless it's
-        // rounded up to a step.
-        if not is_as_suggested or forecast.step > 1 {
-          movement = max(movement, built_high[floor].at(support))
-        }
-      }
-
+      squeeze = max(squeeze, greatest(minus(beneath, offsets)))
+      movement = max(movement, greatest(minus(no_lengths, offsets)))
       beneath = offsets
     }
+  }
+
+  for heights in heights_to_fit(forecast, is_corrected) {
+    movement = max(movement, greatest(heights))
   }
 
   for day in days_to_try(forecast.schedule) {
@@ -84,6 +72,36 @@ fn extremes(forecast: Forecast, is_corrected: Bool) -> (Int, Int) {
   }
 
   (squeeze, movement)
+}
+
+fn greatest(lengths: Lengths) -> Int { max(lengths.west, max(lengths.core, lengths.east)) }
+
+// How high each floor is built, in each tower that the frame has room for: as designed, as
+// suggested, and if it's showing, as cast.
+fn towers_to_fit(forecast: Forecast, is_corrected: Bool) -> List<List<Lengths>> {
+  floors = forecast.corrections.size
+  var towers: List<List<Lengths>> = [List.filled(floors, no_lengths), forecast.corrections]
+  if is_corrected {
+    towers.push(List.filled_by(floors, floor => forecast.built_high(floor)))
+  }
+
+  towers
+}
+
+// The heights that may put a floor further above its place than it ever sinks. A plain suggestion
+// only makes up for settlement, so these are suggestions that are rounded to a step, and cast
+// heights that aren't the suggested ones.
+fn heights_to_fit(forecast: Forecast, is_corrected: Bool) -> List<Lengths> {
+  var heights = List<Lengths>()
+  if forecast.step > 1 { heights.extend(forecast.corrections) }
+  if is_corrected {
+    for floor in 0..forecast.plan.cast.size {
+      cast = forecast.built_high(floor)
+      if cast != forecast.corrections[floor] { heights.push(cast) }
+    }
+  }
+
+  heights
 }
 
 // A lean comes and goes as the faces are loaded and creep. Trying every day would slow a drag, so
