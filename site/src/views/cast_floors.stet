@@ -3,8 +3,8 @@ import locale
 import extra/data_table { column }
 import widgets/dialog
 import ../rules/design { Support }
+import ../rules/tables/cast_table { CastRow }
 import ../state/project
-import ./sheets { CastRow }
 import ./whole_field { WholeField }
 
 pub view CastCount() {

@@ -3,11 +3,11 @@ import icons { Icon }
 import ../rules/clips { last_day }
 import ../rules/placing { nudge }
 import ../rules/schedule { Placed }
+import ../rules/wording { work_of }
 import ../state/gesture
 import ../state/project
 import ../state/selection
 import ./scrubber { days_for }
-import ./wording { work_of }
 
 // How far across the timeline a day begins.
 pub fn percent_at(day: Int) -> F64 { (project.axis.position(day) * 100.0).round_to(3) }

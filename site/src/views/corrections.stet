@@ -4,11 +4,12 @@ import icons { Icon }
 import locale
 import extra/data_table { column }
 import ../rules/clips { last_day }
+import ../rules/tables/cast_table { cast_rows }
+import ../rules/tables/correction_table { band_rows, corrections_csv }
 import ../state/project
 import ../state/viewer
 import ./cast_floors { CastCount, CastFloors, Misses }
 import ./date_field { DateField }
-import ./sheets { band_rows, cast_rows, corrections_csv }
 import ./step { FinerStepNotice, StepField }
 import ./whole_field { WholeField }
 

@@ -3,9 +3,9 @@ import browser
 import icons { Icon }
 import locale
 import extra/data_table { column }
+import ../rules/tables/reading_table { Measure, reading_rows, readings_csv }
 import ../state/project
 import ../state/viewer
-import ./sheets { Measure, reading_rows, readings_csv }
 
 var measure = Measure.settlement
 

@@ -4,9 +4,9 @@ import ../rules/clips { is_paused }
 import ../rules/corrections { out_of_level }
 import ../rules/design { Support }
 import ../rules/forecast { Forecast, Reading }
+import ../rules/wording { in_mm, lean_in_words, signed_mm }
 import ../state/project
 import ../state/viewer
-import ./wording { in_mm, lean_in_words, signed_mm }
 
 pub view Summary() {
   live forecast = project.forecast

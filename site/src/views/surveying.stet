@@ -7,9 +7,9 @@ import ../rules/comparison { percent_of_forecast }
 import ../rules/design { Support }
 import ../rules/refusal { Refusal }
 import ../rules/surveys { survey_days }
+import ../rules/tables/survey_table { survey_rows }
 import ../state/project
 import ../state/viewer
-import ./sheets { survey_rows }
 
 // It outlasts this view, since mending a line may mean going to cast its floor.
 var lines = ""

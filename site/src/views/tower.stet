@@ -1,10 +1,10 @@
 // The tower as it stands on the survey day.
 import ../drawing/frame { Frame, Point, Slab, listed }
 import ../rules/design { Support }
+import ../rules/wording { floor_numbers }
 import ../state/project
 import ../state/viewer
 import ./scenery { Crane, Skyline }
-import ./wording { floor_numbers }
 
 const panes_in_a_bay = 4
 

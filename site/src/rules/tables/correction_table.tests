@@ -1,4 +1,4 @@
-import ../samples { Sketch }
+import ../../samples { Sketch }
 
 test "Still out is the largest gap that a row leaves in any of its floors" (sketch: Sketch) {
   forecast = Forecast(sketch.plan())

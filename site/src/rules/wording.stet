@@ -1,6 +1,6 @@
 // How figures are put into words. The rules count floors from 0, and people count them from 1.
-import ../rules/design { Tenths }
-import ../rules/schedule { Placed }
+import ./design { Tenths }
+import ./schedule { Placed }
 
 pub fn floor_numbers(first_floor: Int, floors: Int) -> Text {
   if floors == 1 { "{first_floor + 1}" } else { "{first_floor + 1}–{first_floor + floors}" }
