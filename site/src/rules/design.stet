@@ -36,6 +36,10 @@ pub table Support | label: Str {
   east            | "East"
 }
 
+pub fn Support.pick(self, west: Int, core: Int, east: Int) -> Int {
+  BySupport { west, core, east }.at(self)
+}
+
 pub data BySupport<T> { west: T, core: T, east: T }
 
 pub fn BySupport.at(self, support: Support) -> edit T {

@@ -5,6 +5,7 @@ import widgets/dialog
 import ../rules/design { Support }
 import ../rules/tables/cast_table { CastRow }
 import ../state/project
+import ./sheet { Sheet, support_columns }
 import ./whole_field { WholeField }
 
 pub view CastCount() {
@@ -50,32 +51,34 @@ pub view Misses(rows: List<CastRow>) {
   }
 }
 
+const columns = [column("floor", "Floor"), column("poured", "Poured")]
+  + support_columns()
+  + [column("left", "Out")]
+
 pub view CastFloors(rows: List<CastRow>) {
-  live columns = [
-    column("floor", "Floor"),
-    column("poured", "Poured"),
-    column("west", "West"),
-    column("core", "Core"),
-    column("east", "East"),
-    column("left", "Out"),
-  ]
-
-  live table =
-    data_table.table(rows, row => "{row.floor}", @columns, default_sort: "-floor", is_paged: false)
-
   <h2>"Cast " <small class="hint">"Overtype a height that was cast differently."</small></h2>
-  <data_table.Table class="sheet cast" table={@table} label="Cast floors" cards={false}>
+  <Sheet
+    class="cast"
+    label="Cast floors"
+    rows={rows}
+    id_of={row => "{row.floor}"}
+    columns={columns}
+  >
+    view support_cell(row, support) {
+      <HeightField
+        floor={row.floor - 1}
+        support={support}
+        height={support.pick(row.west, row.core, row.east)}
+      />
+    }
     view cell(row, field) {
       match field {
         "floor" => "{row.floor}"
         "poured" => "{locale.date(project.plan.date(row.poured))}"
-        "west" => <HeightField floor={row.floor - 1} support={:west} height={row.west}/>
-        "core" => <HeightField floor={row.floor - 1} support={:core} height={row.core}/>
-        "east" => <HeightField floor={row.floor - 1} support={:east} height={row.east}/>
         else => <span class.out={row.will_miss}>"{row.left}"</span>
       }
     }
-  </data_table.Table>
+  </Sheet>
 }
 
 view HeightField(floor: Size, support: Support, height: Int) {

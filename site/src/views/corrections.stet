@@ -10,23 +10,16 @@ import ../state/project
 import ../state/viewer
 import ./cast_floors { CastCount, CastFloors, Misses }
 import ./date_field { DateField }
+import ./sheet { DownloadButton, Sheet, support_columns }
 import ./step { FinerStepNotice, StepField }
 import ./whole_field { WholeField }
 
-pub view Corrections() {
-  live columns = [
-    column("floor", "Floors"),
-    column("west", "West"),
-    column("core", "Core"),
-    column("east", "East"),
-    column("left", "Still out"),
-  ]
+const columns = [column("floor", "Floors")] + support_columns() + [column("left", "Still out")]
 
+pub view Corrections() {
   live is_empty = project.forecast.schedule.pours.is_empty()
   live cast = cast_rows(project.forecast)
   live rows = band_rows(project.forecast)
-  live table =
-    data_table.table(@rows, row => "{row.floor}", @columns, default_sort: "-floor", is_paged: false)
 
   fn download() {
     name = "corrections for {project.plan.date(project.forecast.target)}.csv"
@@ -38,14 +31,7 @@ pub view Corrections() {
     <button class="primary" disabled={@is_empty} on.click={viewer.replay_corrected()}>
       <Icon name={icons.rotate_ccw}/>"Replay with corrections"
     </button>
-    <button
-      class="ghost small end"
-      aria-label="Download corrections"
-      disabled={@is_empty}
-      on.click={download()}
-    >
-      <Icon name={icons.download}/>"CSV"
-    </button>
+    <DownloadButton aria-label="Download corrections" disabled={@is_empty} on.click={download()}/>
   </div>
   <Misses rows={@cast}/>
   if @cast.is_empty() or not @rows.is_empty() {
@@ -53,24 +39,19 @@ pub view Corrections() {
     <p class="hint">
       "Cast each support this many millimetres above its design level. Floors share a figure where the tolerance allows."
     </p>
-    <data_table.Table
-      class="sheet"
-      table={@table}
-      label="Corrections"
-      cards={false}
-      empty="There are no floors to correct yet."
-    >
-      view cell(row, field) {
-        match field {
-          "floor" => "{row.floors}"
-          "west" => <span class="west">"+{row.west}"</span>
-          "core" => <span class="core">"+{row.core}"</span>
-          "east" => <span class="east">"+{row.east}"</span>
-          else => "{row.left}"
-        }
-      }
-    </data_table.Table>
   }
+  <Sheet
+    label="Corrections"
+    rows={@rows}
+    id_of={row => "{row.floor}"}
+    columns={columns}
+    empty={if @is_empty { "There are no floors to correct yet." } else { none }}
+  >
+    view support_cell(row, support) { "+{support.pick(row.west, row.core, row.east)}" }
+    view cell(row, field) {
+      if field == "floor" { "{row.floors}" } else { "{row.left}" }
+    }
+  </Sheet>
   if not @cast.is_empty() { <CastFloors rows={@cast}/> }
 }
 

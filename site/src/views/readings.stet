@@ -1,29 +1,21 @@
 // What a surveyor should expect to read on the survey day.
 import browser
-import icons { Icon }
 import locale
 import extra/data_table { column }
 import ../rules/tables/reading_table { Measure, reading_rows, readings_csv }
 import ../state/project
 import ../state/viewer
+import ./sheet { DownloadButton, Sheet, support_columns }
+
+const columns =
+  [column("floor", "Floor")] + support_columns() + [column("out", "Out"), column("lean", "Lean")]
 
 var measure = Measure.settlement
 
 pub view Readings() {
   live date = project.plan.date(viewer.day)
   live built = if viewer.is_corrected { "corrected" } else { "as designed" }
-  live columns = [
-    column("floor", "Floor"),
-    column("west", "West"),
-    column("core", "Core"),
-    column("east", "East"),
-    column("out", "Out"),
-    column("lean", "Lean"),
-  ]
-
   live rows = reading_rows(project.forecast, viewer.readings, @measure)
-  live table =
-    data_table.table(@rows, row => "{row.floor}", @columns, default_sort: "-floor", is_paged: false)
 
   fn download() {
     name = "readings {@date} {@built}.csv"
@@ -39,34 +31,31 @@ pub view Readings() {
         </button>
       }
     </div>
-    <button
-      class="ghost small end"
+    <DownloadButton
       aria-label="Download readings"
       disabled={@rows.is_empty()}
       on.click={download()}
-    >
-      <Icon name={icons.download}/>"CSV"
-    </button>
+    />
   </div>
   <p class="hint">
     "{@measure.meaning} Out is how far a floor is out of level, and lean is eastward, both in mm."
   </p>
-  <data_table.Table
-    class="sheet"
-    table={@table}
+  <Sheet
     label="Readings"
-    cards={false}
+    rows={@rows}
+    id_of={row => "{row.floor}"}
+    columns={columns}
     empty="No floor has been poured by this day."
   >
+    view support_cell(row, support) {
+      {@measure.write(support.pick(row.west, row.core, row.east))}
+    }
     view cell(row, field) {
       match field {
         "floor" => "{row.floor}"
-        "west" => <span class="west">{@measure.write(row.west)}</span>
-        "core" => <span class="core">{@measure.write(row.core)}</span>
-        "east" => <span class="east">{@measure.write(row.east)}</span>
         "out" => <span class.out={not row.is_level}>"{row.out}"</span>
         else => "{row.lean}"
       }
     }
-  </data_table.Table>
+  </Sheet>
 }

@@ -1,7 +1,7 @@
 // Entering the survey day's measurements, and how they compare with the forecast.
 import icons { Icon }
 import locale
-import extra/data_table { column }
+import extra/data_table { Column, column }
 import ../rules/clips { Day }
 import ../rules/comparison { percent_of_forecast }
 import ../rules/design { Support }
@@ -10,6 +10,7 @@ import ../rules/surveys { survey_days }
 import ../rules/tables/survey_table { survey_rows }
 import ../state/project
 import ../state/viewer
+import ./sheet { Sheet }
 
 // It outlasts this view, since mending a line may mean going to cast its floor.
 var lines = ""
@@ -87,23 +88,16 @@ view SurveyList() {
   </ul>
 }
 
-view Comparison() {
-  live columns = [
-    column("floor", "Floor"),
-    column("support", "Support", numeric: true),
-    column("measured", "Measured", sortable: false),
-    column("expected", "Expected", sortable: false),
-    column("difference", "Difference", sortable: false),
-  ]
+const columns: List<Column> = [
+  column("floor", "Floor"),
+  column("support", "Support", numeric: true),
+  column("measured", "Measured", sortable: false),
+  column("expected", "Expected", sortable: false),
+  column("difference", "Difference", sortable: false),
+]
 
+view Comparison() {
   live rows = survey_rows(viewer.compared)
-  live table = data_table.table(
-    @rows,
-    row => "{row.floor} {row.support.name}",
-    @columns,
-    default_sort: "-floor",
-    is_paged: false,
-  )
 
   <div>
     <p class="hint">"Measured settlement, as a share of the forecast"</p>
@@ -120,7 +114,13 @@ view Comparison() {
     "The difference is measured minus expected. Measurements change no forecast, so revise the Figures to match them. They're the dots on the "
     <button class="link" on.click={viewer.set_corrected(true)}>"corrected chart"</button>"."
   </p>
-  <data_table.Table class="sheet survey" table={@table} label="Measurements" cards={false}>
+  <Sheet
+    class="survey"
+    label="Measurements"
+    rows={@rows}
+    id_of={row => "{row.floor} {row.support.name}"}
+    columns={columns}
+  >
     view cell(row, field) {
       match field {
         "floor" => "{row.floor}"
@@ -130,5 +130,5 @@ view Comparison() {
         else => "{row.difference}"
       }
     }
-  </data_table.Table>
+  </Sheet>
 }

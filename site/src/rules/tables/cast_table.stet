@@ -51,4 +51,3 @@ pub fn cast_rows(forecast: Forecast) -> List<CastRow> {
     }
   })
 }
-

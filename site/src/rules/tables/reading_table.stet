@@ -108,4 +108,3 @@ pub fn readings_csv(forecast: Forecast, readings: [Reading]) -> Text {
 fn cells(row: ReadingRow, measure: Measure) -> List<Text> {
   [row.west, row.core, row.east].map(tenths => measure.write(tenths))
 }
-

@@ -22,4 +22,3 @@ pub fn survey_rows(floors: [Compared]) -> List<SurveyRow> {
     SurveyRow { floor: it.floor + 1, support, measured, expected, difference: measured - expected }
   }))
 }
-
