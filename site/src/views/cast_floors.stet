@@ -83,7 +83,7 @@ pub view CastFloors(rows: List<CastRow>) {
 
 view HeightField(floor: Size, support: Support, height: Int) {
   <input
-    class="{support.name}"
+    class="height"
     aria-label="Floor {floor + 1}: {support.label} height"
     style.--characters={"{height}".size}
     value="{height}"

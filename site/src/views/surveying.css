@@ -10,3 +10,6 @@ p { margin: 0; }
 
 .shares { display: flex; gap: 1.2rem; }
 .shares strong { color: var(--support); font-size: 1.15rem; }
+
+:global(.topic) .sheet.survey { min-height: 12rem; }
+.survey :is(.west, .core, .east) { color: var(--support); }
