@@ -4,11 +4,12 @@
 :global(.topic:has(.cast)) .sheet { flex: none; max-height: 30rem; }
 
 /* The columns share the width evenly, but none is narrower than its figures. If they don't all fit,
-   the table scrolls sideways. */
-.sheet :global(table) { table-layout: auto !important; min-width: 0 !important; }
-.sheet :global(th) { width: calc(100% / 5) !important; }
-.sheet:has(:global(th:nth-child(6))) :global(th) { width: calc(100% / 6) !important; }
-.sheet :global(th button) { max-width: none !important; }
+   the table scrolls sideways. These override data_table's fixed layout, its least width for a
+   table, and the widths that it gives the headings and their buttons. */
+.sheet :global(table) { table-layout: auto; min-width: 0; }
+.sheet :global(th) { width: calc(100% / 5); }
+.sheet:has(:global(th:nth-child(6))) :global(th) { width: calc(100% / 6); }
+.sheet :global(th button) { max-width: none; }
 
 .sheet :global(th), .sheet :global(td) { padding: 0.3rem 0.375rem 0.3rem 0; height: auto; font-size: 0.9rem; }
 .sheet :global(th) { font-size: 0.8rem; }
