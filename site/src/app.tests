@@ -1,6 +1,6 @@
-import test_tabs { css, open_tab }
+import test_tabs { css, open_tab, wait }
 import ./examples { Example }
-import ./page_helpers { open_with, saved_plan }
+import ./page_helpers { enter, open_with, rows, saved_plan }
 import ./rules/casting { Measured }
 import ./rules/clips { Clip }
 import ./rules/editing { edited }
@@ -12,6 +12,28 @@ with test_tabs
 test "the first visit shows an office tower that's still going up" {
   tab = open_tab("/")
   expect tab.count(css(".slab")) == 37 and tab.count(css(".crane")) == 1
+}
+
+test "README.md's example gives the figures that it shows" {
+  set_time_limit(120s)
+  tab = open_tab("/")
+  expect tab.value("Level by") == "2030-03-01" and tab.value("Tolerance, mm") == "6"
+  expect rows(tab).has("21–30 +60 +30 +84 2.2")
+  tab.click("Figures")
+  expect tab.value("West: Stiffness") == "36"
+  enter(tab, "West: Stiffness", "30")
+  tab.click("Corrections")
+  for row in ["40 +53 +24 +58 0.8", "21–30 +69 +30 +84 2.2", "1 +5 +2 +6 0.3"] {
+    expect rows(tab).has(row)
+  }
+
+  tab.set_frame_rate(2)
+  tab.click("Replay with corrections")
+  wait(30s)
+  expect tab.value("Survey day") == "2030-03-01"
+  expect tab.texts(css(".verdict")) == ["Every floor is level to within 6 mm."]
+  tab.click("Download corrections")
+  expect tab.downloads()[0].text().lines()[25] == "25,2027-10-28,69,30,84,to cast"
 }
 
 test "the page fits a phone, a tablet and a laptop, with every column of its tables" {
