@@ -185,7 +185,8 @@ page_helpers.tests, and views/ has two more files of them, for the numbers' fiel
 
 A number's limits are a constant beside its type, such as `tolerance_limits`, and
 [entries.stet](site/src/rules/entries.stet) reads every number's field by them. Limits are part of what's
-saved, so run `stet accept` after you change one.
+saved, so after you widen one, `stet check` asks you to vouch that old plans still open, and prints the
+`stet accept` command. Narrowing one could make a saved plan unreadable.
 
 The page uses Stet's look, data_table, undo, sortable's dragging, tabs, menus, dialog, toasts,
 tooltips, shortcuts and icons. It leaves these:
